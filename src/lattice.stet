@@ -1,0 +1,104 @@
+// A lattice's geometry. Each label has a reciprocal vector, which is perpendicular to its planes,
+// and whose length is 1 over their spacing.
+import vectors { Vec3, vec3 }
+import ./indices { Label, Zone }
+
+// In angstroms. The range is wider than any crystal's, and keeps the indices from overflowing.
+pub type Edge = F64 where 0.1 <= it <= 10_000.0
+
+// In degrees.
+pub type Angle = F64 where 0.0 < it < 180.0
+
+pub data Cell { a: Edge, b: Edge, c: Edge, alpha: Angle, beta: Angle, gamma: Angle }
+
+pub type Lattice { axes: [Vec3<F64>; 3], reciprocal_axes: [Vec3<F64>; 3] }
+
+// A label with its reciprocal vector.
+pub data Reflection { label: Label, vector: Vec3<F64> }
+
+// The least share of a × b × c that a cell's volume may be. Rounding can leave a flat cell just
+// above 0.
+const least_volume = 0.001
+
+// Returns none if the angles don't enclose a volume.
+pub fn Lattice.of(cell: Cell) -> Lattice? {
+  gamma = cell.gamma.to_radians()
+  x = cell.beta.to_radians().cos()
+  y = (cell.alpha.to_radians().cos() - x * gamma.cos()) / gamma.sin()
+  z = (1 - x * x - y * y).sqrt()
+  if z.is_nan() or z * gamma.sin() < least_volume { return none }
+
+  a = vec3<F64>(cell.a, 0, 0)
+  b = vec3(gamma.cos(), gamma.sin(), 0) * cell.b
+  c = vec3(x, y, z) * cell.c
+  volume = a.dot(b.cross(c))
+  Lattice {
+    axes: [a, b, c],
+    reciprocal_axes: [b.cross(c) / volume, c.cross(a) / volume, a.cross(b) / volume],
+  }
+}
+
+fn combine(axes: [Vec3<F64>; 3], first: Int, second: Int, third: Int) -> Vec3<F64> {
+  axes[0] * F64(first) + axes[1] * F64(second) + axes[2] * F64(third)
+}
+
+pub fn Lattice.vector(self, label: Label) -> Vec3<F64> {
+  combine(@reciprocal_axes, label.h, label.k, label.l)
+}
+
+pub fn Lattice.direction(self, zone: Zone) -> Vec3<F64> { combine(@axes, zone.u, zone.v, zone.w) }
+
+// The distance between neighboring planes, in angstroms.
+pub fn Lattice.spacing(self, label: Label) -> F64 { 1 / @vector(label).length() }
+
+// The first and last values that one index can have within a ball. An index is the dot product of
+// the reciprocal vector with that axis.
+fn index_range(axis: Vec3<F64>, center: Vec3<F64>, radius: F64) -> (Int, Int) {
+  middle = axis.dot(center)
+  reach = axis.length() * radius
+  first = (middle - reach).ceil().to_int() else panic("the ball is too large to search")
+  last = (middle + reach).floor().to_int() else panic("the ball is too large to search")
+  (first, last)
+}
+
+// Lists the reflections whose vectors have a length in the given range.
+pub fn Lattice.shell(self, shortest: F64, longest: F64) -> List<Reflection> {
+  (first_h, last_h) = index_range(@axes[0], Vec3.zero(), longest)
+  (first_k, last_k) = index_range(@axes[1], Vec3.zero(), longest)
+  (first_l, last_l) = index_range(@axes[2], Vec3.zero(), longest)
+  var found = List<Reflection>()
+  for h in first_h..=last_h {
+    for k in first_k..=last_k {
+      for l in first_l..=last_l {
+        label = Label(h, k, l)
+        vector = @vector(label)
+        if shortest <= vector.length() <= longest { found.push(Reflection { label, vector }) }
+      }
+    }
+  }
+
+  found
+}
+
+// Lists the reflections of one zone whose vectors are within `radius` of `center`.
+pub fn Lattice.near(self, zone: Zone, center: Vec3<F64>, radius: F64) -> List<Reflection> {
+  claim every reflection in result { indices.lies_in(reflection.label, zone) }
+
+  (first_h, last_h) = index_range(@axes[0], center, radius)
+  (first_k, last_k) = index_range(@axes[1], center, radius)
+  (first_l, last_l) = index_range(@axes[2], center, radius)
+  var found = List<Reflection>()
+  for h in first_h..=last_h {
+    for k in first_k..=last_k {
+      for l in first_l..=last_l {
+        label = Label(h, k, l)
+        if not zone.has(label) { continue }
+
+        vector = @vector(label)
+        if (vector - center).length() <= radius { found.push(Reflection { label, vector }) }
+      }
+    }
+  }
+
+  found
+}
