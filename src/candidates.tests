@@ -1,0 +1,40 @@
+import ./indices { Label }
+
+const cube = "lattice A\ncell 4 4 4 90 90 90\n"
+
+fn mistake_in(text: Str) -> Text {
+  _ = parse(text) catch e { return "{e.line else 0}: {e.message}" }
+  "none"
+}
+
+test "each lattice gets its own cell and rules" {
+  [first, second] = parse(
+    "\u{feff}# two\r\n{cube}\nlattice Alpha iron # bcc\r\n"
+      + "  absent h+k+l = 2n+1\ncell\t2 2 2 90 90 90"
+  ) else panic("expected two")
+
+  expect first.name == "A" and first.rules.is_empty()
+  expect second.name == "Alpha iron" and second.rules == [absences.parse("h+k+l = 2n+1")]
+  expect first.lattice.spacing(Label(1, 0, 0)).is_near(4, 1e-9)
+  expect second.lattice.spacing(Label(1, 0, 0)).is_near(2, 1e-9)
+}
+
+test mistake_in {
+  "# nothing"                 => "0: there are no lattices"
+  "cell 4 4 4 90 90 90"       => "1: expected `lattice` and a name"
+  "lattice"                   => "1: expected a name with no control characters, as in `lattice Silicon`"
+  "lattice \u{1b}[2J"         => "1: expected a name with no control characters, as in `lattice Silicon`"
+  "lattice B\n{cube}"         => "1: B has no `cell` line"
+  "{cube}{cube}"              => "3: A is listed twice"
+  "{cube}cell 5 5 5 90 90 90" => "3: A already has a cell"
+  "{cube}allowed h = 2n"      => "3: expected `lattice`, `cell` or `absent`"
+  "{cube}\nabsent h odd"      => "4: expected = or !=, as in `absent h+k = 2n+1`"
+}
+
+test "a cell that can't exist is refused" {
+  expect mistake_in("lattice A\ncell 4 4 4 90 90").starts_with("2: expected three edges")
+  expect mistake_in("lattice A\ncell 4 4 nan 90 90 90").starts_with("2: expected three edges")
+  expect mistake_in("lattice A\ncell 4 -4 4 90 90 90").starts_with("2: an edge has to be")
+  expect mistake_in("lattice A\ncell 4 4 4 90 90 180").starts_with("2: an angle has to be")
+  expect mistake_in("lattice A\ncell 4 4 4 120 120 120").starts_with("2: these angles")
+}
