@@ -1,0 +1,145 @@
+// Finds the ways to lay a zone's net of reflections over the spots.
+//
+// A placement scales the net and rotates it, so it's one complex number, whose length is the scale.
+// The placements that bring a given reflection within a spot's error form a disc, and those that
+// the calibration allows form a ring around 0. So several matches fit together just when their
+// discs have a point of the ring in common.
+import vectors { Vec2, vec2 }
+import ./pattern { Scale, Spot }
+
+pub data Disc { center: Vec2<F64>, radius: F64 }
+
+// The disc of one possible label for the spot at that index.
+pub data Choice { spot: Int, disc: Disc }
+
+// A point that's computed on a circle can fall outside it by this share of its length.
+const rounding = 1e-12
+
+// A square is split until this few circles cross it, or it's this small beside all that do.
+const few_circles = 4
+const small_share = 1.0 / 32
+
+// The placements that bring `reflection`, a point of the net, within the spot's error.
+pub fn Disc.matching(spot: Spot, reflection: Vec2<F64>) -> Disc {
+  Disc {
+    center: vec2(reflection.dot(spot.position), reflection.cross(spot.position))
+      / reflection.length_squared(),
+    radius: spot.error / reflection.length(),
+  }
+}
+
+// How far the point is outside the disc. It's negative for a point inside.
+fn Disc.gap(self, point: Vec2<F64>) -> F64 { (point - @center).length() - @radius }
+
+fn Disc.holds(self, point: Vec2<F64>) -> Bool { @gap(point) <= rounding * point.length() }
+
+pub fn Disc.meets(self, other: Disc) -> Bool { @gap(other.center) <= other.radius }
+
+fn Disc.meets_ring(self, scale: Scale) -> Bool {
+  scale.least - @radius <= @center.length() <= scale.greatest + @radius
+}
+
+// Where two circles cross. If they don't, it gives the smaller one's nearest point to the other
+// circle, so that rounding can't lose the place where they touch.
+fn crossings(first: Disc, second: Disc) -> [Vec2<F64>; 2]? {
+  (small, large) = if first.radius <= second.radius { (first, second) } else { (second, first) }
+  apart = (large.center - small.center).length()
+  toward = try (large.center - small.center).normalize()
+  exact = ((apart - large.radius) * (apart + large.radius) + small.radius.powi(2)) / (2 * apart)
+  along = exact.clamp(-small.radius, small.radius)
+  aside = toward.perpendicular() * ((small.radius - along) * (small.radius + along)).sqrt()
+  middle = small.center + toward * along
+  [middle + aside, middle - aside]
+}
+
+// Both lists are in rising order.
+fn includes(whole: [Int], part: [Int]) -> Bool {
+  var matched = 0
+  for item in whole {
+    if part.get(matched) == item { matched += 1 }
+  }
+
+  matched == part.size
+}
+
+// Each list of Ints here is a set of indexes into `choices`, in rising order.
+type Search {
+  choices: [Choice],
+  bounds: Disc,
+  scale: Scale,
+  spots_needed: Int,
+  found: List<List<Int>>,
+}
+
+// Whether the set labels enough spots, and isn't part of one that's been found.
+fn Search.is_wanted(self, set: [Int]) -> Bool {
+  var spots = 0
+  for at, index in set {
+    if at == 0 or @choices[index].spot != @choices[set[at - 1]].spot { spots += 1 }
+  }
+
+  spots >= @spots_needed and not @found.any(known => includes(known, set))
+}
+
+fn Search.try_point(edit self, point: Vec2<F64>, nearby: [Int]) {
+  is_allowed = Disc { center: point, radius: rounding * point.length() }.meets_ring(@scale)
+  if not is_allowed or not @bounds.holds(point) { return }
+
+  set = nearby.filter(index => @choices[index].disc.holds(point))
+  if @is_wanted(set) {
+    @found.retain(known => not includes(set, known))
+    @found.push(set)
+  }
+}
+
+// What some discs and the ring have in common is either a whole disc, or has a corner where two
+// circles cross. So trying each corner, and one point of each circle, finds every set that fits.
+fn Search.try_corners(edit self, area: Disc, circles: [Disc], nearby: [Int]) {
+  ring = [@scale.least, @scale.greatest].map(radius => Disc { center: Vec2.zero(), radius })
+  others = circles + ring
+  for at, circle in circles {
+    edge = circle.center + vec2(circle.radius, 0)
+    if area.holds(edge) { @try_point(edge, nearby) }
+    for other in others[at + 1..] {
+      corners = crossings(circle, other) else continue
+      for corner in corners {
+        if area.holds(corner) { @try_point(corner, nearby) }
+      }
+    }
+  }
+}
+
+// Searches a square. Splitting it leaves few corners to try, and rules out most of it early.
+fn Search.explore(edit self, center: Vec2<F64>, half_side: F64, possible: [Int]) {
+  area = Disc { center, radius: 1.5 * half_side }  // It covers the square, with room to spare.
+  if not area.meets(@bounds) or not area.meets_ring(@scale) { return }
+
+  nearby = possible.filter(index => @choices[index].disc.meets(area))
+  if not @is_wanted(nearby) { return }
+
+  circles =
+    nearby.map(index => @choices[index].disc).filter(disc => disc.gap(center) >= -area.radius)
+  if circles.size <= few_circles or circles.all(disc => half_side < small_share * disc.radius) {
+    return @try_corners(area, circles, nearby)
+  }
+
+  @try_point(center, nearby)  // A lucky find here spares most of the smaller squares.
+  step = half_side / 2
+  for offset in [vec2(-step, -step), vec2(step, -step), vec2(-step, step), vec2(step, step)] {
+    @explore(center + offset, step, nearby)
+  }
+}
+
+// Finds each set of choices that fit together, include the one whose disc is `bounds`, and label at
+// least `spots_needed` spots, leaving out the sets that another choice could join. `choices` has to
+// be in order of spot. Each set is a list of indexes into it, in rising order.
+pub fn largest_fits(
+  choices: [Choice],
+  bounds: Disc,
+  scale: Scale,
+  spots_needed: Int,
+) -> List<List<Int>> {
+  var search = Search { choices, bounds, scale, spots_needed, found: [] }
+  search.explore(bounds.center, bounds.radius, List.filled_by(choices.size, index => index))
+  take search.found
+}
