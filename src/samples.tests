@@ -1,0 +1,14 @@
+// Inputs that several modules' tests share.
+import ./candidates { Candidate }
+import ./pattern { Pattern }
+
+pub const face_centered = "absent h+k = 2n+1\nabsent h+l = 2n+1"
+
+pub fn candidate_of(cell: Str, rules: Str = "") -> Candidate {
+  candidates.parse("lattice Sample\ncell {cell}\n{rules}")[0]
+}
+
+pub fn pattern_of(scale: Str, error: F64, spots: [(F64, F64)]) -> Pattern {
+  spot_lines = spots.map(((x, y)) => "spot {x} {y}\n").join("")
+  pattern.parse("scale {scale}\nspot-error {error}\n{spot_lines}")
+}

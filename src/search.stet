@@ -1,0 +1,197 @@
+// Finds every solution for one candidate.
+//
+// Two spots that aren't in line with the center are the anchors. Each pair of labels that suits
+// their distances and angle gives a zone, and roughly where its net lies. That leaves a few choices
+// of label for each spot, and the placements module works out which of them fit together.
+import math
+import vectors { Vec2, Vec3, vec2 }
+import ./absences { Rule, forbids, is_absent }
+import ./candidates { Candidate }
+import ./indices { Label, Zone, lies_in }
+import ./lattice { Reflection }
+import ./pattern { Pattern, Scale, Spot }
+import ./placements { Choice, Disc }
+import ./solution { Match, Solution }
+
+pub spec fn is_lawful(label: Label, zone: Zone, rules: [Rule]) -> Bool {
+  not forbids(rules, label) and lies_in(label, zone)
+}
+
+pub spec fn has_lawful_labels(solution: Solution, rules: [Rule]) -> Bool {
+  every each in solution.matches { is_lawful(each.label, solution.zone, rules) }
+}
+
+// Axes for the plane in which a zone's reflections lie.
+type Net { zone: Zone, x: Vec3<F64>, y: Vec3<F64> }
+
+fn Net.new(candidate: Candidate, zone: Zone, along: Reflection) -> Net {
+  beam = candidate.lattice.direction(zone)
+  x = along.vector / along.vector.length()
+  Net { zone, x, y: beam.cross(x) / beam.length() }
+}
+
+fn Net.disc(self, spot: Spot, reflection: Reflection) -> Disc {
+  Disc.matching(spot, vec2(reflection.vector.dot(@x), reflection.vector.dot(@y)))
+}
+
+// The shortest and the longest reciprocal vector that could have made the spot.
+fn length_range(spot: Spot, scale: Scale) -> (F64, F64) {
+  ((spot.distance() - spot.error) / scale.greatest, (spot.distance() + spot.error) / scale.least)
+}
+
+// The allowed reflections that could have made the spot, under some placement within `bounds`.
+fn reflections_for(
+  spot: Spot,
+  scale: Scale,
+  candidate: Candidate,
+  net: Net,
+  bounds: Disc,
+) -> List<Reflection> {
+  claim every each in result { is_lawful(each.label, net.zone, candidate.rules) }
+
+  // Undo the placement at the disc's center, and allow for how far the others move a reflection.
+  middle = bounds.center
+  flat = vec2(middle.dot(spot.position), middle.cross(spot.position)) / middle.length_squared()
+  least = max(scale.least, middle.length() - bounds.radius)
+  (shortest, longest) = length_range(spot, Scale { ..scale, least })
+  radius = (spot.error + bounds.radius * longest) / middle.length()
+  candidate.lattice.near(net.zone, net.x * flat.x + net.y * flat.y, radius).filter(each => {
+    each.vector.length() >= shortest
+      and net.disc(spot, each).meets(bounds)
+      and not is_absent(candidate.rules, each.label)
+  })
+}
+
+fn pick(matches: [Match], indexes: [Int]) -> List<Match> {
+  claim every each in result { matches.has(each) }
+
+  indexes.map(at => matches[at]).sorted()
+}
+
+// The solutions in one zone that have the match whose disc is `bounds`. `order` lists the spots.
+fn solutions_within(
+  pattern: Pattern,
+  order: [Int],
+  candidate: Candidate,
+  net: Net,
+  bounds: Disc,
+) -> List<Solution> {
+  claim every solution in result { has_lawful_labels(solution, candidate.rules) }
+
+  var matches = List<Match>(), choices = List<Choice>()
+  for index in order {
+    invariant every each in matches { is_lawful(each.label, net.zone, candidate.rules) }
+
+    spot = pattern.spots[index]
+    reflections = reflections_for(spot, pattern.scale, candidate, net, bounds)
+    if reflections.is_empty() { return [] }
+
+    for reflection in reflections {
+      invariant every each in matches { is_lawful(each.label, net.zone, candidate.rules) }
+
+      matches.push(Match { spot: index, label: reflection.label })
+      choices.push(Choice { spot: index, disc: net.disc(spot, reflection) })
+    }
+  }
+
+  var solutions = List<Solution>()
+  for set in placements.largest_fits(choices, bounds, pattern.scale, order.size) {
+    invariant every solution in solutions { has_lawful_labels(solution, candidate.rules) }
+
+    solutions.push(Solution { zone: net.zone, matches: pick(matches, set) })
+  }
+
+  solutions
+}
+
+fn allowed_shell(spot: Spot, scale: Scale, candidate: Candidate) -> List<Reflection> {
+  (shortest, longest) = length_range(spot, scale)
+  candidate.lattice.shell(shortest, longest)
+    .filter(each => not is_absent(candidate.rules, each.label))
+}
+
+// The least and the greatest cosine that the true angle between two spots can have.
+fn cosine_range(first: Spot, second: Spot) -> (F64, F64) {
+  angle = first.position.cross(second.position).abs().atan2(first.position.dot(second.position))
+  error = first.angle_error() + second.angle_error()
+  (min(angle + error, math.pi).cos(), max(angle - error, 0.0).cos())
+}
+
+// Adds the solutions in which the two anchors have labels that aren't parallel.
+fn add_solutions(
+  edit found: Set<Solution>,
+  pattern: Pattern,
+  order: [Int],
+  candidate: Candidate,
+  first: Spot,
+  second: Spot,
+) {
+  claim every solution in found {
+    (old found).has(solution) or has_lawful_labels(solution, candidate.rules)
+  }
+
+  (least_cosine, greatest_cosine) = cosine_range(first, second)
+  second_shell = allowed_shell(second, pattern.scale, candidate)
+  directions = second_shell.map(each => each.vector / each.vector.length())
+  for one in allowed_shell(first, pattern.scale, candidate) {
+    direction = one.vector / one.vector.length()
+    for at, other in second_shell {
+      if not (least_cosine <= direction.dot(directions[at]) <= greatest_cosine) { continue }
+
+      axis = indices.zone_of(one.label, other.label) else continue
+      for zone in [axis, axis.opposite()] {
+        net = Net(candidate, zone, one)
+        bounds = net.disc(second, other)
+        if not bounds.meets(net.disc(first, one)) { continue }
+
+        for solution in solutions_within(pattern, order, candidate, net, bounds) {
+          found.add(solution)
+        }
+      }
+    }
+  }
+}
+
+// Whether no line through the center passes within the error of both spots.
+fn are_out_of_line(first: Spot, second: Spot) -> Bool {
+  angle =
+    first.position.cross(second.position).abs().atan2(first.position.dot(second.position).abs())
+  angle > first.angle_error() + second.angle_error()
+}
+
+// Lists pairs of spots, so that every solution gives some pair labels that aren't parallel. It
+// prefers spots that come early in `order`.
+fn anchor_pairs(spots: [Spot], order: [Int]) -> List<(Spot, Spot)> {
+  first = spots[order[0]]
+  later = order[1..].map(index => spots[index])
+  if later.first_where(spot => are_out_of_line(first, spot)) is some(second) {
+    return [(first, second)]
+  }
+
+  later.map(second => (first, second))
+}
+
+// The spots could be one row of reflections, which every zone that has that row would fit.
+pub data OneRow {}
+
+pub fn solve(pattern: Pattern, candidate: Candidate) -> List<Solution> {
+  claim if succeeds {
+    every solution in result { has_lawful_labels(solution, candidate.rules) }
+  }
+
+  if pattern.longest_row() >= pattern.spots.size { fail OneRow {} }
+
+  // Inner spots make the best anchors, since few labels suit them. Sorting also keeps the order of
+  // the file's lines from affecting any rounding.
+  spots = pattern.spots
+  order = List
+    .filled_by(spots.size, index => index)
+    .sorted_by(index => (spots[index].distance(), spots[index].position.x, spots[index].position.y))
+
+  var found = Set<Solution>()
+  for (first, second) in anchor_pairs(spots, order) {
+    add_solutions(edit found, pattern, order, candidate, first, second)
+  }
+
+  found.keys()
+}

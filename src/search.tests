@@ -1,0 +1,44 @@
+import ./indices { Label }
+import ./samples { candidate_of, face_centered, pattern_of }
+
+const cube = "4 4 4 90 90 90"
+
+fn has_solution(found: [Solution], zone: Zone, labels: [Label]) -> Bool {
+  found.any(each => each.zone == zone and each.matches.map(one => one.label) == labels)
+}
+
+test "a square of spots fits a cube from each of its 24 sides and turns" {
+  found = solve(pattern_of("200 +- 2", 1, [(50, 0), (0, 50), (50, 50)]), candidate_of(cube))
+  expect found.size == 24
+  expect has_solution(found, Zone(0, 0, 1), [Label(1, 0, 0), Label(0, 1, 0), Label(1, 1, 0)])
+  expect has_solution(found, Zone(0, 0, -1), [Label(0, 1, 0), Label(1, 0, 0), Label(1, 1, 0)])
+}
+
+test "a forbidden label is used neither for an anchor nor for another spot" {
+  aluminum = candidate_of(cube, face_centered)
+  expect solve(pattern_of("200 +- 2", 1, [(100, 0), (0, 100), (100, 100)]), aluminum).size == 24
+  expect solve(pattern_of("200 +- 2", 1, [(50, 0), (0, 100)]), aluminum).is_empty()
+  expect solve(pattern_of("200 +- 2", 1, [(100, 0), (0, 100), (150, 100)]), aluminum).is_empty()
+}
+
+test "spots that each fit at a different scale don't fit together" {
+  expect solve(pattern_of("200 +- 5%", 0.5, [(48, 0), (0, 52)]), candidate_of(cube)).is_empty()
+  expect solve(pattern_of("200 +- 5%", 0.5, [(52, 0), (0, 52)]), candidate_of(cube)).size == 24
+}
+
+test "spots that are exactly at their limit fit, however the pattern is turned" (degrees: u16) {
+  (x, y) = (F64(degrees).to_radians().cos(), F64(degrees).to_radians().sin())
+  (distance, expected) = each((51.5, 24), (51.50001, 0), (48.5, 24), (48.49999, 0))
+  spots = [(distance * x, distance * y), (-distance * y, distance * x)]
+  expect solve(pattern_of("200 +- 2", 1, spots), candidate_of(cube)).size == expected
+}
+
+test "a spot gets every label that's within its error" {
+  found = solve(pattern_of("200 +- 0", 3, [(50, 0), (2.5, 50)]), candidate_of("4 40 1 90 90 90"))
+  expect found.any(each => each.matches.count(one => one.spot == 1) == 2)
+}
+
+test "a single row of spots doesn't fix a zone" {
+  expect solve(pattern_of("200 +- 2", 1, []), candidate_of(cube)) fails OneRow {}
+  expect solve(pattern_of("200 +- 2", 1, [(50, 0), (-100, 2)]), candidate_of(cube)) fails OneRow {}
+}
