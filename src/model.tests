@@ -1,0 +1,232 @@
+// Checks the search against a slow, plain model, and against patterns whose answer is known. The
+// model has its own geometry and absence rules, and calls nothing of the program's.
+import math { pi, tau }
+import random
+import ./indices { Label, Zone }
+import ./samples { candidate_of, face_centered, pattern_of }
+import ./search
+import ./solution { Match, Solution }
+
+table Crystal | cell: [F64; 6]                     | rules: Str {
+  cubic       | [4.0, 4.0, 4.0, 90.0, 90.0, 90.0]  | face_centered
+  hexagonal   | [3.2, 3.2, 5.2, 90.0, 90.0, 120.0] | "absent h+2k = 3n and l = 2n+1"
+  monoclinic  | [3.1, 5.3, 4.4, 90.0, 107.0, 90.0] | "absent k = 0 and l != 2n"
+  triclinic   | [3.0, 3.9, 4.7, 72.0, 98.0, 113.0] | ""
+}
+
+fn Crystal.allows(self, label: Label) -> Bool {
+  Label { h, k, l } = label
+  if h == 0 and k == 0 and l == 0 { return false }
+
+  match self {
+    :cubic => [h, k, l].count(index => index % 2 == 0) is 0 | 3
+    :hexagonal => (h - k) % 3 != 0 or l % 2 == 0
+    :monoclinic => k != 0 or l % 2 == 0
+    :triclinic => true
+  }
+}
+
+// The textbook formula for the dot product of two reciprocal vectors.
+fn Crystal.dot(self, p: Label, q: Label) -> F64 {
+  [a, b, c, alpha, beta, gamma] = @cell
+  (x, y, z) = (alpha.to_radians().cos(), beta.to_radians().cos(), gamma.to_radians().cos())
+  sum = F64(p.h * q.h) * (1 - x * x) / (a * a)
+    + F64(p.k * q.k) * (1 - y * y) / (b * b)
+    + F64(p.l * q.l) * (1 - z * z) / (c * c)
+    + F64(p.h * q.k + p.k * q.h) * (x * y - z) / (a * b)
+    + F64(p.k * q.l + p.l * q.k) * (y * z - x) / (b * c)
+    + F64(p.h * q.l + p.l * q.h) * (x * z - y) / (a * c)
+  sum / (1 - x * x - y * y - z * z + 2 * x * y * z)
+}
+
+fn zone_through(p: Label, q: Label) -> Zone {
+  (u, v, w) = (p.k * q.l - p.l * q.k, p.l * q.h - p.h * q.l, p.h * q.k - p.k * q.h)
+  divisor = max(u.gcd(v).gcd(w), 1)
+  Zone { u: u / divisor, v: v / divisor, w: w / divisor }
+}
+
+fn is_in(label: Label, zone: Zone) -> Bool {
+  label.h * zone.u + label.k * zone.v + label.l * zone.w == 0
+}
+
+// A reflection's length, and its angle counterclockwise from `origin` as seen from the zone's tip.
+fn Crystal.polar(self, label: Label, origin: Label, zone: Zone) -> (F64, F64) {
+  length = @dot(label, label).sqrt()
+  angle = (@dot(label, origin) / length / @dot(origin, origin).sqrt()).clamp(-1, 1).acos()
+  (length, if zone_through(origin, label) == zone { angle } else { -angle })
+}
+
+fn Crystal.labels_between(self, shortest: F64, longest: F64) -> List<Label> {
+  var labels = List<Label>()
+  for h in -6..=6 {
+    for k in -6..=6 {
+      for l in -6..=6 {
+        label = Label { h, k, l }
+        if @allows(label) and shortest <= @dot(label, label).sqrt() <= longest {
+          labels.push(label)
+        }
+      }
+    }
+  }
+
+  labels
+}
+
+// Every pattern here has a scale from 196 to 204.
+data Trial { crystal: Crystal, spots: List<(F64, F64)>, error: F64 }
+
+fn Trial.solve(self) -> List<Solution> {
+  cell = @crystal.cell.map(number => "{number}").join(" ")
+  search.solve(pattern_of("200 +- 4", @error, @spots), candidate_of(cell, @crystal.rules))
+}
+
+// Steps through the scales. At each, the law of cosines gives every match an arc of rotations.
+fn Trial.fits(self, solution: Solution, error: F64) -> Bool {
+  origin = solution.matches[0].label
+  measures = solution.matches.map(each => {
+    (x, y) = @spots[each.spot]
+    (length, angle) = @crystal.polar(each.label, origin, solution.zone)
+    (x.hypot(y), length, y.atan2(x) - angle)
+  })
+
+  for step in 0..=200 {
+    var earliest = -pi, latest = pi
+    for (distance, length, rotation) in measures {
+      radius = (196 + F64(step) / 25) * length
+      cosine = (distance * distance + radius * radius - error * error) / (2 * distance * radius)
+      spread = if cosine > 1 { -tau } else { cosine.acos() }
+      middle = (rotation - measures[0].2 + pi).floor_mod(tau) - pi
+      earliest = max(earliest, middle - spread)
+      latest = min(latest, middle + spread)
+    }
+
+    if earliest <= latest { return true }
+  }
+
+  false
+}
+
+// Lists every way to give the spots one label each, whether or not it fits.
+fn Trial.labelings(self) -> List<List<Match>> {
+  var labelings: List<List<Match>> = [[]]
+  for spot, (x, y) in @spots {
+    labels = @crystal.labels_between((x.hypot(y) - @error) / 204, (x.hypot(y) + @error) / 196)
+    labelings = labelings.flat_map(start => labels.map(label => start + [Match { spot, label }]))
+  }
+
+  labelings
+}
+
+fn Trial.solve_plainly(self) -> List<Solution> {
+  var found = List<Solution>()
+  for matches in @labelings() {
+    zones = matches.map(each => zone_through(matches[0].label, each.label))
+    axis = zones.first_where(zone => zone != Zone { u: 0, v: 0, w: 0 }) else continue
+    if not matches.all(each => is_in(each.label, axis)) { continue }
+
+    for zone in [axis, Zone { u: -axis.u, v: -axis.v, w: -axis.w }] {
+      solution = Solution { zone, matches }
+      if @fits(solution, @error) { found.push(solution) }
+    }
+  }
+
+  found
+}
+
+fn covers(found: [Solution], wanted: Solution) -> Bool {
+  found.any(each => each.zone == wanted.zone and wanted.matches.all(one => each.matches.has(one)))
+}
+
+// Makes a pattern from a random zone, scale and rotation. Half of its spots are moved by the whole
+// error, and the rest by less. Returns it with the solution that it came from.
+fn plant(
+  crystal: Crystal,
+  edit rng: random.Rng,
+  spot_count: Size,
+  longest: F64,
+) -> (Trial, Solution) {
+  labels = crystal.labels_between(0, longest)
+  var chosen = List<Label>()
+  while chosen.size < 2 or crystal.polar(chosen[1], chosen[0], Zone(0, 0, 0)).1.sin().abs() < 0.5 {
+    chosen = rng.sample(labels, 2)
+  }
+
+  zone = zone_through(chosen[0], chosen[1])
+  others = labels.filter(label => is_in(label, zone) and not chosen.has(label))
+  chosen.append(rng.sample(others, min(spot_count - 2, others.size)))
+
+  error = 0.2 + 3 * rng.float()
+  scale = [196.0, 204.0, 196 + 8 * rng.float()][rng.below(3)]
+  rotation = tau * rng.float()
+  var spots = List<(F64, F64)>(), matches = List<Match>()
+  for spot, label in chosen {
+    (length, angle) = crystal.polar(label, chosen[0], zone)
+    shift = error * min(2 * rng.float(), 0.9999)
+    heading = tau * rng.float()
+    spots.push(
+      (
+        scale * length * (angle + rotation).cos() + shift * heading.cos(),
+        scale * length * (angle + rotation).sin() + shift * heading.sin(),
+      )
+    )
+
+    matches.push(Match { spot, label })
+  }
+
+  (Trial { crystal, spots, error }, Solution { zone, matches })
+}
+
+// The model's scales are 0.04 apart, so it can misplace a reflection by half that, times its
+// length.
+const model_step_error = 0.025
+
+fn expect_sound(trial: Trial, found: [Solution]) {
+  for solution in found {
+    expect trial.fits(solution, trial.error + model_step_error)
+    expect solution.matches.all(each => trial.crystal.allows(each.label))
+    expect solution.matches.all(each => is_in(each.label, solution.zone))
+    expect Set.of(solution.matches.map(each => each.spot)).size == trial.spots.size
+    expect found.count(other => covers([other], solution)) == 1
+  }
+}
+
+test "the search finds all that the plain model does, and only what fits" (
+  crystal: Crystal,
+  seed: u64,
+) {
+  var rng = random.new(seed)
+  (trial, _) = plant(crystal, edit rng, rng.between(2, 3), 0.75)
+  found = trial.solve()
+  expect_sound(trial, found)
+  for solution in trial.solve_plainly() { expect covers(found, solution) }
+}
+
+test "the solution that a noisy pattern came from is found" (crystal: Crystal, seed: u64) {
+  var rng = random.new(seed)
+  (trial, planted) = plant(crystal, edit rng, rng.between(2, 30), 1.1)
+  found = trial.solve()
+  expect_sound(trial, found)
+  expect covers(found, planted)
+}
+
+test "rotating a pattern and reordering its spots leaves the matches alone" (
+  crystal: Crystal,
+  seed: u64,
+) {
+  var rng = random.new(seed)
+  (trial, _) = plant(crystal, edit rng, rng.between(2, 8), 1.1)
+  var order = List.filled_by(trial.spots.size, index => index)
+  rng.shuffle(edit order)
+  turn = tau * rng.float()
+  spots = order.map(index => {
+    (x, y) = trial.spots[index]
+    (x * turn.cos() - y * turn.sin(), x * turn.sin() + y * turn.cos())
+  })
+
+  renumbered = Trial { ..trial, spots }.solve().map(solution => Solution {
+    zone: solution.zone,
+    matches: solution.matches.map(each => Match { ..each, spot: order[each.spot] }).sorted(),
+  })
+
+  expect Set.of(renumbered) == Set.of(trial.solve())
+}
