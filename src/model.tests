@@ -73,11 +73,15 @@ fn Crystal.labels_between(self, shortest: F64, longest: F64) -> List<Label> {
 }
 
 // Every pattern here has a scale from 196 to 204.
-data Trial { crystal: Crystal, spots: List<(F64, F64)>, error: F64 }
+data Trial { crystal: Crystal, spots: List<(F64, F64)>, error: F64, max_strays: Size = 0 }
 
 fn Trial.solve(self) -> List<Solution> {
   cell = @crystal.cell.map(number => "{number}").join(" ")
-  search.solve(pattern_of("200 +- 4", @error, @spots), candidate_of(cell, @crystal.rules))
+  search.solve(
+    pattern_of("200 +- 4", @error, @spots),
+    candidate_of(cell, @crystal.rules),
+    @max_strays,
+  )
 }
 
 // Steps through the scales. At each, the law of cosines gives every match an arc of rotations.
@@ -106,12 +110,13 @@ fn Trial.fits(self, solution: Solution, error: F64) -> Bool {
   false
 }
 
-// Lists every way to give the spots one label each, whether or not it fits.
+// Lists every way to give the spots one label each, apart from strays, whether or not it fits.
 fn Trial.labelings(self) -> List<List<Match>> {
   var labelings: List<List<Match>> = [[]]
   for spot, (x, y) in @spots {
     labels = @crystal.labels_between((x.hypot(y) - @error) / 204, (x.hypot(y) + @error) / 196)
     labelings = labelings.flat_map(start => labels.map(label => start + [Match { spot, label }]))
+      + labelings.filter(start => spot - start.size < @max_strays)
   }
 
   labelings
@@ -185,7 +190,8 @@ fn expect_sound(trial: Trial, found: [Solution]) {
     expect trial.fits(solution, trial.error + model_step_error)
     expect solution.matches.all(each => trial.crystal.allows(each.label))
     expect solution.matches.all(each => is_in(each.label, solution.zone))
-    expect Set.of(solution.matches.map(each => each.spot)).size == trial.spots.size
+    expect Set.of(solution.matches.map(each => each.spot)).size
+      >= trial.spots.size - trial.max_strays
     expect found.count(other => covers([other], solution)) == 1
   }
 }
@@ -209,12 +215,7 @@ test "the solution that a noisy pattern came from is found" (crystal: Crystal, s
   expect covers(found, planted)
 }
 
-test "rotating a pattern and reordering its spots leaves the matches alone" (
-  crystal: Crystal,
-  seed: u64,
-) {
-  var rng = random.new(seed)
-  (trial, _) = plant(crystal, edit rng, rng.between(2, 8), 1.1)
+fn expect_same_when_moved(trial: Trial, edit rng: random.Rng) {
   var order = List.filled_by(trial.spots.size, index => index)
   rng.shuffle(edit order)
   turn = tau * rng.float()
@@ -229,4 +230,48 @@ test "rotating a pattern and reordering its spots leaves the matches alone" (
   })
 
   expect Set.of(renumbered) == Set.of(trial.solve())
+}
+
+test "rotating a pattern and reordering its spots leaves the matches alone" (
+  crystal: Crystal,
+  seed: u64,
+) {
+  var rng = random.new(seed)
+  (trial, _) = plant(crystal, edit rng, rng.between(2, 8), 1.1)
+  expect_same_when_moved(trial, edit rng)
+}
+
+// Adds spots at random places, after the others, and allows that many strays.
+fn Trial.add_strays(edit self, edit rng: random.Rng, count: Size, farthest: F64) {
+  for _ in 0..count {
+    distance = 20 + (farthest - 20) * rng.float()
+    heading = tau * rng.float()
+    @spots.push((distance * heading.cos(), distance * heading.sin()))
+  }
+
+  @max_strays = count
+}
+
+test "with a stray, the search still finds all that the plain model does" (
+  crystal: Crystal,
+  seed: u64,
+) {
+  var rng = random.new(seed)
+  (clean, _) = plant(crystal, edit rng, 3, 0.55)
+  var trial = clean
+  trial.add_strays(edit rng, 1, 110)
+  found = trial.solve() catch search.OneRow {} { return }
+  expect_sound(trial, found)
+  for solution in trial.solve_plainly() { expect covers(found, solution) }
+}
+
+test "strays don't hide the solution that a pattern came from" (crystal: Crystal, seed: u64) {
+  var rng = random.new(seed)
+  (clean, planted) = plant(crystal, edit rng, 16, 1.1)
+  var trial = clean
+  trial.add_strays(edit rng, rng.between(1, 3), 100)
+  found = trial.solve() catch search.OneRow {} { return }
+  expect_sound(trial, found)
+  expect covers(found, planted)
+  expect_same_when_moved(trial, edit rng)
 }

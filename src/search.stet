@@ -68,23 +68,27 @@ fn pick(matches: [Match], indexes: [Int]) -> List<Match> {
   indexes.map(at => matches[at]).sorted()
 }
 
-// The solutions in one zone that have the match whose disc is `bounds`. `order` lists the spots.
+// `order` lists the spots' indexes, and a solution may leave up to `max_strays` of them unlabeled.
+data Plan { order: List<Int>, max_strays: Size }
+
+// The solutions in one zone that have the match whose disc is `bounds`.
 fn solutions_within(
   pattern: Pattern,
-  order: [Int],
+  plan: Plan,
   candidate: Candidate,
   net: Net,
   bounds: Disc,
 ) -> List<Solution> {
   claim every solution in result { has_lawful_labels(solution, candidate.rules) }
 
-  var matches = List<Match>(), choices = List<Choice>()
-  for index in order {
+  var matches = List<Match>(), choices = List<Choice>(), strays = 0
+  for index in plan.order {
     invariant every each in matches { is_lawful(each.label, net.zone, candidate.rules) }
 
     spot = pattern.spots[index]
     reflections = reflections_for(spot, pattern.scale, candidate, net, bounds)
-    if reflections.is_empty() { return [] }
+    if reflections.is_empty() { strays += 1 }
+    if strays > plan.max_strays { return [] }
 
     for reflection in reflections {
       invariant every each in matches { is_lawful(each.label, net.zone, candidate.rules) }
@@ -94,8 +98,9 @@ fn solutions_within(
     }
   }
 
+  spots_needed = plan.order.size - plan.max_strays
   var solutions = List<Solution>()
-  for set in placements.largest_fits(choices, bounds, pattern.scale, order.size) {
+  for set in placements.largest_fits(choices, bounds, pattern.scale, spots_needed) {
     invariant every solution in solutions { has_lawful_labels(solution, candidate.rules) }
 
     solutions.push(Solution { zone: net.zone, matches: pick(matches, set) })
@@ -121,7 +126,7 @@ fn cosine_range(first: Spot, second: Spot) -> (F64, F64) {
 fn add_solutions(
   edit found: Set<Solution>,
   pattern: Pattern,
-  order: [Int],
+  plan: Plan,
   candidate: Candidate,
   first: Spot,
   second: Spot,
@@ -144,7 +149,7 @@ fn add_solutions(
         bounds = net.disc(second, other)
         if not bounds.meets(net.disc(first, one)) { continue }
 
-        for solution in solutions_within(pattern, order, candidate, net, bounds) {
+        for solution in solutions_within(pattern, plan, candidate, net, bounds) {
           found.add(solution)
         }
       }
@@ -160,26 +165,35 @@ fn are_out_of_line(first: Spot, second: Spot) -> Bool {
 }
 
 // Lists pairs of spots, so that every solution gives some pair labels that aren't parallel. It
-// prefers spots that come early in `order`.
-fn anchor_pairs(spots: [Spot], order: [Int]) -> List<(Spot, Spot)> {
-  first = spots[order[0]]
-  later = order[1..].map(index => spots[index])
-  if later.first_where(spot => are_out_of_line(first, spot)) is some(second) {
-    return [(first, second)]
+// prefers spots that come early in the plan's order.
+fn anchor_pairs(spots: [Spot], plan: Plan) -> List<(Spot, Spot)> {
+  ordered = plan.order.map(index => spots[index])
+  var pairs = List<(Spot, Spot)>()
+
+  // Any of these can be a solution's first labeled spot, if all those before it are strays.
+  for skipped, first in ordered[..plan.max_strays + 1] {
+    later = ordered[skipped + 1..]
+    out_of_line = later.filter(spot => are_out_of_line(first, spot))
+    strays_left = plan.max_strays - skipped
+    partners = if out_of_line.size > strays_left { out_of_line[..strays_left + 1] } else { later }
+    for second in partners { pairs.push((first, second)) }
   }
 
-  later.map(second => (first, second))
+  pairs
 }
 
-// The spots could be one row of reflections, which every zone that has that row would fit.
+// Apart from strays, the spots could be one row of reflections, which every zone that has that row
+// would fit.
 pub data OneRow {}
 
-pub fn solve(pattern: Pattern, candidate: Candidate) -> List<Solution> {
+// Finds the solutions that leave at most `max_strays` spots unlabeled, and that no other match
+// could join.
+pub fn solve(pattern: Pattern, candidate: Candidate, max_strays: Size = 0) -> List<Solution> {
   claim if succeeds {
     every solution in result { has_lawful_labels(solution, candidate.rules) }
   }
 
-  if pattern.longest_row() >= pattern.spots.size { fail OneRow {} }
+  if pattern.longest_row() >= pattern.spots.size - max_strays { fail OneRow {} }
 
   // Inner spots make the best anchors, since few labels suit them. Sorting also keeps the order of
   // the file's lines from affecting any rounding.
@@ -188,9 +202,10 @@ pub fn solve(pattern: Pattern, candidate: Candidate) -> List<Solution> {
     .filled_by(spots.size, index => index)
     .sorted_by(index => (spots[index].distance(), spots[index].position.x, spots[index].position.y))
 
+  plan = Plan { order, max_strays }
   var found = Set<Solution>()
-  for (first, second) in anchor_pairs(spots, order) {
-    add_solutions(edit found, pattern, order, candidate, first, second)
+  for (first, second) in anchor_pairs(spots, plan) {
+    add_solutions(edit found, pattern, plan, candidate, first, second)
   }
 
   found.keys()

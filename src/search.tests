@@ -42,3 +42,39 @@ test "a single row of spots doesn't fix a zone" {
   expect solve(pattern_of("200 +- 2", 1, []), candidate_of(cube)) fails OneRow {}
   expect solve(pattern_of("200 +- 2", 1, [(50, 0), (-100, 2)]), candidate_of(cube)) fails OneRow {}
 }
+
+test "a stray is left unlabeled only if that's allowed, even if it's the innermost spot" {
+  measured = pattern_of("200 +- 2", 1, [(50, 0), (0, 50), (20, 23), (50, 50)])
+  expect solve(measured, candidate_of(cube)).is_empty()
+
+  found = solve(measured, candidate_of(cube), max_strays: 1)
+  expect found.size == 24
+  expect found.all(each => each.matches.map(one => one.spot) == [0, 1, 3])
+}
+
+test "a spot that fits isn't also reported as a stray" {
+  measured = pattern_of("200 +- 2", 1, [(50, 0), (0, 50), (50, 50)])
+  found = solve(measured, candidate_of(cube), max_strays: 1)
+  expect found.filter(each => each.zone == Zone(0, 0, 1)).map(each => each.matches.size) == [3; 4]
+}
+
+test "so many strays that one row could be left are refused" {
+  measured = pattern_of("200 +- 2", 1, [(50, 0), (-50, 0), (0, 50)])
+  expect solve(measured, candidate_of(cube), max_strays: each(1, 3, 99)) fails OneRow {}
+}
+
+test "three spots are indexed although each two of them could be in line" {
+  measured = pattern_of("200 +- 0", 26, [(50, 0), (25, 43.3), (-25, 43.3)])
+  found = solve(measured, candidate_of("4.619 4.619 1 90 90 120"))
+
+  // Turned by 30 degrees, the net has two reflections within this large error of each spot.
+  labels = [
+    Label(1, -1, 0),
+    Label(1, 0, 0),
+    Label(0, 1, 0),
+    Label(1, 0, 0),
+    Label(-1, 1, 0),
+    Label(0, 1, 0),
+  ]
+  expect has_solution(found, Zone(0, 0, 1), labels)
+}
