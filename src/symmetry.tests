@@ -1,0 +1,80 @@
+import random
+import ./lattice { Cell }
+import ./samples { candidate_of, face_centered }
+
+const cube = "4 4 4 90 90 90"
+const hexagonal = "3 3 5 90 90 120"
+
+fn operation_count(cell: Str, rules: Str) -> Int {
+  candidate = candidate_of(cell, rules)
+  of_crystal(candidate.lattice, candidate.rules, []).size
+}
+
+test operation_count {
+  cube, ""                      => 48
+  hexagonal, ""                 => 24
+  "4 4 6 90 90 90", ""          => 16
+  "4 4 4.001 90 90 90", ""      => 16
+  "4 4 4 75 75 75", ""          => 12
+  "4 5 6 90 90 90", ""          => 8
+  "4 5 6 90 100 90", ""         => 4
+  "4 5 6 80 100 110", ""        => 2
+  "4 4 4 60 60 60", ""          => 48  // This is a face-centered cube's primitive cell.
+  "0.1 0.1 10000 90 90 120", "" => 24
+}
+
+test "absence rules can lower the symmetry" {
+  expect operation_count(cube, face_centered) == 48
+  expect operation_count(cube, "absent h+k = 2n+1") == 16
+  expect operation_count(hexagonal, "absent -h+k+l != 3n") == 12
+  expect operation_count(hexagonal, "absent h+2k = 3n and l = 2n+1") == 24
+
+  pyrite = "absent h = 0 and k != 2n\nabsent k = 0 and l != 2n\nabsent l = 0 and h != 2n"
+  expect operation_count(cube, pyrite) == 24
+}
+
+test "a rule about large labels counts once they're in use" {
+  candidate = candidate_of(cube, "absent h = 20\nabsent h = -20")
+  expect of_crystal(candidate.lattice, candidate.rules, [Label(0, 20, 0)]).size == 32
+}
+
+fn angle_between(first: Vec3<F64>, second: Vec3<F64>) -> F64 {
+  first.cross(second).length().atan2(first.dot(second)).to_degrees()
+}
+
+test "an oblique cell of the same lattice has the same symmetry" (seed: u64) {
+  var rng = random.new(seed)
+  cells = [cube, hexagonal, "4 4 4 60 60 60", "4 4 4 100 100 100", "3 3 9 90 90 100"]
+  plain = candidate_of(cells[rng.below(cells.size)]).lattice
+  var axes = [Zone(1, 0, 0), Zone(0, 1, 0), Zone(0, 0, 1)].map(zone => plain.direction(zone))
+  for step in 0..4 {
+    axes[step % 3] += axes[(step + 1) % 3] * F64(rng.between(-2, 2))
+  }
+
+  [a, b, c] = axes else panic("there are three")
+  oblique = Lattice.of(Cell {
+    a: a.length(),
+    b: b.length(),
+    c: c.length(),
+    alpha: angle_between(b, c),
+    beta: angle_between(a, c),
+    gamma: angle_between(a, b),
+  }) else return
+
+  operations = of_lattice(oblique)
+  expect operations.size == of_lattice(plain).size
+
+  (first, second) = (Label(1, -2, 3), Label(2, 0, 5))
+  for operation in operations {
+    moved = operation.label(first)
+    expect oblique.spacing(moved).is_near(oblique.spacing(first), 1e-6)
+    expect operation.zone(cross(first, second)) == cross(moved, operation.label(second))
+    expect operations.all(other => operations.has(other.after(operation)))
+  }
+}
+
+test "every cell keeps its shape under inversion" (cell: Cell) {
+  lattice = Lattice.of(cell) else return
+  inversion = Operation { images: [Label(-1, 0, 0), Label(0, -1, 0), Label(0, 0, -1)] }
+  expect of_lattice(lattice).has(identity) and of_lattice(lattice).has(inversion)
+}
