@@ -10,3 +10,5 @@ pub Match is Ordered
 // more than one reflection is within its error. `zone` points at the viewer, who sees x running to
 // the right and y running up.
 pub data Solution { zone: Zone, matches: List<Match> }
+
+pub fn Solution.labeled_spot_count(self) -> Int { Set.of(@matches.map(each => each.spot)).size }

@@ -1,0 +1,37 @@
+import ./samples { candidate_of, face_centered, pattern_of }
+import ./search
+
+// Each group's zone, and how many members it has.
+fn groups_for(cell: Str, rules: Str, spots: [(F64, F64)]) -> Text {
+  candidate = candidate_of(cell, rules)
+  solutions = search.solve(pattern_of("200 +- 2", 0.5, spots), candidate)
+  gather(solutions, candidate).map(group => "{group[0].zone} x{group.size}").join(", ")
+}
+
+test "all the views down a cube's edges are one group, as are those down its face diagonals" {
+  expect groups_for("4 4 4 90 90 90", "", [(50, 0), (0, 50)]) == "[0 0 1] x24"
+  expect groups_for("4 4 4 90 90 90", face_centered, [(100, 0), (50, 70.7)]) == "[0 1 1] x24"
+}
+
+test "a cell that's nearly a cube keeps its different views apart" {
+  expect groups_for("4 4 4.01 90 90 90", "", [(50, 0), (0, 50)])
+    == "[0 0 1] x8, [0 1 0] x8, [0 1 0] x8"
+}
+
+test "rules that tell the axes apart keep the views apart" {
+  expect groups_for("4 4 4 90 90 90", "absent h+k = 2n+1", [(100, 0), (0, 100)])
+    == "[0 0 1] x8, [0 1 0] x8, [0 1 0] x8"
+}
+
+test "labels that have the same spacing by accident aren't grouped" {
+  // (3 0 0) and (2 2 1) are the same length, and each is at right angles to a (0 1 1) or the like.
+  expect groups_for("4 4 4 90 90 90", "", [(150, 0), (0, 70.7)]) == "[0 1 1] x24, [1 1 4] x48"
+}
+
+test "a triclinic solution is only equivalent to its own half turn" {
+  expect groups_for("4 5 7 89 90.5 100", "", [(50.8, 0), (7.05, 40)]) == "[0 0 1] x2"
+}
+
+test "no solutions make no groups" {
+  expect groups_for("4 4 4 90 90 90", "", [(9, 0), (0, 9)]) == ""
+}
