@@ -51,6 +51,12 @@ pub fn Lattice.direction(self, zone: Zone) -> Vec3<F64> { combine(@axes, zone.u,
 // The distance between neighboring planes, in angstroms.
 pub fn Lattice.spacing(self, label: Label) -> F64 { 1 / @vector(label).length() }
 
+// No index is larger than this whole number, in a label whose vector is at most `length` long.
+pub fn Lattice.index_reach(self, length: F64) -> F64 {
+  [a, b, c] = @axes
+  (max(a.length(), max(b.length(), c.length())) * length).floor()
+}
+
 // The first and last values that one index can have within a ball. An index is the dot product of
 // the reciprocal vector with that axis.
 fn index_range(axis: Vec3<F64>, center: Vec3<F64>, radius: F64) -> (Int, Int) {

@@ -80,7 +80,7 @@ fn Trial.solve(self) -> List<Solution> {
   search.solve(
     pattern_of("200 +- 4", @error, @spots),
     candidate_of(cell, @crystal.rules),
-    @max_strays,
+    search.Limits { max_strays: @max_strays },
   )
 }
 

@@ -21,6 +21,17 @@ pub spec fn has_lawful_labels(solution: Solution, rules: [Rule]) -> Bool {
   every each in solution.matches { is_lawful(each.label, solution.zone, rules) }
 }
 
+// A shell of reflections has to fit in memory.
+pub type IndexLimit = Int where 1 <= it <= 1000
+
+// A solution may leave up to `max_strays` spots unlabeled. The other two stop a search that would
+// take too long, as when the scale is in the wrong unit.
+pub data Limits { max_strays: Size = 0, max_index: IndexLimit = 100, max_solutions: Size = 100_000 }
+
+// Why a search stopped. It never returns just some of the solutions, since which ones it had
+// reached would depend on how the pattern is turned.
+pub type Unfinished = index_too_large(reach: F64) | too_many_solutions
+
 // Axes for the plane in which a zone's reflections lie.
 type Net { zone: Zone, x: Vec3<F64>, y: Vec3<F64> }
 
@@ -68,8 +79,8 @@ fn pick(matches: [Match], indexes: [Int]) -> List<Match> {
   indexes.map(at => matches[at]).sorted()
 }
 
-// `order` lists the spots' indexes, and a solution may leave up to `max_strays` of them unlabeled.
-data Plan { order: List<Int>, max_strays: Size }
+// `order` lists the spots' indexes.
+data Plan { order: List<Int>, limits: Limits }
 
 // The solutions in one zone that have the match whose disc is `bounds`.
 fn solutions_within(
@@ -88,7 +99,7 @@ fn solutions_within(
     spot = pattern.spots[index]
     reflections = reflections_for(spot, pattern.scale, candidate, net, bounds)
     if reflections.is_empty() { strays += 1 }
-    if strays > plan.max_strays { return [] }
+    if strays > plan.limits.max_strays { return [] }
 
     for reflection in reflections {
       invariant every each in matches { is_lawful(each.label, net.zone, candidate.rules) }
@@ -98,7 +109,7 @@ fn solutions_within(
     }
   }
 
-  spots_needed = plan.order.size - plan.max_strays
+  spots_needed = plan.order.size - plan.limits.max_strays
   var solutions = List<Solution>()
   for set in placements.largest_fits(choices, bounds, pattern.scale, spots_needed) {
     invariant every solution in solutions { has_lawful_labels(solution, candidate.rules) }
@@ -152,6 +163,8 @@ fn add_solutions(
         for solution in solutions_within(pattern, plan, candidate, net, bounds) {
           found.add(solution)
         }
+
+        if found.size > plan.limits.max_solutions { fail Unfinished.too_many_solutions }
       }
     }
   }
@@ -171,10 +184,10 @@ fn anchor_pairs(spots: [Spot], plan: Plan) -> List<(Spot, Spot)> {
   var pairs = List<(Spot, Spot)>()
 
   // Any of these can be a solution's first labeled spot, if all those before it are strays.
-  for skipped, first in ordered[..plan.max_strays + 1] {
+  for skipped, first in ordered[..plan.limits.max_strays + 1] {
     later = ordered[skipped + 1..]
     out_of_line = later.filter(spot => are_out_of_line(first, spot))
-    strays_left = plan.max_strays - skipped
+    strays_left = plan.limits.max_strays - skipped
     partners = if out_of_line.size > strays_left { out_of_line[..strays_left + 1] } else { later }
     for second in partners { pairs.push((first, second)) }
   }
@@ -186,14 +199,19 @@ fn anchor_pairs(spots: [Spot], plan: Plan) -> List<(Spot, Spot)> {
 // would fit.
 pub data OneRow {}
 
-// Finds the solutions that leave at most `max_strays` spots unlabeled, and that no other match
-// could join.
-pub fn solve(pattern: Pattern, candidate: Candidate, max_strays: Size = 0) -> List<Solution> {
+// Finds the solutions that leave at most `limits.max_strays` spots unlabeled, and that no other
+// match could join.
+pub fn solve(pattern: Pattern, candidate: Candidate, limits: Limits = Limits {}) -> List<Solution> {
   claim if succeeds {
     every solution in result { has_lawful_labels(solution, candidate.rules) }
   }
 
-  if pattern.longest_row() >= pattern.spots.size - max_strays { fail OneRow {} }
+  if pattern.longest_row() >= pattern.spots.size - limits.max_strays { fail OneRow {} }
+
+  longest = pattern.spots.map(spot => length_range(spot, pattern.scale).1).max()
+    else panic("there are at least two spots")
+  reach = candidate.lattice.index_reach(longest)
+  if reach > F64(limits.max_index) { fail Unfinished.index_too_large(reach) }
 
   // Inner spots make the best anchors, since few labels suit them. Sorting also keeps the order of
   // the file's lines from affecting any rounding.
@@ -202,7 +220,7 @@ pub fn solve(pattern: Pattern, candidate: Candidate, max_strays: Size = 0) -> Li
     .filled_by(spots.size, index => index)
     .sorted_by(index => (spots[index].distance(), spots[index].position.x, spots[index].position.y))
 
-  plan = Plan { order, max_strays }
+  plan = Plan { order, limits }
   var found = Set<Solution>()
   for (first, second) in anchor_pairs(spots, plan) {
     add_solutions(edit found, pattern, plan, candidate, first, second)

@@ -47,20 +47,20 @@ test "a stray is left unlabeled only if that's allowed, even if it's the innermo
   measured = pattern_of("200 +- 2", 1, [(50, 0), (0, 50), (20, 23), (50, 50)])
   expect solve(measured, candidate_of(cube)).is_empty()
 
-  found = solve(measured, candidate_of(cube), max_strays: 1)
+  found = solve(measured, candidate_of(cube), Limits { max_strays: 1 })
   expect found.size == 24
   expect found.all(each => each.matches.map(one => one.spot) == [0, 1, 3])
 }
 
 test "a spot that fits isn't also reported as a stray" {
   measured = pattern_of("200 +- 2", 1, [(50, 0), (0, 50), (50, 50)])
-  found = solve(measured, candidate_of(cube), max_strays: 1)
+  found = solve(measured, candidate_of(cube), Limits { max_strays: 1 })
   expect found.filter(each => each.zone == Zone(0, 0, 1)).map(each => each.matches.size) == [3; 4]
 }
 
 test "so many strays that one row could be left are refused" {
   measured = pattern_of("200 +- 2", 1, [(50, 0), (-50, 0), (0, 50)])
-  expect solve(measured, candidate_of(cube), max_strays: each(1, 3, 99)) fails OneRow {}
+  expect solve(measured, candidate_of(cube), Limits { max_strays: each(1, 3, 99) }) fails OneRow {}
 }
 
 test "three spots are indexed although each two of them could be in line" {
@@ -77,4 +77,16 @@ test "three spots are indexed although each two of them could be in line" {
     Label(0, 1, 0),
   ]
   expect has_solution(found, Zone(0, 0, 1), labels)
+}
+
+test "a search that would pass a limit says so, and gives no solutions" {
+  measured = pattern_of("200 +- 2", 1, [(50, 0), (0, 50), (150, 0)])
+  expect solve(measured, candidate_of(cube), Limits { max_index: 3, max_solutions: 24 }).size == 24
+  expect solve(measured, candidate_of(cube), Limits {
+    max_index: 2,
+  }) fails Unfinished.index_too_large(_)
+
+  expect solve(measured, candidate_of(cube), Limits {
+    max_solutions: 23,
+  }) fails Unfinished.too_many_solutions
 }
