@@ -24,13 +24,20 @@ pub spec fn has_lawful_labels(solution: Solution, rules: [Rule]) -> Bool {
 // A shell of reflections has to fit in memory.
 pub type IndexLimit = Int where 1 <= it <= 1000
 
+pub const default_max_index = 100
+pub const default_max_labelings = 100_000
+
 // A solution may leave up to `max_strays` spots unlabeled. The other two stop a search that would
 // take too long, as when the scale is in the wrong unit.
-pub data Limits { max_strays: Size = 0, max_index: IndexLimit = 100, max_solutions: Size = 100_000 }
+pub data Limits {
+  max_strays: Size = 0,
+  max_index: IndexLimit = default_max_index,
+  max_labelings: Size = default_max_labelings,
+}
 
 // Why a search stopped. It never returns just some of the solutions, since which ones it had
 // reached would depend on how the pattern is turned.
-pub type Unfinished = index_too_large(reach: F64) | too_many_solutions
+pub type Unfinished = index_too_large(reach: F64) | too_many_labelings
 
 // Axes for the plane in which a zone's reflections lie.
 type Net { zone: Zone, x: Vec3<F64>, y: Vec3<F64> }
@@ -164,7 +171,7 @@ fn add_solutions(
           found.add(solution)
         }
 
-        if found.size > plan.limits.max_solutions { fail Unfinished.too_many_solutions }
+        if found.size > plan.limits.max_labelings { fail Unfinished.too_many_labelings }
       }
     }
   }

@@ -81,12 +81,12 @@ test "three spots are indexed although each two of them could be in line" {
 
 test "a search that would pass a limit says so, and gives no solutions" {
   measured = pattern_of("200 +- 2", 1, [(50, 0), (0, 50), (150, 0)])
-  expect solve(measured, candidate_of(cube), Limits { max_index: 3, max_solutions: 24 }).size == 24
+  expect solve(measured, candidate_of(cube), Limits { max_index: 3, max_labelings: 24 }).size == 24
   expect solve(measured, candidate_of(cube), Limits {
     max_index: 2,
   }) fails Unfinished.index_too_large(_)
 
   expect solve(measured, candidate_of(cube), Limits {
-    max_solutions: 23,
-  }) fails Unfinished.too_many_solutions
+    max_labelings: 23,
+  }) fails Unfinished.too_many_labelings
 }
