@@ -54,12 +54,13 @@ fn crossings(first: Disc, second: Disc) -> [Vec2<F64>; 2]? {
 
 // Both lists are in rising order.
 fn includes(whole: [Int], part: [Int]) -> Bool {
-  var matched = 0
-  for item in whole {
-    if part.get(matched) == item { matched += 1 }
+  var at = 0
+  for item in part {
+    while at < whole.size and whole[at] < item { at += 1 }
+    if whole.get(at) != item { return false }
   }
 
-  matched == part.size
+  true
 }
 
 // Each list of Ints here is a set of indexes into `choices`, in rising order.
@@ -78,7 +79,8 @@ fn Search.is_wanted(self, set: [Int]) -> Bool {
     if at == 0 or @choices[index].spot != @choices[set[at - 1]].spot { spots += 1 }
   }
 
-  spots >= @spots_needed and not @found.any(known => includes(known, set))
+  // The latest finds are the nearest, so they're the likeliest to include it.
+  spots >= @spots_needed and @found.find_last_where(known => includes(known, set)) is none
 }
 
 fn Search.try_point(edit self, point: Vec2<F64>, nearby: [Int]) {

@@ -188,15 +188,22 @@ fn are_out_of_line(first: Spot, second: Spot) -> Bool {
 // prefers spots that come early in the plan's order.
 fn anchor_pairs(spots: [Spot], plan: Plan) -> List<(Spot, Spot)> {
   ordered = plan.order.map(index => spots[index])
-  var pairs = List<(Spot, Spot)>()
 
-  // Any of these can be a solution's first labeled spot, if all those before it are strays.
-  for skipped, first in ordered[..plan.limits.max_strays + 1] {
-    later = ordered[skipped + 1..]
-    out_of_line = later.filter(spot => are_out_of_line(first, spot))
-    strays_left = plan.limits.max_strays - skipped
-    partners = if out_of_line.size > strays_left { out_of_line[..strays_left + 1] } else { later }
-    for second in partners { pairs.push((first, second)) }
+  // A stray can only spoil one of these pairs, since they share no spot.
+  var pairs = List<(Spot, Spot)>(), unpaired = List<Spot>()
+  for spot in ordered {
+    if unpaired.find_where(earlier => are_out_of_line(earlier, spot)) is some(at) {
+      pairs.push((unpaired.remove(at), spot))
+      if pairs.size > plan.limits.max_strays { return pairs }
+    } else {
+      unpaired.push(spot)
+    }
+  }
+
+  // There are too few such pairs, so try them all.
+  pairs.clear()
+  for at, second in ordered {
+    for first in ordered[..at] { pairs.push((first, second)) }
   }
 
   pairs

@@ -1,0 +1,44 @@
+#!/bin/sh
+# Runs large inputs through the built program, $PROGRAM. It runs in an empty folder.
+set -eu
+
+expect_ending() {
+  ending=$(tail -n 1 out)
+  [ "$ending" = "$1" ] || { echo "expected '$1', but got '$ending'"; exit 1; }
+}
+
+# A turned and slightly noisy square net of 2,820 spots, with five strays between them.
+awk 'BEGIN {
+  print "scale 2000 +- 2%"
+  print "spot-error 2"
+  for (h = -30; h <= 30; h++) for (k = -30; k <= 30; k++) {
+    if ((h == 0 && k == 0) || h * h + k * k > 900) continue
+    n++
+    print "spot", 32.4 * h - 24.3 * k + 1.9 * cos(n), 24.3 * h + 32.4 * k + 1.9 * sin(n)
+  }
+  for (h = 0.5; h < 5; h++) print "spot", 32.4 * h - 12.15, 24.3 * h + 16.2
+}' > net
+printf 'lattice Cube\ncell 50 50 50 90 90 90\n' > cube
+"$PROGRAM" net cube --strays 5 > out
+expect_ending 'SETTLED: only Cube fits, along zone axis [0 0 1], with 5 stray spots.'
+
+# A thousand candidates, whose edges go up in steps of 0.01 angstroms. The spots allow edges from
+# 4 × 198 / 201 to 4 × 202 / 199, which is 3.95 to 4.06. Only edges below 5 are checked.
+printf 'scale 800 +- 1%%\nspot-error 1\nspot 200 0\nspot 0 200\n' > square
+awk 'BEGIN {
+  for (n = 1; n <= 1000; n++) {
+    print "lattice N" n
+    print "cell", 1 + n / 100, 1 + n / 100, 1 + n / 100, 90, 90, 90
+  }
+}' > many
+"$PROGRAM" square many > out
+expected=$(awk 'BEGIN { for (n = 295; n <= 306; n++) printf "N%d: ", n }')
+found=$(grep -E '^N[0-3]?[0-9]?[0-9]: [0-9]' out | awk '{ printf "%s ", $1 }')
+[ "$found" = "$expected" ] || { echo "expected '$expected', but got '$found'"; exit 1; }
+
+# So large a cell fits these two spots in too many ways to list.
+printf 'lattice Huge\ncell 350 350 350 90 90 90\n' > huge
+code=0
+"$PROGRAM" square huge > out || code=$?
+[ "$code" = 3 ] || { echo "expected exit code 3, but got $code"; exit 1; }
+expect_ending "INCOMPLETE: the search wasn't finished for Huge."
