@@ -1,7 +1,9 @@
-// Checks the search against a slow, plain model, and against patterns whose answer is known. The
-// model has its own geometry and absence rules, and calls nothing of the program's.
+// Checks the search and grouping against a slow, plain model, and against patterns whose answer is
+// known. The model has its own geometry and absence rules, and calls nothing of the program's.
 import math { pi, tau }
 import random
+import ./candidates { Candidate }
+import ./groups
 import ./indices { Label, Zone }
 import ./samples { candidate_of, face_centered, pattern_of }
 import ./search
@@ -72,16 +74,17 @@ fn Crystal.labels_between(self, shortest: F64, longest: F64) -> List<Label> {
   labels
 }
 
+fn Crystal.candidate(self) -> Candidate {
+  candidate_of(@cell.map(number => "{number}").join(" "), @rules)
+}
+
 // Every pattern here has a scale from 196 to 204.
 data Trial { crystal: Crystal, spots: List<(F64, F64)>, error: F64, max_strays: Size = 0 }
 
 fn Trial.solve(self) -> List<Solution> {
-  cell = @crystal.cell.map(number => "{number}").join(" ")
-  search.solve(
-    pattern_of("200 +- 4", @error, @spots),
-    candidate_of(cell, @crystal.rules),
-    search.Limits { max_strays: @max_strays },
-  )
+  search.solve(pattern_of("200 +- 4", @error, @spots), @crystal.candidate(), search.Limits {
+    max_strays: @max_strays,
+  })
 }
 
 // Steps through the scales. At each, the law of cosines gives every match an arc of rotations.
@@ -274,4 +277,47 @@ test "strays don't hide the solution that a pattern came from" (crystal: Crystal
   expect_sound(trial, found)
   expect covers(found, planted)
   expect_same_when_moved(trial, edit rng)
+}
+
+// A label's images under operations that generate the crystal's textbook Laue group.
+fn Crystal.generated(self, label: Label) -> List<Label> {
+  Label { h, k, l } = label
+  inverted = Label { h: -h, k: -k, l: -l }
+  match self {
+    :cubic => [inverted, Label { h: k, k: l, l: h }, Label { h: -k, k: h, l }]
+    :hexagonal => [inverted, Label { h: -k, k: h + k, l }, Label { h: k, k: h, l }]
+    :monoclinic => [inverted, Label { h, k: -k, l }]
+    :triclinic => [inverted]
+  }
+}
+
+fn Crystal.orbit(self, start: [Match]) -> Set<List<Match>> {
+  var orbit = Set<List<Match>>(), waiting: List<List<Match>> = [copy start]
+  while waiting.pop() is some(matches) {
+    if not orbit.add(matches) { continue }
+
+    for which in 0..@generated(matches[0].label).size {
+      waiting.push(
+        matches.map(each => Match { ..each, label: @generated(each.label)[which] }).sorted()
+      )
+    }
+  }
+
+  orbit
+}
+
+test "each group is all the images of one solution under the Laue group" (
+  crystal: Crystal,
+  seed: u64,
+) {
+  var rng = random.new(seed)
+  (trial, _) = plant(crystal, edit rng, rng.between(2, 4), 1.1)
+  found = trial.solve()
+  gathered = groups.gather(found, crystal.candidate())
+  expect gathered.sum(group => group.size) == found.size
+  for group in gathered {
+    expect Set.of(group.map(member => member.matches)) == crystal.orbit(group[0].matches)
+  }
+
+  expect groups.gather(found.reversed(), crystal.candidate()) == gathered
 }
