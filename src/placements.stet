@@ -125,10 +125,15 @@ fn Search.explore(edit self, center: Vec2<F64>, half_side: F64, possible: [Int])
     return @try_corners(area, circles, nearby)
   }
 
-  @try_point(center, nearby)  // A lucky find here spares most of the smaller squares.
+  // Finding a large set early spares every square that only has parts of it.
+  @try_point(center, nearby)
   step = half_side / 2
-  for offset in [vec2(-step, -step), vec2(step, -step), vec2(-step, step), vec2(step, step)] {
-    @explore(center + offset, step, nearby)
+  quarters = [vec2(-step, -step), vec2(step, -step), vec2(-step, step), vec2(step, step)]
+    .map(offset => center + offset)
+    .map(quarter => (circles.count(disc => not disc.holds(quarter)), quarter))
+
+  for (_, quarter) in quarters.sorted_by(((misses, _)) => misses) {
+    @explore(quarter, step, nearby)
   }
 }
 
