@@ -17,3 +17,25 @@
 4. Solutions share a group just when they're equivalent by symmetry, and grouping loses none.
 5. A pattern is never called settled if a second solution fits, or if a search was left unfinished.
 6. Rotating the pattern or reordering its spots doesn't change the matches.
+
+## Other rules
+- A solution has every match that can fit along with its others. So a spot is only a stray if no
+  label can be added for it, and a spot with two reflections within its error shows both.
+- Two spots that are within their errors of one reflection both get its label.
+- A spot that's exactly at its limit fits. Errors are widened by a billionth of the spot's distance,
+  so that rounding doesn't decide.
+- A pattern is refused if, apart from the strays that are allowed, its spots could lie on one line
+  through the center, since endless zones would fit. So is a spot within its error of the center.
+- A reflection that's allowed but isn't among the spots doesn't count against a solution.
+- A pattern can be settled with strays, and then the last line says how many.
+- A candidate that passes a limit lists no solutions, since a partial list would depend on how the
+  pattern is turned. The other candidates are still reported.
+- Candidates are listed in the file's order. Solutions with fewer strays come first, and then those
+  with simpler zones. The order says nothing about how well they fit.
+- Reordering the spots can change which member of a group is shown in full, but not the group.
+- A cell only has a symmetry if it's exact: edges of 4 and 4.001 aren't equivalent. To see whether a
+  symmetry keeps the absence rules, they're compared on indices up to 12 and on the labels found.
+- Edges run from 0.1 to 10,000 angstroms, a cell's volume has to be at least a thousandth of
+  a × b × c, and a rule's numbers go up to 1,000. Coordinates go up to 1e12, and the scale and the
+  spot error run from 1e-12 to 1e12.
+- Two lattices can't have the same name.
