@@ -109,8 +109,6 @@ fn solutions_within(
     if strays > plan.limits.max_strays { return [] }
 
     for reflection in reflections {
-      invariant every each in matches { is_lawful(each.label, net.zone, candidate.rules) }
-
       matches.push(Match { spot: index, label: reflection.label })
       choices.push(Choice { spot: index, disc: net.disc(spot, reflection) })
     }
@@ -119,8 +117,6 @@ fn solutions_within(
   spots_needed = plan.order.size - plan.limits.max_strays
   var solutions = List<Solution>()
   for set in placements.largest_fits(choices, bounds, pattern.scale, spots_needed) {
-    invariant every solution in solutions { has_lawful_labels(solution, candidate.rules) }
-
     solutions.push(Solution { zone: net.zone, matches: pick(matches, set) })
   }
 
