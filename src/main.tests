@@ -69,6 +69,15 @@ test "a spot with two possible labels shows both" with scenarios {
   })
 }
 
+test "a solution with no equivalents doesn't list any" with scenarios {
+  with_tool(() => {
+    write_file("p", "scale 200 +- 2\nspot-error 0.5\nspot 50.8 0\nspot 7.05 40\n")
+    write_file("l", "lattice Lopsided\ncell 4 5 7 89 90.5 100\nabsent h = -1\n")
+    expect ending("p l") == "0 SETTLED: only Lopsided fits, along zone axis [0 0 1]."
+    expect not run_command("p l").stdout.contains("equivalent")
+  })
+}
+
 test "a search that's cut short isn't called settled" with scenarios {
   with_tool(() => {
     write_file("l", concat([example_lattices, "lattice Big\ncell 200 200 200 90 90 90"]))

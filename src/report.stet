@@ -90,6 +90,8 @@ fn section(pattern: Pattern, finding: Finding, shows_all: Bool) -> Text {
   for index, group in found {
     text.add("\n  {index + 1}. Along {zone_and_strays(pattern, group[0])}\n")
     text.add(indented(spot_table(pattern, finding.candidate.lattice, group[0])))
+    if group.size == 1 { continue }
+
     text.add(
       indented("This is one of {group.size} labelings that are equivalent by symmetry, along:")
     )
