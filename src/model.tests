@@ -2,81 +2,12 @@
 // known. The model has its own geometry and absence rules, and calls nothing of the program's.
 import math { pi, tau }
 import random
-import ./candidates { Candidate }
+import ./crystals { Crystal, is_in, zone_through }
 import ./groups
 import ./indices { Label, Zone }
-import ./samples { candidate_of, face_centered, pattern_of }
+import ./samples { pattern_of }
 import ./search
 import ./solution { Match, Solution }
-
-table Crystal | cell: [F64; 6]                     | rules: Str {
-  cubic       | [4.0, 4.0, 4.0, 90.0, 90.0, 90.0]  | face_centered
-  hexagonal   | [3.2, 3.2, 5.2, 90.0, 90.0, 120.0] | "absent h+2k = 3n and l = 2n+1"
-  monoclinic  | [3.1, 5.3, 4.4, 90.0, 107.0, 90.0] | "absent k = 0 and l != 2n"
-  triclinic   | [3.0, 3.9, 4.7, 72.0, 98.0, 113.0] | ""
-}
-
-fn Crystal.allows(self, label: Label) -> Bool {
-  Label { h, k, l } = label
-  if h == 0 and k == 0 and l == 0 { return false }
-
-  match self {
-    :cubic => [h, k, l].count(index => index % 2 == 0) is 0 | 3
-    :hexagonal => (h - k) % 3 != 0 or l % 2 == 0
-    :monoclinic => k != 0 or l % 2 == 0
-    :triclinic => true
-  }
-}
-
-// The textbook formula for the dot product of two reciprocal vectors.
-fn Crystal.dot(self, p: Label, q: Label) -> F64 {
-  [a, b, c, alpha, beta, gamma] = @cell
-  (x, y, z) = (alpha.to_radians().cos(), beta.to_radians().cos(), gamma.to_radians().cos())
-  sum = F64(p.h * q.h) * (1 - x * x) / (a * a)
-    + F64(p.k * q.k) * (1 - y * y) / (b * b)
-    + F64(p.l * q.l) * (1 - z * z) / (c * c)
-    + F64(p.h * q.k + p.k * q.h) * (x * y - z) / (a * b)
-    + F64(p.k * q.l + p.l * q.k) * (y * z - x) / (b * c)
-    + F64(p.h * q.l + p.l * q.h) * (x * z - y) / (a * c)
-  sum / (1 - x * x - y * y - z * z + 2 * x * y * z)
-}
-
-fn zone_through(p: Label, q: Label) -> Zone {
-  (u, v, w) = (p.k * q.l - p.l * q.k, p.l * q.h - p.h * q.l, p.h * q.k - p.k * q.h)
-  divisor = max(u.gcd(v).gcd(w), 1)
-  Zone { u: u / divisor, v: v / divisor, w: w / divisor }
-}
-
-fn is_in(label: Label, zone: Zone) -> Bool {
-  label.h * zone.u + label.k * zone.v + label.l * zone.w == 0
-}
-
-// A reflection's length, and its angle counterclockwise from `origin` as seen from the zone's tip.
-fn Crystal.polar(self, label: Label, origin: Label, zone: Zone) -> (F64, F64) {
-  length = @dot(label, label).sqrt()
-  angle = (@dot(label, origin) / length / @dot(origin, origin).sqrt()).clamp(-1, 1).acos()
-  (length, if zone_through(origin, label) == zone { angle } else { -angle })
-}
-
-fn Crystal.labels_between(self, shortest: F64, longest: F64) -> List<Label> {
-  var labels = List<Label>()
-  for h in -6..=6 {
-    for k in -6..=6 {
-      for l in -6..=6 {
-        label = Label { h, k, l }
-        if @allows(label) and shortest <= @dot(label, label).sqrt() <= longest {
-          labels.push(label)
-        }
-      }
-    }
-  }
-
-  labels
-}
-
-fn Crystal.candidate(self) -> Candidate {
-  candidate_of(@cell.map(number => "{number}").join(" "), @rules)
-}
 
 // Every pattern here has a scale from 196 to 204.
 data Trial { crystal: Crystal, spots: List<(F64, F64)>, error: F64, max_strays: Size = 0 }
@@ -199,19 +130,18 @@ fn expect_sound(trial: Trial, found: [Solution]) {
   }
 }
 
-test "the search finds all that the plain model does, and only what fits" (
-  crystal: Crystal,
-  seed: u64,
-) {
-  var rng = random.new(seed)
+test "the search finds all that the plain model does, and only what fits" (seed: u64) {
+  crystal = each(Crystal.all)
+  var rng = random.stream(seed, Int(crystal))
   (trial, _) = plant(crystal, edit rng, rng.between(2, 3), 0.75)
   found = trial.solve()
   expect_sound(trial, found)
   for solution in trial.solve_plainly() { expect covers(found, solution) }
 }
 
-test "the solution that a noisy pattern came from is found" (crystal: Crystal, seed: u64) {
-  var rng = random.new(seed)
+test "the solution that a noisy pattern came from is found" (seed: u64) {
+  crystal = each(Crystal.all)
+  var rng = random.stream(seed, Int(crystal))
   (trial, planted) = plant(crystal, edit rng, rng.between(2, 30), 1.1)
   found = trial.solve()
   expect_sound(trial, found)
@@ -235,11 +165,9 @@ fn expect_same_when_moved(trial: Trial, edit rng: random.Rng) {
   expect Set.of(renumbered) == Set.of(trial.solve())
 }
 
-test "rotating a pattern and reordering its spots leaves the matches alone" (
-  crystal: Crystal,
-  seed: u64,
-) {
-  var rng = random.new(seed)
+test "rotating a pattern and reordering its spots leaves the matches alone" (seed: u64) {
+  crystal = each(Crystal.all)
+  var rng = random.stream(seed, Int(crystal))
   (trial, _) = plant(crystal, edit rng, rng.between(2, 8), 1.1)
   expect_same_when_moved(trial, edit rng)
 }
@@ -255,11 +183,9 @@ fn Trial.add_strays(edit self, edit rng: random.Rng, count: Size, farthest: F64)
   @max_strays = count
 }
 
-test "with a stray, the search still finds all that the plain model does" (
-  crystal: Crystal,
-  seed: u64,
-) {
-  var rng = random.new(seed)
+test "with a stray, the search still finds all that the plain model does" (seed: u64) {
+  crystal = each(Crystal.all)
+  var rng = random.stream(seed, Int(crystal))
   (clean, _) = plant(crystal, edit rng, 3, 0.55)
   var trial = clean
   trial.add_strays(edit rng, 1, 110)
@@ -268,8 +194,9 @@ test "with a stray, the search still finds all that the plain model does" (
   for solution in trial.solve_plainly() { expect covers(found, solution) }
 }
 
-test "strays don't hide the solution that a pattern came from" (crystal: Crystal, seed: u64) {
-  var rng = random.new(seed)
+test "strays don't hide the solution that a pattern came from" (seed: u64) {
+  crystal = each(Crystal.all)
+  var rng = random.stream(seed, Int(crystal))
   (clean, planted) = plant(crystal, edit rng, 16, 1.1)
   var trial = clean
   trial.add_strays(edit rng, rng.between(1, 3), 100)
@@ -279,38 +206,9 @@ test "strays don't hide the solution that a pattern came from" (crystal: Crystal
   expect_same_when_moved(trial, edit rng)
 }
 
-// A label's images under operations that generate the crystal's textbook Laue group.
-fn Crystal.generated(self, label: Label) -> List<Label> {
-  Label { h, k, l } = label
-  inverted = Label { h: -h, k: -k, l: -l }
-  match self {
-    :cubic => [inverted, Label { h: k, k: l, l: h }, Label { h: -k, k: h, l }]
-    :hexagonal => [inverted, Label { h: -k, k: h + k, l }, Label { h: k, k: h, l }]
-    :monoclinic => [inverted, Label { h, k: -k, l }]
-    :triclinic => [inverted]
-  }
-}
-
-fn Crystal.orbit(self, start: [Match]) -> Set<List<Match>> {
-  var orbit = Set<List<Match>>(), waiting: List<List<Match>> = [copy start]
-  while waiting.pop() is some(matches) {
-    if not orbit.add(matches) { continue }
-
-    for which in 0..@generated(matches[0].label).size {
-      waiting.push(
-        matches.map(each => Match { ..each, label: @generated(each.label)[which] }).sorted()
-      )
-    }
-  }
-
-  orbit
-}
-
-test "each group is all the images of one solution under the Laue group" (
-  crystal: Crystal,
-  seed: u64,
-) {
-  var rng = random.new(seed)
+test "each group is all the images of one solution under the Laue group" (seed: u64) {
+  crystal = each(Crystal.all)
+  var rng = random.stream(seed, Int(crystal))
   (trial, _) = plant(crystal, edit rng, rng.between(2, 4), 1.1)
   found = trial.solve()
   gathered = groups.gather(found, crystal.candidate())

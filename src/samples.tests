@@ -4,6 +4,9 @@ import ./pattern { Pattern }
 
 pub const face_centered = "absent h+k = 2n+1\nabsent h+l = 2n+1"
 
+pub const pyrite_glides =
+  "absent h = 0 and k != 2n\nabsent k = 0 and l != 2n\nabsent l = 0 and h != 2n"
+
 pub fn candidate_of(cell: Str, rules: Str = "") -> Candidate {
   candidates.parse("lattice Sample\ncell {cell}\n{rules}")[0]
 }

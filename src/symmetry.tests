@@ -1,6 +1,6 @@
 import random
 import ./lattice { Cell }
-import ./samples { candidate_of, face_centered }
+import ./samples { candidate_of, face_centered, pyrite_glides }
 
 const cube = "4 4 4 90 90 90"
 const hexagonal = "3 3 5 90 90 120"
@@ -28,9 +28,7 @@ test "absence rules can lower the symmetry" {
   expect operation_count(cube, "absent h+k = 2n+1") == 16
   expect operation_count(hexagonal, "absent -h+k+l != 3n") == 12
   expect operation_count(hexagonal, "absent h+2k = 3n and l = 2n+1") == 24
-
-  pyrite = "absent h = 0 and k != 2n\nabsent k = 0 and l != 2n\nabsent l = 0 and h != 2n"
-  expect operation_count(cube, pyrite) == 24
+  expect operation_count(cube, pyrite_glides) == 24
 }
 
 test "a rule about large labels counts once they're in use" {
