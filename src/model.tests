@@ -4,213 +4,221 @@ import math { pi, tau }
 import random
 import ./crystals { Crystal, is_in, zone_through }
 import ./groups
-import ./indices { Label, Zone }
-import ./samples { pattern_of }
-import ./search
+import ./indices { Zone }
+import ./search { OneRow }
 import ./solution { Match, Solution }
+import ./trials { Camera, Trial, plant, renumbered }
 
-// Every pattern here has a scale from 196 to 204.
-data Trial { crystal: Crystal, spots: List<(F64, F64)>, error: F64, max_strays: Size = 0 }
+// A spot beside a reflection, whose vector has that length, and has to turn by `rotation` to face
+// it.
+data Measure { distance: F64, error: F64, length: F64, rotation: F64 }
 
-fn Trial.solve(self) -> List<Solution> {
-  search.solve(pattern_of("200 +- 4", @error, @spots), @crystal.candidate(), search.Limits {
-    max_strays: @max_strays,
-  })
+// The law of cosines gives each measure an arc of rotations, and they have to overlap. `slack`
+// widens the errors enough to cover the scales that are that near.
+fn fits_at(measures: [Measure], scale: F64, slack: F64) -> Bool {
+  var earliest = -pi, latest = pi
+  for Measure { distance, error, length, rotation } in measures {
+    (radius, reach) = (scale * length, error + slack * length)
+    if reach >= distance { continue }
+
+    cosine = (distance * distance + radius * radius - reach * reach) / (2 * distance * radius)
+    if cosine > 1 { return false }
+
+    earliest = max(earliest, rotation - cosine.acos())
+    latest = min(latest, rotation + cosine.acos())
+  }
+
+  earliest <= latest
 }
 
-// Steps through the scales. At each, the law of cosines gives every match an arc of rotations.
-fn Trial.fits(self, solution: Solution, error: F64) -> Bool {
-  origin = solution.matches[0].label
+// The model may miss a fit that has less than this share of each error to spare.
+const precision = 1e-4
+
+// Halves the range of scales, until one fits or none can.
+fn fits_between(measures: [Measure], least: F64, greatest: F64) -> Bool {
+  (middle, slack) = ((least + greatest) / 2, (greatest - least) / 2)
+  if not fits_at(measures, middle, slack) { return false }
+  if fits_at(measures, middle, 0) { return true }
+  if measures.all(each => slack * each.length < precision / 2 * each.error) { return false }
+
+  fits_between(measures, least, middle) or fits_between(measures, middle, greatest)
+}
+
+// Each error is widened by the share `margin`.
+fn fits(trial: Trial, solution: Solution, margin: F64 = 0) -> Bool {
+  origin = solution.matches[0]
   measures = solution.matches.map(each => {
-    (x, y) = @spots[each.spot]
-    (length, angle) = @crystal.polar(each.label, origin, solution.zone)
-    (x.hypot(y), length, y.atan2(x) - angle)
+    spot = trial.spots[each.spot]
+    (length, angle) = trial.crystal.polar(each.label, origin.label, solution.zone)
+    rotation = spot.angle - trial.spots[origin.spot].angle - angle
+    Measure {
+      distance: spot.distance,
+      error: trial.calibration.error_at(spot.distance) * (1 + margin),
+      length,
+      rotation: (rotation + pi).floor_mod(tau) - pi,
+    }
   })
 
-  for step in 0..=200 {
-    var earliest = -pi, latest = pi
-    for (distance, length, rotation) in measures {
-      radius = (196 + F64(step) / 25) * length
-      cosine = (distance * distance + radius * radius - error * error) / (2 * distance * radius)
-      spread = if cosine > 1 { -tau } else { cosine.acos() }
-      middle = (rotation - measures[0].2 + pi).floor_mod(tau) - pi
-      earliest = max(earliest, middle - spread)
-      latest = min(latest, middle + spread)
-    }
-
-    if earliest <= latest { return true }
-  }
-
-  false
+  fits_between(measures, trial.calibration.least(), trial.calibration.greatest())
 }
 
-// Lists every way to give the spots one label each, apart from strays, whether or not it fits.
-fn Trial.labelings(self) -> List<List<Match>> {
+// Whether, apart from the strays that are allowed, one line through the center could pass within
+// each spot's error. A spot's error covers an arc of the lines, so it tries where each arc starts.
+fn is_one_row(trial: Trial) -> Bool {
+  arcs = trial.spots.map(spot => {
+    half = (trial.calibration.error_at(spot.distance) / spot.distance).asin()
+    (spot.angle - half, 2 * half)
+  })
+
+  arcs.any(((line, _)) => {
+    arcs.count(((start, width)) => (line - start).floor_mod(pi) > width) <= trial.max_strays
+  })
+}
+
+// Returns none if the pattern is refused, which it has to be just when it's one row.
+fn solutions_of(trial: Trial) -> List<Solution>? {
+  if not is_one_row(trial) { return trial.solve() }
+
+  expect trial.solve() fails OneRow {}
+  none
+}
+
+// The matches that the spot's distance allows.
+fn matches_for(trial: Trial, spot: Int) -> List<Match> {
+  distance = trial.spots[spot].distance
+  error = trial.calibration.error_at(distance)
+  shortest = (distance - error) / trial.calibration.greatest()
+  longest = (distance + error) / trial.calibration.least()
+  trial.crystal.labels_between(shortest, longest).map(label => Match { spot, label })
+}
+
+const any_zone = Zone { u: 0, v: 0, w: 0 }
+
+// The zones that have all of the labels: an axis and its opposite, or none. If the labels are
+// parallel, [0 0 0] stands for the many that do.
+fn zones_for(matches: [Match]) -> List<Zone> {
+  zones = matches.map(each => zone_through(matches[0].label, each.label))
+  axis = zones.first_where(zone => zone != any_zone) else return [any_zone]
+  if not matches.all(each => is_in(each.label, axis)) { return [] }
+
+  [axis, Zone { u: -axis.u, v: -axis.v, w: -axis.w }]
+}
+
+fn solutions_with(trial: Trial, matches: [Match]) -> List<Solution> {
+  zones_for(matches).map(zone => Solution { zone, matches }).filter(each => fits(trial, each))
+}
+
+// Lists every way to give the spots one label each, apart from strays, that fits. A labeling that
+// doesn't fit is dropped at once, since more labels can't mend it.
+fn solve_plainly(trial: Trial) -> List<Solution> {
   var labelings: List<List<Match>> = [[]]
-  for spot, (x, y) in @spots {
-    labels = @crystal.labels_between((x.hypot(y) - @error) / 204, (x.hypot(y) + @error) / 196)
-    labelings = labelings.flat_map(start => labels.map(label => start + [Match { spot, label }]))
-      + labelings.filter(start => spot - start.size < @max_strays)
-  }
-
-  labelings
-}
-
-fn Trial.solve_plainly(self) -> List<Solution> {
-  var found = List<Solution>()
-  for matches in @labelings() {
-    zones = matches.map(each => zone_through(matches[0].label, each.label))
-    axis = zones.first_where(zone => zone != Zone { u: 0, v: 0, w: 0 }) else continue
-    if not matches.all(each => is_in(each.label, axis)) { continue }
-
-    for zone in [axis, Zone { u: -axis.u, v: -axis.v, w: -axis.w }] {
-      solution = Solution { zone, matches }
-      if @fits(solution, @error) { found.push(solution) }
+  for spot in 0..trial.spots.size {
+    var next = labelings.filter(start => spot - start.size < trial.max_strays)
+    for each in matches_for(trial, spot) {
+      longer = labelings.map(start => start + [each])
+      next.append(longer.filter(matches => not solutions_with(trial, matches).is_empty()))
     }
+
+    labelings = next
   }
 
-  found
+  labelings.flat_map(matches => solutions_with(trial, matches))
 }
 
 fn covers(found: [Solution], wanted: Solution) -> Bool {
   found.any(each => each.zone == wanted.zone and wanted.matches.all(one => each.matches.has(one)))
 }
 
-// Makes a pattern from a random zone, scale and rotation. Half of its spots are moved by the whole
-// error, and the rest by less. Returns it with the solution that it came from.
-fn plant(
-  crystal: Crystal,
-  edit rng: random.Rng,
-  spot_count: Size,
-  longest: F64,
-) -> (Trial, Solution) {
-  labels = crystal.labels_between(0, longest)
-  var chosen = List<Label>()
-  while chosen.size < 2 or crystal.polar(chosen[1], chosen[0], Zone(0, 0, 0)).1.sin().abs() < 0.5 {
-    chosen = rng.sample(labels, 2)
-  }
-
-  zone = zone_through(chosen[0], chosen[1])
-  others = labels.filter(label => is_in(label, zone) and not chosen.has(label))
-  chosen.append(rng.sample(others, min(spot_count - 2, others.size)))
-
-  error = 0.2 + 3 * rng.float()
-  scale = [196.0, 204.0, 196 + 8 * rng.float()][rng.below(3)]
-  rotation = tau * rng.float()
-  var spots = List<(F64, F64)>(), matches = List<Match>()
-  for spot, label in chosen {
-    (length, angle) = crystal.polar(label, chosen[0], zone)
-    shift = error * min(2 * rng.float(), 0.9999)
-    heading = tau * rng.float()
-    spots.push(
-      (
-        scale * length * (angle + rotation).cos() + shift * heading.cos(),
-        scale * length * (angle + rotation).sin() + shift * heading.sin(),
-      )
-    )
-
-    matches.push(Match { spot, label })
-  }
-
-  (Trial { crystal, spots, error }, Solution { zone, matches })
-}
-
-// The model's scales are 0.04 apart, so it can misplace a reflection by half that, times its
-// length.
-const model_step_error = 0.025
-
 fn expect_sound(trial: Trial, found: [Solution]) {
+  by_zone = found.group_by(solution => solution.zone)
   for solution in found {
-    expect trial.fits(solution, trial.error + model_step_error)
+    expect fits(trial, solution, precision)
     expect solution.matches.all(each => trial.crystal.allows(each.label))
     expect solution.matches.all(each => is_in(each.label, solution.zone))
     expect Set.of(solution.matches.map(each => each.spot)).size
       >= trial.spots.size - trial.max_strays
-    expect found.count(other => covers([other], solution)) == 1
+    expect by_zone[solution.zone].count(other => covers([other], solution)) == 1
   }
 }
 
-test "the search finds all that the plain model does, and only what fits" (seed: u64) {
-  crystal = each(Crystal.all)
-  var rng = random.stream(seed, Int(crystal))
-  (trial, _) = plant(crystal, edit rng, rng.between(2, 3), 0.75)
-  found = trial.solve()
-  expect_sound(trial, found)
-  for solution in trial.solve_plainly() { expect covers(found, solution) }
+fn expect_complete(trial: Trial, found: [Solution]) {
+  by_zone = found.group_by(solution => solution.zone)
+  for solution in solve_plainly(trial) {
+    expect by_zone.get(solution.zone) is some(in_zone) and covers(in_zone, solution)
+  }
 }
 
-test "the solution that a noisy pattern came from is found" (seed: u64) {
+test "the search finds all that the plain model does, and only what fits" (
+  camera: Camera,
+  seed: u64,
+) {
   crystal = each(Crystal.all)
   var rng = random.stream(seed, Int(crystal))
-  (trial, planted) = plant(crystal, edit rng, rng.between(2, 30), 1.1)
-  found = trial.solve()
+  (trial, _) = plant(crystal, camera, edit rng, rng.between(2, 3), 0.75)
+  found = solutions_of(trial) else return
+  expect_sound(trial, found)
+  expect_complete(trial, found)
+}
+
+test "the solution that a noisy pattern came from is found" (camera: Camera, seed: u64) {
+  crystal = each(Crystal.all)
+  var rng = random.stream(seed, Int(crystal))
+  (trial, planted) = plant(crystal, camera, edit rng, rng.between(2, 30), 1.1)
+  found = solutions_of(trial) else return
   expect_sound(trial, found)
   expect covers(found, planted)
 }
 
-fn expect_same_when_moved(trial: Trial, edit rng: random.Rng) {
-  var order = List.filled_by(trial.spots.size, index => index)
-  rng.shuffle(edit order)
-  turn = tau * rng.float()
-  spots = order.map(index => {
-    (x, y) = trial.spots[index]
-    (x * turn.cos() - y * turn.sin(), x * turn.sin() + y * turn.cos())
-  })
-
-  renumbered = Trial { ..trial, spots }.solve().map(solution => Solution {
-    zone: solution.zone,
-    matches: solution.matches.map(each => Match { ..each, spot: order[each.spot] }).sorted(),
-  })
-
-  expect Set.of(renumbered) == Set.of(trial.solve())
+fn expect_same_when_moved(trial: Trial, found: [Solution], edit rng: random.Rng) {
+  (moved, order) = trial.moved(edit rng)
+  expect Set.of(moved.solve().map(solution => renumbered(solution, order))) == Set.of(found)
 }
 
-test "rotating a pattern and reordering its spots leaves the matches alone" (seed: u64) {
+test "rotating a pattern and reordering its spots leaves the matches alone" (
+  camera: Camera,
+  seed: u64,
+) {
   crystal = each(Crystal.all)
   var rng = random.stream(seed, Int(crystal))
-  (trial, _) = plant(crystal, edit rng, rng.between(2, 8), 1.1)
-  expect_same_when_moved(trial, edit rng)
+  (trial, _) = plant(crystal, camera, edit rng, rng.between(2, 8), 1.1)
+  found = solutions_of(trial) else return
+  expect_same_when_moved(trial, found, edit rng)
 }
 
-// Adds spots at random places, after the others, and allows that many strays.
-fn Trial.add_strays(edit self, edit rng: random.Rng, count: Size, farthest: F64) {
-  for _ in 0..count {
-    distance = 20 + (farthest - 20) * rng.float()
-    heading = tau * rng.float()
-    @spots.push((distance * heading.cos(), distance * heading.sin()))
-  }
-
-  @max_strays = count
-}
-
-test "with a stray, the search still finds all that the plain model does" (seed: u64) {
+test "with a stray, the search still finds all that the plain model does" (
+  camera: Camera,
+  seed: u64,
+) {
   crystal = each(Crystal.all)
   var rng = random.stream(seed, Int(crystal))
-  (clean, _) = plant(crystal, edit rng, 3, 0.55)
+  (clean, _) = plant(crystal, camera, edit rng, 3, 0.55)
   var trial = clean
-  trial.add_strays(edit rng, 1, 110)
-  found = trial.solve() catch search.OneRow {} { return }
+  trial.add_strays(edit rng, 1, 0.55)
+  found = solutions_of(trial) else return
   expect_sound(trial, found)
-  for solution in trial.solve_plainly() { expect covers(found, solution) }
+  expect_complete(trial, found)
 }
 
-test "strays don't hide the solution that a pattern came from" (seed: u64) {
+test "strays don't hide the solution that a pattern came from" (camera: Camera, seed: u64) {
   crystal = each(Crystal.all)
   var rng = random.stream(seed, Int(crystal))
-  (clean, planted) = plant(crystal, edit rng, 16, 1.1)
+  (clean, planted) = plant(crystal, camera, edit rng, 16, 1.1)
   var trial = clean
-  trial.add_strays(edit rng, rng.between(1, 3), 100)
-  found = trial.solve() catch search.OneRow {} { return }
+  trial.add_strays(edit rng, rng.between(1, 3), 0.5)
+  found = solutions_of(trial) else return
   expect_sound(trial, found)
   expect covers(found, planted)
-  expect_same_when_moved(trial, edit rng)
+  expect_same_when_moved(trial, found, edit rng)
 }
 
-test "each group is all the images of one solution under the Laue group" (seed: u64) {
+test "each group is all the images of one solution under the Laue group" (
+  camera: Camera,
+  seed: u64,
+) {
   crystal = each(Crystal.all)
   var rng = random.stream(seed, Int(crystal))
-  (trial, _) = plant(crystal, edit rng, rng.between(2, 4), 1.1)
-  found = trial.solve()
+  (trial, _) = plant(crystal, camera, edit rng, rng.between(2, 4), 1.1)
+  found = solutions_of(trial) else return
   gathered = groups.gather(found, crystal.candidate())
   expect gathered.sum(group => group.size) == found.size
   for group in gathered {

@@ -1,0 +1,145 @@
+// Draws noisy patterns whose answer is known.
+import math { tau }
+import random
+import ./crystals { Crystal, is_in, zone_through }
+import ./indices { Label, Zone }
+import ./pattern { Pattern }
+import ./search { Limits }
+import ./solution { Match, Solution }
+
+// The kinds of calibration. The two errors are shares of the scale, and a drawn pattern's spot
+// error and distortion go up to these. The last two often give a spot several labels.
+pub table Camera | scale_error: F64 | spot_error: F64 | distortion: F64 {
+  usual          | 0.02             | 0.016           | 0.0
+  exact_scale    | 0.0              | 0.016           | 0.0
+  loose_scale    | 0.25             | 0.008           | 0.005
+  distorted      | 0.01             | 0.001           | 0.04
+  warped         | 0.01             | 0.001           | 0.12
+  blurred        | 0.02             | 0.12            | 0.0
+}
+
+pub data Calibration { scale: F64, scale_error: F64, spot_error: F64, distortion: F64 }
+
+// Half of the scales are 200, and the rest are in other units, from meters to nanometers.
+fn Camera.draw(self, edit rng: random.Rng) -> Calibration {
+  scale = if rng.chance(0.5) { 200.0 } else { F64(10).pow(12 * rng.float() - 4) }
+  Calibration {
+    scale,
+    scale_error: scale * @scale_error,
+    spot_error: scale * @spot_error * (1 + 15 * rng.float()) / 16,
+    distortion: @distortion * rng.float(),
+  }
+}
+
+pub fn Calibration.least(self) -> F64 { @scale - @scale_error }
+
+pub fn Calibration.greatest(self) -> F64 { @scale + @scale_error }
+
+pub fn Calibration.error_at(self, distance: F64) -> F64 { @spot_error + @distortion * distance }
+
+// A spot's place, from the center. The angle is in radians.
+pub data Place { distance: F64, angle: F64 }
+
+fn Place.shifted(self, shift: F64, heading: F64) -> Place {
+  x = @distance * @angle.cos() + shift * heading.cos()
+  y = @distance * @angle.sin() + shift * heading.sin()
+  Place { distance: x.hypot(y), angle: y.atan2(x) }
+}
+
+// Moves the place by a share of its error, which depends on where it ends up.
+fn Calibration.displace(self, place: Place, share: F64, heading: F64) -> Place {
+  var measured = place
+  for _ in 0..20 {
+    measured = place.shifted(share * @error_at(measured.distance), heading)
+  }
+
+  measured
+}
+
+pub data Trial {
+  crystal: Crystal,
+  calibration: Calibration,
+  spots: List<Place>,
+  center: (F64, F64) = (0.0, 0.0),
+  max_strays: Size = 0,
+}
+
+pub fn Trial.pattern_file(self) -> Text {
+  Calibration { scale, scale_error, spot_error, distortion } = @calibration
+  (x, y) = @center
+  spot_lines = @spots.map(spot => {
+    "spot {x + spot.distance * spot.angle.cos()} {y + spot.distance * spot.angle.sin()}\n"
+  })
+
+  "scale {scale} +- {scale_error}\nspot-error {spot_error}\ndistortion {100 * distortion}%\n"
+    + "center {x} {y}\n{spot_lines.join("")}"
+}
+
+pub fn Trial.pattern(self) -> Pattern { pattern.parse(@pattern_file()) }
+
+pub fn Trial.solve(self) -> List<Solution> {
+  search.solve(@pattern(), @crystal.candidate(), Limits { max_strays: @max_strays })
+}
+
+// Makes a pattern from a random zone, scale and rotation, with reciprocal vectors up to `longest`.
+// Half of its spots are moved by the whole error, and the rest by less. Returns it with the
+// solution that it came from.
+pub fn plant(
+  crystal: Crystal,
+  camera: Camera,
+  edit rng: random.Rng,
+  spot_count: Size,
+  longest: F64,
+) -> (Trial, Solution) {
+  // The program refuses a spot that's within its error of the center.
+  calibration = camera.draw(edit rng)
+  labels = crystal.labels_between(2.5 * calibration.spot_error / calibration.least(), longest)
+  var chosen = List<Label>()
+  while chosen.size < 2 or crystal.polar(chosen[1], chosen[0], Zone(0, 0, 0)).1.sin().abs() < 0.5 {
+    chosen = rng.sample(labels, 2)
+  }
+
+  zone = zone_through(chosen[0], chosen[1])
+  others = labels.filter(label => is_in(label, zone) and not chosen.has(label))
+  chosen.append(rng.sample(others, min(spot_count - 2, others.size)))
+
+  scale = calibration.scale + calibration.scale_error * [-1, 1, 2 * rng.float() - 1][rng.below(3)]
+  rotation = tau * rng.float()
+  var spots = List<Place>(), matches = List<Match>()
+  for spot, label in chosen {
+    (length, angle) = crystal.polar(label, chosen[0], zone)
+    exact = Place { distance: scale * length, angle: angle + rotation }
+    spots.push(calibration.displace(exact, min(2 * rng.float(), 0.9999), tau * rng.float()))
+    matches.push(Match { spot, label })
+  }
+
+  center = (5 * scale * rng.float(), -5 * scale * rng.float())
+  (Trial { crystal, calibration, spots, center }, Solution { zone, matches })
+}
+
+// Adds spots at random places, after the others, and allows that many strays. They look like
+// reflections whose vectors are up to `longest`.
+pub fn Trial.add_strays(edit self, edit rng: random.Rng, count: Size, longest: F64) {
+  nearest = max(0.1 * @calibration.scale, 1.5 * @calibration.spot_error)
+  for _ in 0..count {
+    distance = nearest + (longest * @calibration.scale - nearest) * rng.float()
+    @spots.push(Place { distance, angle: tau * rng.float() })
+  }
+
+  @max_strays = count
+}
+
+// Turns the pattern, and shuffles its spots. Also returns the index that each spot had before.
+pub fn Trial.moved(self, edit rng: random.Rng) -> (Trial, List<Int>) {
+  var order = List.filled_by(@spots.size, index => index)
+  rng.shuffle(edit order)
+  turn = tau * rng.float()
+  spots = order.map(index => Place { ..@spots[index], angle: @spots[index].angle + turn })
+  (Trial { ..self, spots }, order)
+}
+
+// Gives the spots in a moved pattern's solution the indexes that they had before.
+pub fn renumbered(solution: Solution, order: [Int]) -> Solution {
+  matches = solution.matches.map(each => Match { ..each, spot: order[each.spot] })
+  Solution { zone: solution.zone, matches: matches.sorted() }
+}
