@@ -70,7 +70,7 @@ fn is_one_row(trial: Trial) -> Bool {
     (spot.angle - half, 2 * half)
   })
 
-  arcs.any(((line, _)) => {
+  arcs.is_empty() or arcs.any(((line, _)) => {
     arcs.count(((start, width)) => (line - start).floor_mod(pi) > width) <= trial.max_strays
   })
 }
@@ -108,21 +108,22 @@ fn solutions_with(trial: Trial, matches: [Match]) -> List<Solution> {
   zones_for(matches).map(zone => Solution { zone, matches }).filter(each => fits(trial, each))
 }
 
-// Lists every way to give the spots one label each, apart from strays, that fits. A labeling that
-// doesn't fit is dropped at once, since more labels can't mend it.
+fn spot_count(matches: [Match]) -> Int { Set.of(matches.map(each => each.spot)).size }
+
+// Lists every set of matches that fits, and leaves no more strays than are allowed. A set that
+// doesn't fit is dropped at once, since more matches can't mend it.
 fn solve_plainly(trial: Trial) -> List<Solution> {
-  var labelings: List<List<Match>> = [[]]
+  var sets: List<List<Match>> = [[]]
   for spot in 0..trial.spots.size {
-    var next = labelings.filter(start => spot - start.size < trial.max_strays)
     for each in matches_for(trial, spot) {
-      longer = labelings.map(start => start + [each])
-      next.append(longer.filter(matches => not solutions_with(trial, matches).is_empty()))
+      larger = sets.map(start => start + [each])
+      sets.append(larger.filter(matches => not solutions_with(trial, matches).is_empty()))
     }
 
-    labelings = next
+    sets.retain(matches => spot + 1 - spot_count(matches) <= trial.max_strays)
   }
 
-  labelings.flat_map(matches => solutions_with(trial, matches))
+  sets.flat_map(matches => solutions_with(trial, matches))
 }
 
 fn covers(found: [Solution], wanted: Solution) -> Bool {
@@ -135,12 +136,12 @@ fn expect_sound(trial: Trial, found: [Solution]) {
     expect fits(trial, solution, precision)
     expect solution.matches.all(each => trial.crystal.allows(each.label))
     expect solution.matches.all(each => is_in(each.label, solution.zone))
-    expect Set.of(solution.matches.map(each => each.spot)).size
-      >= trial.spots.size - trial.max_strays
+    expect spot_count(solution.matches) >= trial.spots.size - trial.max_strays
     expect by_zone[solution.zone].count(other => covers([other], solution)) == 1
   }
 }
 
+// With `expect_sound`, this leaves one answer: the sets that fit, and that no match could join.
 fn expect_complete(trial: Trial, found: [Solution]) {
   by_zone = found.group_by(solution => solution.zone)
   for solution in solve_plainly(trial) {
@@ -197,6 +198,45 @@ test "with a stray, the search still finds all that the plain model does" (
   found = solutions_of(trial) else return
   expect_sound(trial, found)
   expect_complete(trial, found)
+}
+
+test "with up to seven spots and three strays, the search agrees with the plain model" (
+  camera: Camera,
+  seed: u64,
+) {
+  crystal = each(Crystal.all)
+  var rng = random.stream(seed, Int(crystal))
+  (clean, _) = plant(crystal, camera, edit rng, rng.between(4, 7), 0.6)
+  var trial = clean
+  trial.add_strays(edit rng, rng.between(0, 3), 0.5)
+
+  // The strays may come anywhere in the file, and there may be one too many, or room for one more.
+  trial = trial.moved(edit rng).0
+  trial.max_strays = (trial.max_strays + rng.between(-1, 1)).clamp(0, 3)
+  found = solutions_of(trial) else return
+  expect_sound(trial, found)
+  expect_complete(trial, found)
+}
+
+// Plants three or four spots, and widens their errors until they can span two reflections.
+fn crowded_trial(crystal: Crystal, edit rng: random.Rng) -> Trial {
+  (clean, _) = plant(crystal, :blurred, edit rng, rng.between(3, 4), 0.6)
+  var trial = clean
+  trial.calibration.spot_error = (0.12 + 0.05 * rng.float()) * trial.calibration.scale
+  trial.spots.retain(spot => spot.distance > 1.01 * trial.calibration.spot_error)
+  trial
+}
+
+test "where spots have several labels, the search agrees with the plain model" (
+  crystal: Crystal,
+  seed: u64,
+) {
+  var rng = random.new(seed)
+  trial = crowded_trial(crystal, edit rng)
+  found = solutions_of(trial) else return
+  expect_sound(trial, found)
+  expect_complete(trial, found)
+  expect_same_when_moved(trial, found, edit rng)
 }
 
 test "strays don't hide the solution that a pattern came from" (camera: Camera, seed: u64) {

@@ -8,7 +8,7 @@ import ./search { Limits }
 import ./solution { Match, Solution }
 
 // The kinds of calibration. The two errors are shares of the scale, and a drawn pattern's spot
-// error and distortion go up to these. The last two often give a spot several labels.
+// error and distortion go up to these.
 pub table Camera | scale_error: F64 | spot_error: F64 | distortion: F64 {
   usual          | 0.02             | 0.016           | 0.0
   exact_scale    | 0.0              | 0.016           | 0.0
