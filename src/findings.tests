@@ -1,4 +1,10 @@
+import random
+import ./crystals { Crystal }
+import ./indices { Zone }
+import ./report
 import ./samples { candidate_of, pattern_of }
+import ./solution { Match }
+import ./trials { Camera, Trial, plant, renumbered }
 
 const cube = "4 4 4 90 90 90"
 const small_cube = "3 3 3 90 90 90"
@@ -27,4 +33,81 @@ test "a spot with two possible labels makes a pattern ambiguous" {
 
 test "a candidate that wasn't searched isn't ruled out" {
   expect verdict_for([cube, "900 900 900 90 90 90"]) == :incomplete
+}
+
+// A finding without its order. Each group is sorted, and its spots have the indexes in `order`.
+fn contents(finding: Finding, order: [Int]) -> Set<List<(Zone, List<Match>)>> {
+  :finished(found) = finding.outcome else return Set()
+  Set.of(found.map(group => {
+    group.map(member => renumbered(member, order)).map(each => (each.zone, each.matches)).sorted()
+  }))
+}
+
+fn last_line(trial: Trial, found: [Finding]) -> Text {
+  report.text(trial.pattern(), found, false).lines().last() else panic("it has a conclusion")
+}
+
+// Returns the verdict, or none if the pattern is refused.
+fn verdict_even_when_moved(
+  trial: Trial,
+  crystals: [Crystal],
+  limits: Limits,
+  edit rng: random.Rng,
+) -> Verdict? {
+  (moved, order) = trial.moved(edit rng)
+  lattices = crystals.map(crystal => crystal.candidate())
+  first = lattices.map(each => examine(trial.pattern(), each, limits)) catch search.OneRow {} {
+    expect examine(moved.pattern(), lattices[0], limits) fails search.OneRow {}
+    return none
+  }
+
+  second = lattices.map(each => examine(moved.pattern(), each, limits))
+  for at, finding in first {
+    expect contents(second[at], order) == contents(finding, order.sorted())
+    if finding.outcome is :unfinished(_) { expect second[at].outcome == finding.outcome }
+  }
+
+  expect last_line(moved, second) == last_line(trial, first)
+  expect verdict(second) == verdict(first)
+  verdict(first)
+}
+
+test "moving a pattern changes neither its groups nor its verdict" (camera: Camera, seed: u64) {
+  var rng = random.new(seed)
+  crystals = rng.sample(Crystal.all, 3)
+  (clean, _) = plant(crystals[0], camera, edit rng, rng.between(2, 8), 0.75)
+  var trial = clean
+  trial.add_strays(edit rng, rng.between(0, 2), 0.5)
+
+  limits = Limits { max_strays: trial.max_strays }
+  expect verdict_even_when_moved(trial, crystals, limits, edit rng) != :no_fit
+  _ = verdict_even_when_moved(trial, crystals[1..], limits, edit rng)
+}
+
+test "a limit stops a search just when it's passed, however the pattern is moved" (
+  crystal: Crystal,
+  camera: Camera,
+  seed: u64,
+) {
+  var rng = random.new(seed)
+  (clean, _) = plant(crystal, camera, edit rng, rng.between(2, 8), 0.75)
+  var trial = clean
+  trial.add_strays(edit rng, rng.between(0, 2), 0.5)
+  found = trial.solve() catch search.OneRow {} { return }
+
+  // An index counts the planes that cut an edge, and the outermost spot's planes are the closest.
+  distance = trial.spots.map(spot => spot.distance).max() else panic("there are spots")
+  spacing = trial.calibration.least() / (distance + trial.calibration.error_at(distance))
+  edge = crystal.cell[..3].max() else panic("there are edges")
+  max_index = (edge / spacing).to_int() else panic("it's a small number")
+
+  enough = Limits { max_strays: trial.max_strays, max_index, max_labelings: found.size }
+  expect verdict_even_when_moved(trial, [crystal], enough, edit rng) is some(:settled | :ambiguous)
+
+  too_few = Limits { ..enough, max_labelings: found.size - 1 }
+  expect verdict_even_when_moved(trial, [crystal], too_few, edit rng) == :incomplete
+  if max_index > 1 {
+    too_low = Limits { ..enough, max_index: max_index - 1 }
+    expect verdict_even_when_moved(trial, [crystal], too_low, edit rng) == :incomplete
+  }
 }

@@ -186,6 +186,29 @@ test "rotating a pattern and reordering its spots leaves the matches alone" (
   expect_same_when_moved(trial, found, edit rng)
 }
 
+test "spots near one line are refused just when the model says, however they're moved" (
+  camera: Camera,
+  seed: u64,
+) {
+  var rng = random.new(seed)
+  (clean, _) = plant(:triclinic, camera, edit rng, rng.between(2, 6), 0.75)
+  var trial = copy clean
+  line = tau * rng.float()
+  for edit spot in trial.spots {
+    angle_error = (clean.calibration.error_at(spot.distance) / spot.distance).asin()
+    spot.angle = line + pi * F64(rng.below(2)) + angle_error * (4 * rng.float() - 2)
+  }
+
+  trial.add_strays(edit rng, rng.between(0, 2), 0.5)
+  found = solutions_of(trial) else {
+    expect trial.moved(edit rng).0.solve() fails OneRow {}
+    return
+  }
+
+  expect_sound(trial, found)
+  expect_same_when_moved(trial, found, edit rng)
+}
+
 test "with a stray, the search still finds all that the plain model does" (
   camera: Camera,
   seed: u64,

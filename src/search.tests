@@ -90,3 +90,27 @@ test "a search that would pass a limit says so, and gives no solutions" {
     max_labelings: 23,
   }) fails Unfinished.too_many_labelings
 }
+
+fn turned(spots: [(F64, F64)], degrees: u16) -> List<(F64, F64)> {
+  (cosine, sine) = (F64(degrees).to_radians().cos(), F64(degrees).to_radians().sin())
+  spots.map(((x, y)) => (x * cosine - y * sine, x * sine + y * cosine))
+}
+
+test "spots that just touch one line are refused, however the pattern is turned" (degrees: u16) {
+  touching = pattern_of("200 +- 2", 1, turned([(50, 1), (100, -1), (-150, -1)], degrees))
+  expect solve(touching, candidate_of(cube)) fails OneRow {}
+
+  apart = pattern_of("200 +- 2", 1, turned([(50, 1.00001), (100, -1), (-150, -1)], degrees))
+  expect solve(apart, candidate_of(cube)) succeeds
+}
+
+test "a spot that could just have an index of 3 passes a limit of 2, however it's turned" (
+  degrees: u16,
+) {
+  limits = Limits { max_index: 2 }
+  reaching = pattern_of("200 +- 2", 1, turned([(0, 50), (147.5, 0)], degrees))
+  expect solve(reaching, candidate_of(cube), limits) fails Unfinished.index_too_large(_)
+
+  short = pattern_of("200 +- 2", 1, turned([(0, 50), (147.49999, 0)], degrees))
+  expect solve(short, candidate_of(cube), limits).is_empty()
+}
