@@ -1,3 +1,5 @@
+import random
+
 fn rule_forbids(text: Str, h: Int, k: Int, l: Int) -> Bool {
   is_absent([parse(text)], Label(h, k, l))
 }
@@ -40,4 +42,120 @@ expect parse("h = 99999999999999999999") fails :too_large
 
 test "no text makes the parser panic" (text: Text) {
   _ = parse(text) catch _ { return }
+}
+
+// A plain reader to compare with. It takes a rule that's already cut into tokens, and works out
+// each side's value where the parser gathers terms. Each part gives none for bad grammar.
+fn plain_term(tokens: [Str], label: Label, n: Int) -> Int? {
+  match tokens {
+    ["h"] => label.h
+    ["k"] => label.k
+    ["l"] => label.l
+    ["n"] => n
+    [number] => Int(try number.parse_digits(10))
+    [number, "h" | "k" | "l" | "n"] =>
+      Int(try number.parse_digits(10)) * (try plain_term(tokens[1..], label, n))
+    else => none
+  }
+}
+
+fn plain_sum(tokens: [Str], label: Label, n: Int) -> Int? {
+  at = tokens.find_last_where(token => token is "+" | "-") else return plain_term(tokens, label, n)
+  before = if at == 0 { 0 } else { try plain_sum(tokens[..at], label, n) }
+  last = try plain_term(tokens[at + 1..], label, n)
+  if tokens[at] == "+" { before + last } else { before - last }
+}
+
+fn plain_condition(tokens: [Str], label: Label) -> Bool? {
+  at = try tokens.find_where(token => token is "=" | "!=")
+  (left, right) = (tokens[..at], tokens[at + 1..])
+
+  // Each step of n moves the sides by a whole number, so it can't take more steps than their gap.
+  gap = ((try plain_sum(left, label, 0)) - (try plain_sum(right, label, 0))).abs()
+  for n in -gap..=gap {
+    if plain_sum(left, label, n) == plain_sum(right, label, n) { return tokens[at] == "=" }
+  }
+
+  tokens[at] == "!="
+}
+
+fn plain_rule(tokens: [Str], label: Label) -> Bool? {
+  at = tokens.find("and") else return plain_condition(tokens, label)
+  (first, rest) =
+    (try plain_condition(tokens[..at], label), try plain_rule(tokens[at + 1..], label))
+  first and rest
+}
+
+// Puts any spacing between the tokens that doesn't run two words or two numbers together.
+fn spaced(tokens: [Str], edit rng: random.Rng) -> Text {
+  var text = ""
+  for token in tokens {
+    would_merge = text.bytes.last() is some(last)
+      and ((last.is_digit() and token[0].is_digit()) or (last.is_letter() and token[0].is_letter()))
+    text.add(["", " ", " \t "][rng.between(if would_merge { 1 } else { 0 }, 2)] + token)
+  }
+
+  text
+}
+
+fn expect_read_plainly(tokens: [Str], edit rng: random.Rng) {
+  text = spaced(tokens, edit rng)
+  if plain_rule(tokens, Label(0, 0, 0)) is none {
+    expect parse(text) fails _
+    return
+  }
+
+  rule = parse(text)
+  for _ in 0..40 {
+    label = Label(rng.between(-3, 3), rng.between(-3, 3), rng.between(-3, 3))
+    expect is_absent([rule], label) == plain_rule(tokens, label)
+  }
+}
+
+const all_tokens: [Str; 11] = ["h", "k", "l", "n", "2", "13", "+", "-", "=", "!=", "and"]
+
+test "every rule of up to five tokens is read as the plain reader does, or refused" {
+  var rng = random.new(0)
+  size = each(0..=5)
+  for code in 0..all_tokens.size.pow(size) {
+    tokens =
+      List.filled_by(size, at => all_tokens[code / all_tokens.size.pow(at) % all_tokens.size])
+    expect_read_plainly(tokens, edit rng)
+  }
+}
+
+fn drawn_sum(edit rng: random.Rng) -> List<Str> {
+  var tokens = List<Str>()
+  for term in 0..rng.between(1, 3) {
+    if term > 0 or rng.chance(0.3) { tokens.push(["+", "-"][rng.below(2)]) }
+
+    has_number = rng.chance(0.5)
+    if has_number {
+      tokens.push(["0", "1", "2", "3", "4", "6", "10"][rng.below(7)])
+    }
+
+    if not has_number or rng.chance(0.6) { tokens.push(["h", "k", "l", "n"][rng.below(4)]) }
+  }
+
+  tokens
+}
+
+test "a long rule is read as the plain reader does, even with a token changed" (seed: u64) {
+  var rng = random.new(seed), tokens = List<Str>()
+  for condition in 0..rng.between(1, 4) {
+    if condition > 0 { tokens.push("and") }
+    tokens.append(drawn_sum(edit rng))
+    tokens.push(["=", "!="][rng.below(2)])
+    tokens.append(drawn_sum(edit rng))
+  }
+
+  expect plain_rule(tokens, Label(0, 0, 0)) is not none
+  expect_read_plainly(tokens, edit rng)
+
+  // Writing that the grammar doesn't have must be refused, and not skipped.
+  for token in all_tokens[..] + ["or", "x", "H", ",", ":", "*", "/", ".", "(", "<", "−"] {
+    var changed = copy tokens
+    changed[rng.below(tokens.size)] = token
+    expect_read_plainly(changed, edit rng)
+  }
 }

@@ -1,3 +1,4 @@
+import random
 import ./indices { Label }
 
 const cube = "lattice A\ncell 4 4 4 90 90 90\n"
@@ -37,4 +38,27 @@ test "a cell that can't exist is refused" {
   expect mistake_in("lattice A\ncell 4 -4 4 90 90 90").starts_with("2: an edge has to be")
   expect mistake_in("lattice A\ncell 4 4 4 90 90 180").starts_with("2: an angle has to be")
   expect mistake_in("lattice A\ncell 4 4 4 120 120 120").starts_with("2: these angles")
+}
+
+test "each lattice gets all of its own rules and no others, however the file is laid out" (
+  seed: u64,
+) {
+  var rng = random.new(seed), text = "", expected = List<(Text, List<Rule>)>()
+  for number in 0..rng.between(1, 4) {
+    rules = List.filled_by(rng.below(5), _ => "h+k = {rng.between(2, 999)}n+1")
+    expected.push(("absent {number}", rules.map(rule => absences.parse(rule))))
+
+    var body = rules.map(rule => "absent{[" ", "\t", "  "][rng.below(3)]}{rule}")
+    for other in ["cell 4 4 4 90 90 90", "", "# absent l = 0", "# lattice B"] {
+      body.insert(rng.between(0, body.size), other)
+    }
+
+    body.insert(0, "lattice absent {number}")
+    for line in body {
+      text.add(["", "  ", "\t"][rng.below(3)] + line)
+      text.add(["\n", "\r\n", " \n", "# and l = 0\n"][rng.below(4)])
+    }
+  }
+
+  expect parse(each(text[..], text.trim())).map(each => (each.name, each.rules)) == expected
 }
