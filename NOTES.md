@@ -38,4 +38,5 @@
 - Edges run from 0.1 to 10,000 angstroms, a cell's volume has to be at least a thousandth of
   a × b × c, and a rule's numbers go up to 1,000. Coordinates go up to 1e12, and the scale and the
   spot error run from 1e-12 to 1e12.
+- A number in a rule can't begin with 00, since the textbooks' `00l` would be read as 0 times l.
 - Two lattices can't have the same name.

@@ -53,6 +53,7 @@ pub table Problem | message: Str {
   no_comparison   | "expected = or !=, as in `absent h+k = 2n+1`"
   no_and          | "expected `and` or the end of the rule"
   too_large       | "a rule's numbers can't be above 1,000"
+  double_zero     | "spell out 00l, as in `absent h = 0 and k = 0 and l = 2n+1`"
 }
 
 const digits = ascii_set("0123456789")
@@ -65,6 +66,10 @@ fn add_to(edit factor: Factor, amount: Int) {
 // Reads a term such as `2h`, `k` or `1`, and adds it to the left side with the given sign.
 fn Equation.read_term(edit self, edit input: scan.Scanner, sign: Int) {
   written = input.eat_word(digits)
+
+  // The textbooks' `00l` would be read as 0 times l, and its rule would forbid the wrong labels.
+  if written.starts_with("00") { fail Problem.double_zero }
+
   number = if written.is_empty() { 1 } else { written.to_int() else fail Problem.too_large }
   amount = sign * (Factor.of(number) else fail Problem.too_large)
   if input.eat_keyword("h", letters) {

@@ -40,6 +40,11 @@ expect parse("h = 1001n") fails :too_large
 expect parse("600h + 600h = 0") fails :too_large
 expect parse("h = 99999999999999999999") fails :too_large
 
+test "the textbooks' names for rows and planes of labels aren't taken for products" {
+  expect parse("{each("00l", "000l")} {each("= 2n+1", "!= 2n")}") fails :double_zero
+  expect parse("{each("h00", "0k0", "0kl", "h0l", "hk0", "hhl", "hkl")} = 2n+1") fails _
+}
+
 test "no text makes the parser panic" (text: Text) {
   _ = parse(text) catch _ { return }
 }
