@@ -127,11 +127,21 @@ pub fn of_lattice(lattice: Lattice) -> List<Operation> {
   operations
 }
 
+// Two operations can each keep the rules on the labels that are compared, and break them when
+// they're combined. This leaves out such ones, so the rest form a group, which has every operation
+// that keeps the rules on all labels.
+fn closed_part(operations: [Operation]) -> List<Operation> {
+  known = Set.of(operations)
+  operations.filter(second => operations.all(first => known.has(second.after(first))))
+}
+
 // Lists the lattice's operations that also keep the rules. The rules are compared on every small
 // label, and on those in `labels`.
 pub fn of_crystal(lattice: Lattice, rules: [Rule], labels: [Label]) -> List<Operation> {
   probes = (labels_up_to(longest_period) + labels).map(label => (label, is_absent(rules, label)))
-  of_lattice(lattice).filter(operation => {
+  keeping_rules = of_lattice(lattice).filter(operation => {
     probes.all(((label, was_absent)) => is_absent(rules, operation.label(label)) == was_absent)
   })
+
+  closed_part(keeping_rules)
 }

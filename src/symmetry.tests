@@ -33,7 +33,18 @@ test "absence rules can lower the symmetry" {
 
 test "a rule about large labels counts once they're in use" {
   candidate = candidate_of(cube, "absent h = 20\nabsent h = -20")
-  expect of_crystal(candidate.lattice, candidate.rules, [Label(0, 20, 0)]).size == 32
+  expect of_crystal(candidate.lattice, candidate.rules, [Label(0, 20, 0)]).size == 16
+}
+
+test "the operations form a group, even if a rule begins just past the labels that are compared" {
+  candidate = candidate_of(
+    each(cube, hexagonal, "4 4 4 60 60 60"),
+    each("absent h = 13", "absent h = 26n+13", "absent h+k = 25", "absent h = 20 and l = 0"),
+  )
+
+  operations = of_crystal(candidate.lattice, candidate.rules, [])
+  expect operations.has(identity)
+  expect operations.all(first => operations.all(second => operations.has(second.after(first))))
 }
 
 fn angle_between(first: Vec3<F64>, second: Vec3<F64>) -> F64 {
