@@ -69,6 +69,15 @@ test "a spot with two possible labels shows both" with scenarios {
   })
 }
 
+test "one solution isn't called settled if a spot has two possible labels" with scenarios {
+  with_tool(() => {
+    write_file("p", "scale 200 +- 0\nspot-error 0.55\nspot 50 0\nspot 0 50.5\nspot 0 1\n")
+    write_file("l", "lattice Long\ncell 4 200 0.1 90 90 90\n")
+    expect ending("p l")
+      == "0 AMBIGUOUS: only Long fits, but a spot has more than one possible label."
+  })
+}
+
 test "a solution with no equivalents doesn't list any" with scenarios {
   with_tool(() => {
     write_file("p", "scale 200 +- 2\nspot-error 0.5\nspot 50.8 0\nspot 7.05 40\n")

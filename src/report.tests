@@ -1,0 +1,148 @@
+// Reads reports on drawn patterns back, and compares them with what the search found.
+import random
+import ./crystals { Crystal }
+import ./indices { Label, Zone }
+import ./search { Limits }
+import ./solution { Match }
+import ./trials { Camera, Trial, plant }
+
+fn three_numbers(written: Str) -> (Int, Int, Int) {
+  [x, y, z] = written.words().map(word => word.to_int() else panic("{word} isn't an index"))
+    else panic("{written} isn't three indices")
+  (x, y, z)
+}
+
+// Each `(h k l)` in the text.
+fn labels_in(written: Str) -> List<Label> {
+  written.split('(')
+    .list()[1..]
+    .map(part => three_numbers(part.cut(')').0))
+    .map(((h, k, l)) => Label(h, k, l))
+}
+
+// Each `[u v w]` in the text.
+fn zones_in(written: Str) -> List<Zone> {
+  written.split('[')
+    .list()[1..]
+    .map(part => three_numbers(part.cut(']').0))
+    .map(((u, v, w)) => Zone(u, v, w))
+}
+
+// A row's cells are at least two spaces apart.
+fn cells_in(row: Str) -> List<Str> {
+  row.split_text("  ").map(cell => cell.trim()).filter(cell => not cell.is_empty())
+}
+
+fn is_rounded(cell: Str, exact: F64, places: Int) -> Bool {
+  cell.to_float() is some(shown) and (shown - exact).abs() <= 0.5001 / F64(10).powi(places)
+}
+
+// Reads the table of one solution, and checks its numbers against the model's geometry.
+fn read_table(trial: Trial, zone: Zone, rows: [Str]) -> Solution {
+  var matches = List<Match>(), spot = -1
+  for row in rows {
+    cells = cells_in(row)
+    if cells[0] != "or" {
+      spot += 1
+      expect cells[0] == "{spot + 1}"
+    }
+
+    place = trial.spots[spot]
+    expect is_rounded(cells[2], trial.calibration.scale / place.distance, 3)
+    if cells[1] == "stray" { continue }
+
+    [label] = labels_in(cells[1]) else panic("{row} has no label")
+    matches.push(Match { spot, label })
+    angle_seen = (place.angle - trial.spots[matches[0].spot].angle).cos().acos()
+    (length, angle) = trial.crystal.polar(label, matches[0].label, zone)
+    expect is_rounded(cells[3], 1 / length, 3)
+    expect is_rounded(cells[4], angle_seen.to_degrees(), 1)
+    expect is_rounded(cells[5], angle.abs().to_degrees(), 1)
+  }
+
+  expect spot == trial.spots.size - 1
+  Solution { zone, matches }
+}
+
+// Reads one of the lines that --all adds.
+fn read_member(trial: Trial, row: Str) -> Solution {
+  cells = cells_in(row)
+  expect cells.size == 1 + trial.spots.size
+
+  var matches = List<Match>()
+  for spot, cell in cells[1..] {
+    expect labels_in(cell).is_empty() == (cell == "stray")
+    matches.append(labels_in(cell).map(label => Match { spot, label }))
+  }
+
+  Solution { zone: zones_in(cells[0])[0], matches }
+}
+
+fn stray_count(trial: Trial, solution: Solution) -> Int {
+  trial.spots.size - Set.of(solution.matches.map(each => each.spot)).size
+}
+
+// Reads one group from its paragraph in the report with --all, and checks the one without.
+fn read_group(trial: Trial, full: Str, brief: Str) -> Group {
+  lines = full.lines()
+  end = lines.find_where(line => line.contains("equivalent")) else panic("a half turn always is")
+  shown = read_table(trial, zones_in(lines[0])[0], lines[2..end])
+  members = lines[end + 1..].map(row => read_member(trial, row))
+  expect members.has(shown)
+  expect lines[end].contains(" one of {members.size} labelings ")
+
+  strays = stray_count(trial, shown)
+  expect lines[0].ends_with(
+    if strays == 0 { "]" } else { "], with {strays.with_noun("stray spot")}" }
+  )
+
+  expect brief.lines()[..end + 1] == lines[..end + 1]
+  expect Set.of(brief.lines()[end + 1..].flat_map(line => zones_in(line)))
+    == Set.of(members.map(member => member.zone))
+  members
+}
+
+fn expected_ending(trial: Trial, printed: [Group], first_heading: Str) -> Text {
+  if printed.size > 1 {
+    return "AMBIGUOUS: {printed.size.with_noun("solution")} fit, for Sample."
+  }
+
+  only = printed[0][0]
+  if only.matches.size + stray_count(trial, only) > trial.spots.size {
+    return "AMBIGUOUS: only Sample fits, but a spot has more than one possible label."
+  }
+
+  "SETTLED: only Sample fits, along {first_heading.trim_prefix("  1. Along ")}."
+}
+
+test "a report shows the solutions that were found, in their groups, and no forbidden label" (
+  camera: Camera,
+  seed: u64,
+) {
+  crystal = each(Crystal.all)
+  var rng = random.stream(seed, Int(crystal))
+  (clean, _) = plant(crystal, camera, edit rng, rng.between(2, 8), 0.6)
+  var planted = clean
+  planted.add_strays(edit rng, rng.between(0, 2), 0.5)
+  (trial, _) = planted.moved(edit rng)
+  found = trial.solve() catch search.OneRow {} { return }
+
+  limits = Limits { max_strays: trial.max_strays }
+  finding = findings.examine(trial.pattern(), crystal.candidate(), limits)
+  (full, brief) = (text(trial.pattern(), [finding], true), text(trial.pattern(), [finding], false))
+  expect labels_in(full + brief).all(label => crystal.allows(label))
+
+  // The paragraphs are the heading, one for each group, and the ending.
+  (parts, brief_parts) = (full.split_text("\n\n").list(), brief.split_text("\n\n").list())
+  printed =
+    List.filled_by(parts.size - 2, at => read_group(trial, parts[at + 1], brief_parts[at + 1]))
+  expect printed.sum(group => group.size) == found.size
+  expect Set.of(printed.flat_map(group => group)) == Set.of(found)
+  for group in printed {
+    expect Set.of(group.map(member => member.matches)) == crystal.orbit(group[0].matches)
+  }
+
+  expect parts[0] == "Sample: {printed.size.with_noun("solution")}"
+  expect parts.last() == expected_ending(trial, printed, parts[1].lines()[0]) + "\n"
+  expect brief_parts.size == parts.size and brief_parts.last() == parts.last()
+}
