@@ -25,6 +25,7 @@ spec fn solves(label: Label, equation: Equation) -> Bool {
 }
 
 pub spec fn forbids(rules: [Rule], label: Label) -> Bool {
+  opaque
   any rule in rules {
     every condition in rule.conditions { solves(label, condition.equation) != condition.is_negated }
   }

@@ -1,6 +1,6 @@
 // The rotations and reflections that keep a candidate's cell and its absence rules.
 import vectors { Vec3 }
-import ./absences { Rule, is_absent }
+import ./absences { Rule, forbids, is_absent }
 import ./indices { Label, Zone, cross }
 import ./lattice { Lattice }
 
@@ -15,7 +15,68 @@ const rounding = 1e-9
 // Every space group's absences repeat within this many steps along each axis.
 const longest_period = 12
 
+pub spec fn Operation.takes(self, label: Label, image: Label) -> Bool {
+  [a, b, c] = @images
+  image.h == label.h * a.h + label.k * b.h + label.l * c.h
+    and image.k == label.h * a.k + label.k * b.k + label.l * c.k
+    and image.l == label.h * a.l + label.k * b.l + label.l * c.l
+}
+
+// Whether every label is a whole sum of the three images.
+spec fn Operation.is_basis(self) -> Bool {
+  [a, b, c] = @images
+  determinant =
+    a.h * (b.k * c.l - b.l * c.k) + a.k * (b.l * c.h - b.h * c.l) + a.l * (b.h * c.k - b.k * c.h)
+  determinant == 1 or determinant == -1
+}
+
+spec fn Operation.takes_each(self, labels: Operation, images: Operation) -> Bool {
+  @takes(labels.images[0], images.images[0])
+    and @takes(labels.images[1], images.images[1])
+    and @takes(labels.images[2], images.images[2])
+}
+
+// Whether the two sets of three labels have the same lengths, and the same angles between them.
+spec fn have_same_shape(lattice: Lattice, before: Operation, after: Operation) -> Bool {
+  ([a, b, c], [x, y, z]) = (before.images, after.images)
+  have_same_product(lattice, (a, a), (x, x))
+    and have_same_product(lattice, (b, b), (y, y))
+    and have_same_product(lattice, (c, c), (z, z))
+    and have_same_product(lattice, (a, b), (x, y))
+    and have_same_product(lattice, (b, c), (y, z))
+    and have_same_product(lattice, (c, a), (z, x))
+}
+
+// A linear map that keeps the shape of one basis keeps every length and angle.
+spec fn Operation.keeps_cell(self, lattice: Lattice) -> Bool {
+  opaque
+  any basis: Operation {
+    any moved: Operation {
+      basis.is_basis() and @takes_each(basis, moved) and have_same_shape(lattice, basis, moved)
+    }
+  }
+}
+
+spec fn Operation.keeps_rules_for(self, rules: [Rule], label: Label) -> Bool {
+  every image: Label {
+    if @takes(label, image) { forbids(rules, image) == forbids(rules, label) }
+  }
+}
+
+spec fn is_within(label: Label, limit: Int) -> Bool {
+  -limit <= label.h <= limit and -limit <= label.k <= limit and -limit <= label.l <= limit
+}
+
+// It keeps the cell's lengths and angles, and which labels are forbidden, for indices up to 12.
+pub spec fn Operation.is_symmetry(self, lattice: Lattice, rules: [Rule]) -> Bool {
+  @keeps_cell(lattice) and every label: Label {
+    if is_within(label, 12) { @keeps_rules_for(rules, label) }
+  }
+}
+
 pub fn Operation.label(self, label: Label) -> Label {
+  claim @takes(label, result)
+
   [a, b, c] = @images
   Label {
     h: label.h * a.h + label.k * b.h + label.l * c.h,
@@ -36,12 +97,16 @@ pub fn Operation.zone(self, zone: Zone) -> Zone {
 }
 
 fn Operation.after(self, first: Operation) -> Operation {
+  claim @takes_each(first, result)
+
   [a, b, c] = first.images
   Operation { images: [@label(a), @label(b), @label(c)] }
 }
 
-// The determinant has to be 1 or -1.
 fn Operation.inverse(self) -> Operation {
+  proved require @is_basis()
+  claim result.takes_each(self, identity)
+
   [a, b, c] = @images
   (x, y, z) = (cross(b, c), cross(c, a), cross(a, b))
   sign = a.h * x.u + a.k * x.v + a.l * x.w
@@ -56,10 +121,30 @@ fn Operation.inverse(self) -> Operation {
 
 // Lists the labels whose indices are all from -limit to limit.
 fn labels_up_to(limit: Int) -> List<Label> {
+  claim every label: Label {
+    if is_within(label, limit) { result.has(label) }
+  }
+
   var labels = List<Label>()
   for h in -limit..=limit {
+    invariant every label: Label {
+      if is_within(label, limit) and label.h < h { labels.has(label) }
+    }
+
     for k in -limit..=limit {
-      for l in -limit..=limit { labels.push(Label(h, k, l)) }
+      invariant every label: Label {
+        if is_within(label, limit) and (label.h, label.k) < (h, k) { labels.has(label) }
+      }
+
+      for l in -limit..=limit {
+        invariant every label: Label {
+          if is_within(label, limit) and (label.h, label.k, label.l) < (h, k, l) {
+            labels.has(label)
+          }
+        }
+
+        labels.push(Label(h, k, l))
+      }
     }
   }
 
@@ -74,6 +159,10 @@ fn best_multiple(vector: Vec3<F64>, step: Vec3<F64>) -> Int {
 
 // Shortens the basis's first vector by adding multiples of the other two, if that's possible.
 fn shorter_first(lattice: Lattice, basis: Operation) -> Label? {
+  claim if result is some(shorter) and basis.is_basis() {
+    Operation { images: [basis.images[1], basis.images[2], shorter] }.is_basis()
+  }
+
   [first, second, third] = basis.images
   vector = lattice.vector(first)
   j = best_multiple(vector, lattice.vector(second))
@@ -85,8 +174,12 @@ fn shorter_first(lattice: Lattice, basis: Operation) -> Label? {
 
 // Finds the three shortest labels that all others are whole sums of (a Minkowski reduced basis).
 fn reduced_basis(lattice: Lattice) -> Operation {
+  claim result.is_basis()
+
   var basis = identity, settled = 0
   while settled < 3 {
+    invariant basis.is_basis()
+
     [first, second, third] = basis.images
     shorter = shorter_first(lattice, basis)
     settled = if shorter is none { settled + 1 } else { 0 }
@@ -102,23 +195,53 @@ fn have_same_product(lattice: Lattice, before: (Label, Label), after: (Label, La
   (first.dot(second) - moved).abs() <= rounding * first.length() * second.length()
 }
 
+proof fn changes_basis(
+  basis: Operation,
+  inverse: Operation,
+  moved: Operation,
+  operation: Operation,
+) {
+  require inverse.takes_each(basis, identity), moved.takes_each(inverse, operation)
+  claim operation.takes_each(basis, moved)
+}
+
+proof fn keeps_cell_by(operation: Operation, lattice: Lattice, basis: Operation, moved: Operation) {
+  require basis.is_basis(),
+    operation.takes_each(basis, moved),
+    have_same_shape(lattice, basis, moved)
+  claim operation.keeps_cell(lattice)
+}
+
 // Lists the operations that keep every length and angle. In a reduced basis, they have no entries
 // but -1, 0 and 1, however oblique the given cell is.
 pub fn of_lattice(lattice: Lattice) -> List<Operation> {
+  claim every operation in result { operation.keeps_cell(lattice) }
+
   basis = reduced_basis(lattice)
   from_labels = basis.inverse()
   [a, b, c] = basis.images
   steps = labels_up_to(1).map(label => basis.label(label))
   var operations = List<Operation>()
   for x in steps.filter(x => have_same_product(lattice, (a, a), (x, x))) {
+    invariant every operation in operations { operation.keeps_cell(lattice) }
+
     for y in steps.filter(y => have_same_product(lattice, (b, b), (y, y))) {
+      invariant every operation in operations { operation.keeps_cell(lattice) }
+
       for z in steps.filter(z => have_same_product(lattice, (c, c), (z, z))) {
+        invariant every operation in operations { operation.keeps_cell(lattice) }
+
         keeps_angles = have_same_product(lattice, (a, b), (x, y))
           and have_same_product(lattice, (b, c), (y, z))
           and have_same_product(lattice, (c, a), (z, x))
 
         if keeps_angles {
-          operations.push(Operation { images: [x, y, z] }.after(from_labels))
+          moved = Operation { images: [x, y, z] }
+          operation = moved.after(from_labels)
+          proof changes_basis(basis, from_labels, moved, operation)
+          prove have_same_shape(lattice, basis, moved)
+          proof keeps_cell_by(operation, lattice, basis, moved)
+          operations.push(operation)
         }
       }
     }
@@ -127,10 +250,36 @@ pub fn of_lattice(lattice: Lattice) -> List<Operation> {
   operations
 }
 
+fn Operation.keeps_absences(self, rules: [Rule], labels: [Label], were_absent: [Bool]) -> Bool {
+  claim if result
+      and were_absent.size == labels.size
+      and (every at, label in labels { were_absent[at] == forbids(rules, label) }) {
+    every label in labels { @keeps_rules_for(rules, label) }
+  }
+
+  for at, label in labels {
+    if is_absent(rules, @label(label)) != were_absent[at] { return false }
+  }
+
+  true
+}
+
+fn keeping_rules(operations: [Operation], rules: [Rule], labels: [Label]) -> List<Operation> {
+  claim every operation in result { operations.has(operation) }
+  claim every operation in result {
+    every label in labels { operation.keeps_rules_for(rules, label) }
+  }
+
+  were_absent = labels.map(label => is_absent(rules, label))
+  operations.filter(operation => operation.keeps_absences(rules, labels, were_absent))
+}
+
 // Two operations can each keep the rules on the labels that are compared, and break them when
 // they're combined. This leaves out such ones, so the rest form a group, which has every operation
 // that keeps the rules on all labels.
 fn closed_part(operations: [Operation]) -> List<Operation> {
+  claim every operation in result { operations.has(operation) }
+
   known = Set.of(operations)
   operations.filter(second => operations.all(first => known.has(second.after(first))))
 }
@@ -138,10 +287,10 @@ fn closed_part(operations: [Operation]) -> List<Operation> {
 // Lists the lattice's operations that also keep the rules. The rules are compared on every small
 // label, and on those in `labels`.
 pub fn of_crystal(lattice: Lattice, rules: [Rule], labels: [Label]) -> List<Operation> {
-  probes = (labels_up_to(longest_period) + labels).map(label => (label, is_absent(rules, label)))
-  keeping_rules = of_lattice(lattice).filter(operation => {
-    probes.all(((label, was_absent)) => is_absent(rules, operation.label(label)) == was_absent)
-  })
+  claim every operation in result { operation.is_symmetry(lattice, rules) }
+  claim every operation in result {
+    every label in labels { operation.keeps_rules_for(rules, label) }
+  }
 
-  closed_part(keeping_rules)
+  closed_part(keeping_rules(of_lattice(lattice), rules, labels_up_to(longest_period) + labels))
 }
