@@ -7,7 +7,40 @@ import ./symmetry { Operation }
 // The first member is the one that a report shows in full.
 pub type Group = List<Solution>
 
+spec fn takes_match(operation: Operation, before: Match, after: Match) -> Bool {
+  after.spot == before.spot and operation.takes(before.label, after.label)
+}
+
+// Whether the operation turns the solution into `image`, spot for spot.
+spec fn takes(operation: Operation, solution: Solution, image: Solution) -> Bool {
+  opaque
+  operation.takes_zone(solution.zone, image.zone)
+    and (every before in solution.matches {
+      any after in image.matches { takes_match(operation, before, after) }
+    })
+    and every after in image.matches {
+      any before in solution.matches { takes_match(operation, before, after) }
+    }
+}
+
+spec fn has_image(solution: Solution, image: Solution, candidate: Candidate) -> Bool {
+  opaque
+  any operation: Operation {
+    operation.is_symmetry(candidate.lattice, candidate.rules) and takes(operation, solution, image)
+  }
+}
+
+// Symmetries of the candidate turn both solutions into the same one.
+pub spec fn are_equivalent(first: Solution, second: Solution, candidate: Candidate) -> Bool {
+  opaque
+  any image: Solution {
+    has_image(first, image, candidate) and has_image(second, image, candidate)
+  }
+}
+
 fn moved(solution: Solution, operation: Operation) -> Solution {
+  claim takes(operation, solution, result)
+
   Solution {
     zone: operation.zone(solution.zone),
     matches: solution.matches
@@ -31,6 +64,8 @@ fn rank(solution: Solution) -> ((Int, Int, Zone), List<Label>, List<Label>) {
 
 // Equivalent solutions have the same images, so they have the same best one.
 fn best_image(solution: Solution, operations: [Operation]) -> Solution {
+  claim any operation in operations { takes(operation, solution, result) }
+
   best_zone = operations.map(operation => zone_rank(operation.zone(solution.zone))).min()
   images = operations
     .filter(operation => zone_rank(operation.zone(solution.zone)) == best_zone)
@@ -39,23 +74,44 @@ fn best_image(solution: Solution, operations: [Operation]) -> Solution {
   images.min_by(image => rank(image)) else panic("the identity is always a symmetry")
 }
 
-// No solution is lost or made up, and no group is empty.
-pub spec fn is_grouping(groups: [Group], solutions: [Solution]) -> Bool {
+spec fn are_symmetries(operations: [Operation], candidate: Candidate) -> Bool {
+  every operation in operations { operation.is_symmetry(candidate.lattice, candidate.rules) }
+}
+
+pub spec fn are_all_equivalent(solutions: [Solution], candidate: Candidate) -> Bool {
+  every first in solutions {
+    every second in solutions { are_equivalent(first, second, candidate) }
+  }
+}
+
+// No solution is lost or made up, no group is empty, and a group's members are all equivalent.
+pub spec fn is_grouping(groups: [Group], solutions: [Solution], candidate: Candidate) -> Bool {
   (every solution in solutions {
     any group in groups { group.has(solution) }
   })
     and every group in groups {
-      group.size > 0 and every member in group { solutions.has(member) }
+      group.size > 0
+        and are_all_equivalent(group, candidate)
+        and every member in group { solutions.has(member) }
     }
 }
 
-fn by_best_image(solutions: [Solution], operations: [Operation]) -> List<Group> {
-  claim is_grouping(result, solutions)
+fn by_best_image(solutions: [Solution], candidate: Candidate) -> List<Group> {
+  claim is_grouping(result, solutions, candidate)
 
-  solutions.group_by(solution => best_image(solution, operations)).values()
+  operations = symmetry_for(solutions, candidate)
+  by_image = solutions.group_by(solution => best_image(solution, operations))
+  prove every image, group in by_image {
+    every member in group { has_image(member, image, candidate) }
+  }
+
+  prove every _, group in by_image { are_all_equivalent(group, candidate) }
+  by_image.values()
 }
 
 fn symmetry_for(solutions: [Solution], candidate: Candidate) -> List<Operation> {
+  claim are_symmetries(result, candidate)
+
   var labels = Set<Label>()
   for solution in solutions { labels.extend(solution.matches.map(each => each.label)) }
   symmetry.of_crystal(candidate.lattice, candidate.rules, labels.keys())
@@ -63,11 +119,11 @@ fn symmetry_for(solutions: [Solution], candidate: Candidate) -> List<Operation> 
 
 // Groups that label more spots come first, and then those with simpler zones.
 pub fn gather(solutions: [Solution], candidate: Candidate) -> List<Group> {
-  claim is_grouping(result, solutions)
+  claim is_grouping(result, solutions, candidate)
 
   if solutions.is_empty() { return [] }
 
   ranked = solutions.sorted_by(solution => rank(solution))
-  groups = by_best_image(ranked, symmetry_for(solutions, candidate))
+  groups = by_best_image(ranked, candidate)
   groups.sorted_by(group => -group[0].labeled_spot_count())
 }

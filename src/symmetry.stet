@@ -22,12 +22,21 @@ pub spec fn Operation.takes(self, label: Label, image: Label) -> Bool {
     and image.l == label.h * a.l + label.k * b.l + label.l * c.l
 }
 
-// Whether every label is a whole sum of the three images.
-spec fn Operation.is_basis(self) -> Bool {
+spec fn Operation.determinant(self) -> Int {
   [a, b, c] = @images
-  determinant =
-    a.h * (b.k * c.l - b.l * c.k) + a.k * (b.l * c.h - b.h * c.l) + a.l * (b.h * c.k - b.k * c.h)
-  determinant == 1 or determinant == -1
+  a.h * (b.k * c.l - b.l * c.k) + a.k * (b.l * c.h - b.h * c.l) + a.l * (b.h * c.k - b.k * c.h)
+}
+
+// Whether every label is a whole sum of the three images.
+spec fn Operation.is_basis(self) -> Bool { @determinant() == 1 or @determinant() == -1 }
+
+// Each label's image is in the same layer along `image` as the label is along `zone`. A mirror
+// also reverses the zone, since it would flip the pattern over otherwise.
+pub spec fn Operation.takes_zone(self, zone: Zone, image: Zone) -> Bool {
+  [a, b, c] = @images
+  a.h * image.u + a.k * image.v + a.l * image.w == @determinant() * zone.u
+    and b.h * image.u + b.k * image.v + b.l * image.w == @determinant() * zone.v
+    and c.h * image.u + c.k * image.v + c.l * image.w == @determinant() * zone.w
 }
 
 spec fn Operation.takes_each(self, labels: Operation, images: Operation) -> Bool {
@@ -87,6 +96,8 @@ pub fn Operation.label(self, label: Label) -> Label {
 
 // The zone from which the moved labels look as the original ones did from `zone`.
 pub fn Operation.zone(self, zone: Zone) -> Zone {
+  claim @takes_zone(zone, result)
+
   [a, b, c] = @images
   (x, y, z) = (cross(b, c), cross(c, a), cross(a, b))
   Zone {
@@ -157,6 +168,14 @@ fn best_multiple(vector: Vec3<F64>, step: Vec3<F64>) -> Int {
     else panic("a cell's shape is bounded")
 }
 
+// Adds multiples of the other two vectors to the first, which can then take its place.
+fn sheared_first(basis: Operation, seconds: Int, thirds: Int) -> Label {
+  claim Operation { images: [basis.images[1], basis.images[2], result] }.determinant()
+    == basis.determinant()
+
+  basis.label(Label(1, seconds, thirds))
+}
+
 // Shortens the basis's first vector by adding multiples of the other two, if that's possible.
 fn shorter_first(lattice: Lattice, basis: Operation) -> Label? {
   claim if result is some(shorter) and basis.is_basis() {
@@ -168,7 +187,7 @@ fn shorter_first(lattice: Lattice, basis: Operation) -> Label? {
   j = best_multiple(vector, lattice.vector(second))
   k = best_multiple(vector, lattice.vector(third))
   [(j, 0), (0, k), (1, 1), (1, -1), (-1, 1), (-1, -1)]
-    .map(((seconds, thirds)) => basis.label(Label(1, seconds, thirds)))
+    .map(((seconds, thirds)) => sheared_first(basis, seconds, thirds))
     .first_where(label => lattice.vector(label).length() < vector.length() * (1 - rounding))
 }
 
