@@ -1,6 +1,6 @@
 // What the search found for each candidate, and what that says about the pattern.
 import ./candidates { Candidate }
-import ./groups { Group }
+import ./groups { Group, are_all_equivalent, is_grouping }
 import ./pattern { Pattern }
 import ./search { Limits, Unfinished, has_lawful_labels }
 import ./solution { Solution }
@@ -11,8 +11,22 @@ pub data Finding { candidate: Candidate, outcome: Outcome }
 
 pub type Verdict = no_fit | settled | ambiguous | incomplete
 
+// The finding has just the solutions that the search returns, and is unfinished just when it is.
+spec fn Finding.follows_search(self, pattern: Pattern, limits: Limits) -> Bool {
+  match @outcome {
+    :finished(found) => search.solve(pattern, @candidate, limits) returns solutions
+      and is_grouping(found, solutions, @candidate)
+    :unfinished(_) => search.solve(pattern, @candidate, limits) fails Unfinished(_)
+  }
+}
+
 // Fails with `search.OneRow` if the pattern can't fix a zone.
 pub fn examine(pattern: Pattern, candidate: Candidate, limits: Limits) -> Finding {
+  claim fails == (search.solve(pattern, candidate, limits) fails search.OneRow {})
+  claim if succeeds {
+    identical(result.candidate, candidate) and result.follows_search(pattern, limits)
+  }
+
   // No label is forbidden by the candidate's rules, and each one lies in its solution's zone.
   claim if succeeds and result.outcome is :finished(found) {
     every group in found {
@@ -78,4 +92,49 @@ pub fn verdict(findings: [Finding]) -> Verdict {
 
   :finished([only]) = findings[first].outcome else return :ambiguous
   if only.any(member => has_rival_labels(member)) { :ambiguous } else { :settled }
+}
+
+spec fn is_ruled_out(candidate: Candidate, pattern: Pattern, limits: Limits) -> Bool {
+  search.solve(pattern, candidate, limits) returns solutions and solutions.size == 0
+}
+
+spec fn has_one_answer(candidate: Candidate, pattern: Pattern, limits: Limits) -> Bool {
+  search.solve(pattern, candidate, limits) returns solutions
+    and solutions.size > 0
+    and are_all_equivalent(solutions, candidate)
+    and every solution in solutions { has_one_label_each(solution) }
+}
+
+// Whether the candidates' searches bear the verdict out. It doesn't mention findings or groups.
+pub spec fn is_borne_out(
+  verdict: Verdict,
+  pattern: Pattern,
+  lattices: [Candidate],
+  limits: Limits,
+) -> Bool {
+  (verdict == :incomplete) == (any candidate in lattices {
+    search.solve(pattern, candidate, limits) fails Unfinished(_)
+  })
+    and (verdict == :no_fit)
+      == (every candidate in lattices { is_ruled_out(candidate, pattern, limits) })
+    and if verdict == :settled {
+      any i in 0..lattices.size {
+        has_one_answer(lattices[i], pattern, limits)
+          and every j in 0..lattices.size { j == i or is_ruled_out(lattices[j], pattern, limits) }
+      }
+    }
+}
+
+pub fn examine_all(pattern: Pattern, lattices: [Candidate], limits: Limits) -> List<Finding> {
+  claim if succeeds {
+    result.size == lattices.size and every at, finding in result {
+      identical(finding.candidate, lattices[at]) and finding.follows_search(pattern, limits)
+    }
+  }
+
+  // A pattern is never settled if a search was cut short, or found solutions that aren't
+  // equivalent.
+  claim if succeeds { is_borne_out(verdict(result), pattern, lattices, limits) }
+
+  lattices.map(candidate => examine(pattern, candidate, limits))
 }

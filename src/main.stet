@@ -53,9 +53,7 @@ fn run(options: Options) -> Verdict {
     max_labelings: options.max_labelings,
   }
 
-  found = lattices.map(
-    candidate => findings.examine(measured, candidate, limits)
-  ) catch search.OneRow {} {
+  found = findings.examine_all(measured, lattices, limits) catch search.OneRow {} {
     advice = if options.strays > 0 { ", or allow fewer strays" } else { "" }
     fail Failure {
       message: "a zone axis needs spots that aren't all in one line through the center. Add more{advice}",
