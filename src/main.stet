@@ -45,6 +45,32 @@ fn load<T: Owned>(file: cli.File, parse: fn(Str) -> T fails Mistake) -> T {
 }
 
 fn run(options: Options) -> Verdict {
+  // All that's searched is the two files, as they were read, within the limits that were asked for.
+  claim before findings.examine_all(measured, lattices, limits) {
+    (any io.read_text(path, _) returned text {
+      path == options.pattern_file.path()
+        and pattern.parse(text) returns parsed
+        and identical(parsed, measured)
+    })
+      and (any io.read_text(path, _) returned text {
+        path == options.lattices_file.path()
+          and candidates.parse(text) returns parsed
+          and identical(parsed, lattices)
+      })
+      and limits.max_strays == options.strays
+      and limits.max_index == options.max_index
+      and limits.max_labelings == options.max_labelings
+  }
+
+  // The report that's printed and the verdict that's returned are both of what that search found.
+  claim if succeeds {
+    any findings.examine_all(measured, lattices, limits) returned found {
+      io.printed() == report.text(measured, found, options.all)
+        and result == findings.verdict(found)
+        and findings.is_borne_out(result, measured, lattices, limits)
+    }
+  }
+
   measured = load(options.pattern_file, pattern.parse)
   lattices = load(options.lattices_file, candidates.parse)
   limits = Limits {
@@ -68,6 +94,10 @@ fn run(options: Options) -> Verdict {
 }
 
 fn main() -> u8 {
+  claim (result == 0) == (run returned :settled or run returned :ambiguous)
+  claim (result == 1) == run returned :no_fit
+  claim (result == 3) == run returned :incomplete
+
   options = cli.read<Options>("spotindex") catch e { return cli.report(e) }
   verdict = run(options) catch failure {
     return io.report(failure_code, "spotindex: {system.unquoted_line(failure.message)}")

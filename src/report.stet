@@ -1,6 +1,6 @@
 // Lays out the findings for a terminal.
 import unicode
-import ./findings { Finding }
+import ./findings { Finding, Verdict }
 import ./groups { Group }
 import ./lattice { Lattice }
 import ./pattern { Pattern }
@@ -101,7 +101,18 @@ fn section(pattern: Pattern, finding: Finding, shows_all: Bool) -> Text {
   text
 }
 
+spec fn announces(line: [u8], verdict: Verdict) -> Bool {
+  match verdict {
+    :no_fit => line.starts_with("NO FIT:")
+    :settled => line.starts_with("SETTLED:")
+    :ambiguous => line.starts_with("AMBIGUOUS:")
+    :incomplete => line.starts_with("INCOMPLETE:")
+  }
+}
+
 fn conclusion(pattern: Pattern, all_findings: [Finding]) -> Text {
+  claim announces(result, findings.verdict(all_findings))
+
   fitting = all_findings.filter(finding => finding.group_count() > 0)
   names = fitting.map(finding => finding.candidate.name).join(", ")
   count = fitting.sum(finding => finding.group_count())
@@ -123,6 +134,8 @@ fn conclusion(pattern: Pattern, all_findings: [Finding]) -> Text {
 
 // `shows_all` lists the labels of every equivalent solution, in place of just their zones.
 pub fn text(pattern: Pattern, all_findings: [Finding], shows_all: Bool) -> Text {
+  claim result.ends_with("\n{conclusion(pattern, all_findings)}\n")
+
   sections = all_findings.map(finding => section(pattern, finding, shows_all))
   "{sections.join("\n")}\n{conclusion(pattern, all_findings)}\n"
 }
