@@ -77,8 +77,12 @@ pub fn is_in(label: Label, zone: Zone) -> Bool {
 // A reflection's length, and its angle counterclockwise from `origin` as seen from the zone's tip.
 pub fn Crystal.polar(self, label: Label, origin: Label, zone: Zone) -> (F64, F64) {
   length = @dot(label, label).sqrt()
-  angle = (@dot(label, origin) / length / @dot(origin, origin).sqrt()).clamp(-1, 1).acos()
-  (length, if zone_through(origin, label) == zone { angle } else { -angle })
+  cosine = @dot(label, origin) / length / @dot(origin, origin).sqrt()
+  axis = zone_through(origin, label)
+
+  // For parallel labels, acos would magnify the cosine's rounding to 1e-8.
+  angle = (if axis == Zone(0, 0, 0) { cosine.round() } else { cosine }).acos()
+  (length, if axis == zone { angle } else { -angle })
 }
 
 pub fn Crystal.labels_between(self, shortest: F64, longest: F64) -> List<Label> {

@@ -38,6 +38,13 @@ test "a spot gets every label that's within its error" {
   expect found.any(each => each.matches.count(one => one.spot == 1) == 2)
 }
 
+test "two spots at one reflection both get its label" {
+  twin = each((50.0, 0.0), (50.5, 0.5))
+  found = solve(pattern_of("200 +- 2", 1, [(50, 0), twin, (0, 50)]), candidate_of(cube))
+  expect found.size == 24
+  expect has_solution(found, Zone(0, 0, 1), [Label(1, 0, 0), Label(1, 0, 0), Label(0, 1, 0)])
+}
+
 test "a single row of spots doesn't fix a zone" {
   expect solve(pattern_of("200 +- 2", 1, []), candidate_of(cube)) fails OneRow {}
   expect solve(pattern_of("200 +- 2", 1, [(50, 0), (-100, 2)]), candidate_of(cube)) fails OneRow {}
@@ -113,4 +120,14 @@ test "a spot that could just have an index of 3 passes a limit of 2, however it'
 
   short = pattern_of("200 +- 2", 1, turned([(0, 50), (147.49999, 0)], degrees))
   expect solve(short, candidate_of(cube), limits).is_empty()
+}
+
+test "exact spots fit with the least error allowed, in any unit and however they're turned" (
+  degrees: u16,
+) {
+  unit = each(1e-5, 1.0, 1e9)
+  spots = turned([(50 * unit, 0), (350 * unit, 50 * unit), (-100 * unit, 150 * unit)], degrees)
+  found = solve(pattern_of("{200 * unit} +- 0", 1e-12, spots), candidate_of(cube))
+  expect has_solution(found, Zone(0, 0, 1), [Label(1, 0, 0), Label(7, 1, 0), Label(-2, 3, 0)])
+  expect found.size == 24
 }

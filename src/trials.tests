@@ -13,6 +13,7 @@ pub table Camera | scale_error: F64 | spot_error: F64 | distortion: F64 {
   usual          | 0.02             | 0.016           | 0.0
   exact_scale    | 0.0              | 0.016           | 0.0
   loose_scale    | 0.25             | 0.008           | 0.005
+  sharp          | 0.02             | 0.0001          | 0.0
   distorted      | 0.01             | 0.001           | 0.04
   warped         | 0.01             | 0.001           | 0.12
   blurred        | 0.02             | 0.12            | 0.0

@@ -27,5 +27,11 @@ diff "$here/example.out" out
 expect_exit 2 "$PROGRAM" missing "$examples/lattices.txt"
 expect_text err 'no such file or folder'
 
+# A report that was lost mustn't end with a verdict's exit code.
+if [ -c /dev/full ]; then
+  expect_exit 2 sh -c '"$@" > /dev/full' sh "$PROGRAM" "$examples/pattern.txt" "$examples/lattices.txt"
+  expect_text err 'the report is incomplete'
+fi
+
 expect_exit 0 "$PROGRAM" --help
 expect_text out usage
