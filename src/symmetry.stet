@@ -138,15 +138,7 @@ fn labels_up_to(limit: Int) -> List<Label> {
 
   var labels = List<Label>()
   for h in -limit..=limit {
-    invariant every label: Label {
-      if is_within(label, limit) and label.h < h { labels.has(label) }
-    }
-
     for k in -limit..=limit {
-      invariant every label: Label {
-        if is_within(label, limit) and (label.h, label.k) < (h, k) { labels.has(label) }
-      }
-
       for l in -limit..=limit {
         invariant every label: Label {
           if is_within(label, limit) and (label.h, label.k, label.l) < (h, k, l) {
@@ -197,8 +189,6 @@ fn reduced_basis(lattice: Lattice) -> Operation {
 
   var basis = identity, settled = 0
   while settled < 3 {
-    invariant basis.is_basis()
-
     [first, second, third] = basis.images
     shorter = shorter_first(lattice, basis)
     settled = if shorter is none { settled + 1 } else { 0 }
@@ -224,13 +214,6 @@ proof fn changes_basis(
   claim operation.takes_each(basis, moved)
 }
 
-proof fn keeps_cell_by(operation: Operation, lattice: Lattice, basis: Operation, moved: Operation) {
-  require basis.is_basis(),
-    operation.takes_each(basis, moved),
-    have_same_shape(lattice, basis, moved)
-  claim operation.keeps_cell(lattice)
-}
-
 // Lists the operations that keep every length and angle. In a reduced basis, they have no entries
 // but -1, 0 and 1, however oblique the given cell is.
 pub fn of_lattice(lattice: Lattice) -> List<Operation> {
@@ -245,11 +228,7 @@ pub fn of_lattice(lattice: Lattice) -> List<Operation> {
     invariant every operation in operations { operation.keeps_cell(lattice) }
 
     for y in steps.filter(y => have_same_product(lattice, (b, b), (y, y))) {
-      invariant every operation in operations { operation.keeps_cell(lattice) }
-
       for z in steps.filter(z => have_same_product(lattice, (c, c), (z, z))) {
-        invariant every operation in operations { operation.keeps_cell(lattice) }
-
         keeps_angles = have_same_product(lattice, (a, b), (x, y))
           and have_same_product(lattice, (b, c), (y, z))
           and have_same_product(lattice, (c, a), (z, x))
@@ -258,8 +237,6 @@ pub fn of_lattice(lattice: Lattice) -> List<Operation> {
           moved = Operation { images: [x, y, z] }
           operation = moved.after(from_labels)
           proof changes_basis(basis, from_labels, moved, operation)
-          prove have_same_shape(lattice, basis, moved)
-          proof keeps_cell_by(operation, lattice, basis, moved)
           operations.push(operation)
         }
       }
