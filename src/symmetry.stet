@@ -56,13 +56,13 @@ spec fn have_same_shape(lattice: Lattice, before: Operation, after: Operation) -
     and have_same_product(lattice, (c, a), (z, x))
 }
 
-// A linear map that keeps the shape of one basis keeps every length and angle.
+// A linear map that keeps the shape of one basis keeps every length and angle. It has to be the
+// reduced one, since a basis that's skewed enough would hide any change within the rounding.
 spec fn Operation.keeps_cell(self, lattice: Lattice) -> Bool {
   opaque
-  any basis: Operation {
-    any moved: Operation {
-      basis.is_basis() and @takes_each(basis, moved) and have_same_shape(lattice, basis, moved)
-    }
+  basis = reduced_basis(lattice)
+  basis.is_basis() and any moved: Operation {
+    @takes_each(basis, moved) and have_same_shape(lattice, basis, moved)
   }
 }
 
@@ -204,6 +204,7 @@ fn have_same_product(lattice: Lattice, before: (Label, Label), after: (Label, La
   (first.dot(second) - moved).abs() <= rounding * first.length() * second.length()
 }
 
+// Undoing the basis and then applying `moved` takes the basis to `moved`.
 proof fn changes_basis(
   basis: Operation,
   inverse: Operation,
@@ -246,6 +247,7 @@ pub fn of_lattice(lattice: Lattice) -> List<Operation> {
   operations
 }
 
+// `were_absent` says which of the labels the rules forbid, so that's only worked out once.
 fn Operation.keeps_absences(self, rules: [Rule], labels: [Label], were_absent: [Bool]) -> Bool {
   claim if result
       and were_absent.size == labels.size

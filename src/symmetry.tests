@@ -15,6 +15,8 @@ test operation_count {
   hexagonal, ""                 => 24
   "4 4 6 90 90 90", ""          => 16
   "4 4 4.001 90 90 90", ""      => 16
+  "4 4 4.000001 90 90 90", ""   => 16
+  "4 4 4 90 90 90.00001", ""    => 8
   "4 4 4 75 75 75", ""          => 12
   "4 5 6 90 90 90", ""          => 8
   "4 5 6 90 100 90", ""         => 4
