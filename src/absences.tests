@@ -145,13 +145,27 @@ fn drawn_sum(edit rng: random.Rng) -> List<Str> {
   tokens
 }
 
+fn drawn_condition(edit rng: random.Rng) -> List<Str> {
+  var tokens = drawn_sum(edit rng)
+  tokens.push(["=", "!="][rng.below(2)])
+  tokens.append(drawn_sum(edit rng))
+  tokens
+}
+
+// In a whole rule, one condition that's never met would hide a mistake in the others.
+test "a long condition is read as the plain reader does" (seed: u64) {
+  var rng = random.new(seed)
+  for _ in 0..50 {
+    tokens = drawn_condition(edit rng)
+    expect_read_plainly(tokens, edit rng)
+  }
+}
+
 test "a long rule is read as the plain reader does, even with a token changed" (seed: u64) {
   var rng = random.new(seed), tokens = List<Str>()
   for condition in 0..rng.between(1, 4) {
     if condition > 0 { tokens.push("and") }
-    tokens.append(drawn_sum(edit rng))
-    tokens.push(["=", "!="][rng.below(2)])
-    tokens.append(drawn_sum(edit rng))
+    tokens.append(drawn_condition(edit rng))
   }
 
   expect plain_rule(tokens, Label(0, 0, 0)) is not none
