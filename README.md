@@ -64,7 +64,7 @@ runs down, it points away. All spots are taken to be in the zero-order Laue zone
 Each `absent` line forbids the labels that meet all of its conditions. A condition compares two sums
 of `h`, `k`, `l`, `n` and whole numbers by `=` or `!=`, where `n` is any whole number, chosen afresh
 for each condition. A rule applies just as it's written, so give one for each equivalent axis or
-plane that it holds for.
+plane that it holds for. Spell out a row such as 00l, as in the table.
 
 | Symmetry | Rule |
 |-|-|
@@ -74,20 +74,44 @@ plane that it holds for.
 | A glide plane that halves hhl | `absent h = k and l = 2n+1` |
 
 ## What's proved, and what's tested
-Proved, for every run that finishes:
-- No solution has a label that its candidate's rules forbid, and each label lies in its solution's
-  zone. Reading the rules from their text is only tested.
-- Grouping keeps every solution that the search found, and adds none.
-- The verdict is SETTLED just when one candidate has one group, with no spot labeled twice, and every
-  other candidate's search finished with nothing. It's NO FIT just when all of them finished with
-  nothing, and INCOMPLETE just when one didn't finish.
+The proofs cover every run that finishes. They don't show that a run finishes, or that it can't
+panic. They start from the files as they were parsed, and take the search's answers as they come.
 
-Only tested:
-- The search finds every solution that fits, and no others. It's compared with a brute-force model,
-  and run on noisy patterns whose answer is known, in four crystal systems, with and without strays.
-- A group holds just the solutions that are equivalent, by the textbook Laue groups of those systems.
-- Rotating a pattern or reordering its spots leaves the matches the same.
-- Reading the files, the report's text and the exit codes.
+Proved:
+- No solution has a label that its candidate's rules forbid, and each label lies in its solution's
+  zone. Reading the rules from their text, and printing the labels, are only tested.
+- Each candidate in the file is searched, with the pattern and the limits that you gave. Its groups
+  have every solution that the search returned and no others, and a search that was cut short is
+  never taken as finished.
+- Two solutions only share a group if symmetries turn them into the same zone and labels, spot for
+  spot. A symmetry keeps which labels are forbidden, for indices up to 12, and passes a check that
+  it keeps the cell's lengths and angles. The floating-point geometry in that check is only tested.
+- The verdict is only SETTLED if every search finished, just one candidate has solutions, they're
+  all equivalent, and none labels a spot twice. It's always SETTLED if, besides that, they're in one
+  group. It's NO FIT just when every search finished with nothing, and INCOMPLETE just when one
+  didn't finish.
+- The report that's printed is the one for those searches, it ends with that verdict, and the exit
+  code agrees. The rest of its text is only tested.
+
+Only tested, mostly on drawn patterns. Those come from 11 crystals in all seven systems, three of
+them with rules that lower their symmetry. Their scales are in many units and have errors of up to
+25%, with distortion of up to 12%, and spot errors from tiny to wide enough for several labels.
+- The search finds every solution that fits, and no others. **So that an ambiguous pattern is never
+  called settled rests on this as well as on the proofs.** It's compared with a brute-force model on
+  up to seven spots and three strays, and finds the known answer of patterns with up to 30 spots.
+- Equivalent solutions do share a group, by the crystals' textbook Laue groups.
+- A pattern is refused just when it could be one row of spots, and a search stops just when it
+  passes a limit.
+- Rotating a pattern or reordering its spots leaves the matches, the groups, the verdict, that
+  refusal and both limits the same.
+- A rule means what it says, or is refused. The parser is compared with a plain reader on every
+  rule of up to five tokens from a small set, and on long drawn ones. Reading the rest of the files
+  is tested too.
+- A report shows its solutions' labels, zones, spacings and angles. Reports are read back, with and
+  without `--all`.
+
+Checked as it runs: an index that's out of range, or a whole number that overflows, stops the
+program with exit code 101 and no verdict.
 
 A pattern of 3,000 spots takes under a second. If the spot error is about as large as the gaps
 between a candidate's reflections, nearly anything fits, and it can take a minute or two to reach
