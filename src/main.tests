@@ -98,6 +98,14 @@ test "a search that's cut short isn't called settled" with scenarios {
   })
 }
 
+test "a rule counts although the comment before it ends with a lone CR" with scenarios {
+  with_tool(() => {
+    write_file("p", calibration + "spot 100 0\nspot 0 100\n")
+    write_file("l", "lattice A\ncell 4 4 4 90 90 90\n# body-centered\rabsent h+k+l = 2n+1\n")
+    expect ending("p l") == "1 NO FIT: no candidate fits within the calibration error."
+  })
+}
+
 test "bad input is named, with its line" with scenarios {
   with_tool(() => {
     expect ending("x l") == "2 spotindex: \"x\": no such file or folder"
