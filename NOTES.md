@@ -40,4 +40,5 @@
   a × b × c, and a rule's numbers go up to 1,000. Coordinates go up to 1e12, and the scale and the
   spot error run from 1e-12 to 1e12.
 - A number in a rule can't begin with 00, since the textbooks' `00l` would be read as 0 times l.
+- Any of Unicode's line breaks ends a line and its comment, even a lone CR.
 - Two lattices can't have the same name.

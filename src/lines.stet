@@ -8,10 +8,23 @@ pub data Mistake { line: Int?, message: Text }
 
 const blank = ascii_set(" \t")
 
+// Unicode's line breaks, apart from LF and CR LF. An editor may start a new line at any of them, so
+// a comment mustn't run on past one.
+const rare_breaks: [Str; 6] = ["\r", "\u{b}", "\u{c}", "\u{85}", "\u{2028}", "\u{2029}"]
+
+fn whole_lines(text: Str) -> List<Str> {
+  var found = text.lines()
+  for ending in rare_breaks {
+    found = found.flat_map(line => line.split_text(ending).list())
+  }
+
+  found
+}
+
 // Leaves out comments and blank lines.
 pub fn split(text: Str) -> List<Line> {
   var found = List<Line>()
-  for index, whole in text.trim_prefix("\u{feff}").lines() {
+  for index, whole in whole_lines(text) {
     content = whole.cut('#').0.trim()
     if content.is_empty() { continue }
 
