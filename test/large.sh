@@ -22,6 +22,20 @@ printf 'lattice Cube\ncell 50 50 50 90 90 90\n' > cube
 "$PROGRAM" net cube --strays 5 > out
 expect_ending 'SETTLED: only Cube fits, along zone axis [0 0 1], with 5 stray spots.'
 
+# Two grains with 196 spots each, so each one's solution leaves half of the spots as strays.
+awk 'BEGIN {
+  print "scale 400 +- 2%"
+  print "spot-error 0.5"
+  for (h = -8; h <= 8; h++) for (k = -8; k <= 8; k++) {
+    if ((h == 0 && k == 0) || h * h + k * k > 64) continue
+    print "spot", 40 * h, 40 * k
+    print "spot", 40 * (h * cos(0.8) - k * sin(0.8)), 40 * (h * sin(0.8) + k * cos(0.8))
+  }
+}' > grains
+printf 'lattice Grain\ncell 10 10 10 90 90 90\n' > grain
+(ulimit -t 30; "$PROGRAM" grains grain --strays 196 > out) || { echo "two grains took too long"; exit 1; }
+expect_ending 'AMBIGUOUS: 2 solutions fit, for Grain.'
+
 # A thousand candidates, whose edges go up in steps of 0.01 angstroms. The spots allow edges from
 # 4 × 198 / 201 to 4 × 202 / 199, which is 3.95 to 4.06. Only edges below 5 are checked.
 printf 'scale 800 +- 1%%\nspot-error 1\nspot 200 0\nspot 0 200\n' > square
