@@ -274,6 +274,20 @@ test "strays don't hide the solution that a pattern came from" (camera: Camera, 
   expect_same_when_moved(trial, found, edit rng)
 }
 
+test "the solution that a pattern came from is found although most spots are strays" (
+  crystal: Crystal,
+  seed: u64,
+) {
+  var rng = random.new(seed)
+  (clean, planted) = plant(crystal, :usual, edit rng, 6, 0.6)
+  var trial = clean
+  trial.add_strays(edit rng, trial.spots.size + rng.between(0, 8), 0.5)
+  found = solutions_of(trial) else return
+  expect_sound(trial, found)
+  expect covers(found, planted)
+  expect_same_when_moved(trial, found, edit rng)
+}
+
 test "each group is all the images of one solution under the Laue group" (
   camera: Camera,
   seed: u64,

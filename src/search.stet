@@ -180,24 +180,40 @@ fn are_out_of_line(first: Spot, second: Spot) -> Bool {
   angle > first.angle_error() + second.angle_error()
 }
 
+// Sorts spots into teams of up to `team_size`, in which no two are in line, and pairs each spot
+// with its teammates. To spoil a team, all but one of its spots have to be strays. So it stops once
+// more than `max_strays` spots have joined another's team, and returns none if too few can.
+fn pairs_in_teams(spots: [Spot], team_size: Int, max_strays: Size) -> List<(Spot, Spot)>? {
+  var pairs = List<(Spot, Spot)>(), teams = List<List<Spot>>(), joined = 0
+  for spot in spots {
+    at = teams.find_where(team => {
+      team.size < team_size and team.all(earlier => are_out_of_line(earlier, spot))
+    }) else {
+      teams.push([spot])
+      continue
+    }
+
+    for earlier in teams[at] { pairs.push((earlier, spot)) }
+    teams[at].push(spot)
+    joined += 1
+    if joined > max_strays { return pairs }
+  }
+
+  none
+}
+
 // Lists pairs of spots, so that every solution gives some pair labels that aren't parallel. It
 // prefers spots that come early in the plan's order.
 fn anchor_pairs(spots: [Spot], plan: Plan) -> List<(Spot, Spot)> {
   ordered = plan.order.map(index => spots[index])
 
-  // A stray can only spoil one of these pairs, since they share no spot.
-  var pairs = List<(Spot, Spot)>(), unpaired = List<Spot>()
-  for spot in ordered {
-    if unpaired.find_where(earlier => are_out_of_line(earlier, spot)) is some(at) {
-      pairs.push((unpaired.remove(at), spot))
-      if pairs.size > plan.limits.max_strays { return pairs }
-    } else {
-      unpaired.push(spot)
-    }
+  // Smaller teams make fewer pairs, but larger ones outlast more strays.
+  for team_size in 2..ordered.size {
+    if pairs_in_teams(ordered, team_size, plan.limits.max_strays) is some(enough) { return enough }
   }
 
-  // There are too few such pairs, so try them all.
-  pairs.clear()
+  // Too many of the spots could be in line, so try every pair.
+  var pairs = List<(Spot, Spot)>()
   for at, second in ordered {
     for first in ordered[..at] { pairs.push((first, second)) }
   }
