@@ -31,6 +31,12 @@ test "a spot with two possible labels makes a pattern ambiguous" {
   expect verdict([Finding { ..finding, outcome: :finished(found[..1]) }]) == :ambiguous
 }
 
+test "a rule that tells a cube's axes apart makes it ambiguous, however far out the rule begins" {
+  measured = pattern_of("200 +- 2", 1, [(50, 0), (0, 50)])
+  candidate = candidate_of(cube, "absent h = {each("24n+12", "26n+13", "12", "20")}")
+  expect verdict([examine(measured, candidate, Limits {})]) == :ambiguous
+}
+
 test "a candidate that wasn't searched isn't ruled out" {
   expect verdict_for([cube, "900 900 900 90 90 90"]) == :incomplete
 }
