@@ -1,4 +1,5 @@
 import random
+import ./absences { Condition, Equation }
 import ./lattice { Cell }
 import ./samples { candidate_of, face_centered, pyrite_glides }
 
@@ -47,6 +48,77 @@ test "the operations form a group, even if a rule begins just past the labels th
   operations = of_crystal(candidate.lattice, candidate.rules, [])
   expect operations.has(identity)
   expect operations.all(first => operations.all(second => operations.has(second.after(first))))
+}
+
+// Draws a condition that's about `label`, which meets its equation.
+fn drawn_condition(edit rng: random.Rng, label: Label) -> Condition {
+  (h, k, l) = (rng.between(-2, 2), rng.between(-1, 1), rng.between(-1, 1))
+  constant = -(h * label.h + k * label.k + l * label.l)
+  n = [0, 0, 0, 0, 2, 3, 30][rng.below(7)]
+  Condition { equation: Equation { h, k, l, constant, n }, is_negated: rng.chance(0.25) }
+}
+
+// Draws one or two rules, each about a label of its own, which may be far out.
+fn drawn_rules(edit rng: random.Rng) -> (List<Rule>, List<Label>) {
+  labels = List.filled_by(rng.between(1, 2), _ => {
+    Label(rng.between(-60, 60), rng.between(-60, 60), rng.between(-60, 60))
+  })
+
+  rules = labels.map(label => Rule {
+    conditions: List.filled_by(rng.between(1, 3), _ => drawn_condition(edit rng, label)),
+  })
+
+  (rules, labels)
+}
+
+test "no operation takes a forbidden label to an allowed one, however large it is" (seed: u64) {
+  var rng = random.new(seed)
+  (rules, centers) = drawn_rules(edit rng)
+  lattice = candidate_of([cube, hexagonal, "4 4 4 60 60 60"][rng.below(3)]).lattice
+  labels = centers.flat_map(center => {
+    labels_up_to(2).map(step => Label(center.h + step.h, center.k + step.k, center.l + step.l))
+  })
+
+  for operation in of_crystal(lattice, rules, []) {
+    expect labels.all(label => is_absent(rules, operation.label(label)) == is_absent(rules, label))
+  }
+}
+
+// The rule that forbids a label just when `rule` forbids its image.
+fn rule_before(operation: Operation, rule: Rule) -> Rule {
+  conditions = rule.conditions.map(condition => {
+    was = condition.equation
+    factors = operation.images.map(image => was.h * image.h + was.k * image.k + was.l * image.l)
+    Condition {
+      ..condition,
+      equation: Equation { ..was, h: factors[0], k: factors[1], l: factors[2] },
+    }
+  })
+
+  Rule { conditions }
+}
+
+test "an operation is kept if the rules have its symmetry, however they're written" (seed: u64) {
+  var rng = random.new(seed)
+  lattice = candidate_of([cube, hexagonal, "4 4 4 60 60 60"][rng.below(3)]).lattice
+  operation = rng.sample(of_lattice(lattice), 1)[0]
+  (first_rules, centers) = drawn_rules(edit rng)
+  var rules = List<Rule>()
+  for first in first_rules {
+    var rule = copy first
+    while not rules.has(rule) {
+      rules.push(rule)
+      rule = rule_before(operation, rule)
+    }
+  }
+
+  // Splitting a rule into two cases hides the symmetry, but forbids the same labels.
+  (whole, case) = (rules.remove(0), drawn_condition(edit rng, centers[0]))
+  for is_negated in [false, true] {
+    rules.push(Rule { conditions: whole.conditions + [Condition { ..case, is_negated }] })
+  }
+
+  expect of_crystal(lattice, rules, []).has(operation)
 }
 
 fn angle_between(first: Vec3<F64>, second: Vec3<F64>) -> F64 {
