@@ -33,9 +33,9 @@
 - Candidates are listed in the file's order. Solutions with fewer strays come first, and then those
   with simpler zones. The order says nothing about how well they fit.
 - Reordering the spots can change which member of a group is shown in full, but not the group.
-- A cell only has a symmetry if it's exact: edges of 4 and 4.001 aren't equivalent. To see whether a
-  symmetry keeps the absence rules, they're compared on indices up to 12 and on the labels found.
-  It's also left out if it breaks them when it follows another that keeps them.
+- A cell only has a symmetry if it's exact: edges of 4 and 4.001 aren't equivalent.
+- A symmetry has to keep the absence rules on all labels. If they're too intricate to compare, as
+  `absent h+k+l = 101n` is, since it only repeats after a million labels, solutions stay apart.
 - Edges run from 0.1 to 10,000 angstroms, a cell's volume has to be at least a thousandth of
   a × b × c, and a rule's numbers go up to 1,000. Coordinates go up to 1e12, and the scale and the
   spot error run from 1e-12 to 1e12.

@@ -35,10 +35,13 @@ proof fn solved_by(label: Label, equation: Equation, n: Whole) {
   claim if left_side(equation, label) == equation.n * n.value { solves(label, equation) }
 }
 
+// How much the left side grows when `step` is added to a label.
+pub fn Equation.rise(self, step: Label) -> Int { @h * step.h + @k * step.k + @l * step.l }
+
 fn Equation.holds(self, label: Label) -> Bool {
   claim result == solves(label, self)
 
-  total = @h * label.h + @k * label.k + @l * label.l + @constant
+  total = @rise(label) + @constant
   proof solved_by(label, self, Whole { value: if @n == 0 { 0 } else { total / @n } })
   if @n == 0 { total == 0 } else { total % @n == 0 }
 }

@@ -30,9 +30,10 @@ test "labels that have the same spacing by accident aren't grouped" {
 
 test "views aren't grouped by way of two operations that break the rules when they're combined" {
   // One turn by 120 degrees keeps this rule on small labels, but two take (-7 -6 0) to (13 -7 0).
-  // Only a mirror that keeps h is left, which pairs (1 0 0) with (1 -1 0), but not with (0 1 0).
+  // Only the four operations that keep h are left. They pair (1 0 0) with (1 -1 0), but not with
+  // (0 1 0) or (-1 0 0).
   expect groups_for("3 3 5 90 90 120", "absent h = 13", [(76.98, 0), (0, 40)])
-    == "[0 1 0] x8, [1 0 0] x4"
+    == "[0 1 0] x4, [0 1 0] x4, [1 0 0] x4"
 }
 
 test "a triclinic solution is only equivalent to its own half turn" {

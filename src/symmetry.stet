@@ -1,6 +1,7 @@
 // The rotations and reflections that keep a candidate's cell and its absence rules.
 import vectors { Vec3 }
-import ./absences { Rule, forbids, is_absent }
+import ./absences { Factor, Rule, forbids, is_absent }
+import ./comparison
 import ./indices { Label, Zone, cross }
 import ./lattice { Lattice }
 
@@ -272,9 +273,24 @@ fn keeping_rules(operations: [Operation], rules: [Rule], labels: [Label]) -> Lis
   operations.filter(operation => operation.keeps_absences(rules, labels, were_absent))
 }
 
-// Two operations can each keep the rules on the labels that are compared, and break them when
-// they're combined. This leaves out such ones, so the rest form a group, which has every operation
-// that keeps the rules on all labels.
+// Rewrites the rules to be about each label's image, and compares them with what they were.
+fn Operation.keeps_rules_everywhere(self, rules: [Rule]) -> Bool {
+  [a, b, c] = @images
+  var rewritten = copy rules
+  for edit rule in rewritten {
+    for edit condition in rule.conditions {
+      was = condition.equation
+      condition.equation.h = Factor.of(was.rise(a)) else return false
+      condition.equation.k = Factor.of(was.rise(b)) else return false
+      condition.equation.l = Factor.of(was.rise(c)) else return false
+    }
+  }
+
+  comparison.surely_forbid_same(rules, rewritten)
+}
+
+// Two operations can each pass a check that their product fails, by rounding or because the rules
+// are too intricate to compare. This leaves out such ones, so the rest form a group.
 fn closed_part(operations: [Operation]) -> List<Operation> {
   claim every operation in result { operations.has(operation) }
 
@@ -282,13 +298,14 @@ fn closed_part(operations: [Operation]) -> List<Operation> {
   operations.filter(second => operations.all(first => known.has(second.after(first))))
 }
 
-// Lists the lattice's operations that also keep the rules. The rules are compared on every small
-// label, and on those in `labels`.
+// Lists the lattice's operations that also keep the rules. The claims rest on trying every small
+// label, and those in `labels`. The comparison on all other labels is only tested.
 pub fn of_crystal(lattice: Lattice, rules: [Rule], labels: [Label]) -> List<Operation> {
   claim every operation in result { operation.is_symmetry(lattice, rules) }
   claim every operation in result {
     every label in labels { operation.keeps_rules_for(rules, label) }
   }
 
-  closed_part(keeping_rules(of_lattice(lattice), rules, labels_up_to(longest_period) + labels))
+  likely = keeping_rules(of_lattice(lattice), rules, labels_up_to(longest_period) + labels)
+  closed_part(likely.filter(operation => operation.keeps_rules_everywhere(rules)))
 }

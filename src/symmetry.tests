@@ -50,6 +50,14 @@ test "the operations form a group, even if a rule begins just past the labels th
   expect operations.all(first => operations.all(second => operations.has(second.after(first))))
 }
 
+test "whichever operations fail a check, those that are used form a group" (seed: u64) {
+  var rng = random.new(seed)
+  all = of_lattice(candidate_of(each(cube, "4 5 6 90 90 90")).lattice)
+  operations = closed_part(all.filter(operation => operation == identity or rng.chance(0.8)))
+  expect operations.has(identity)
+  expect operations.all(first => operations.all(second => operations.has(second.after(first))))
+}
+
 // Draws a condition that's about `label`, which meets its equation.
 fn drawn_condition(edit rng: random.Rng, label: Label) -> Condition {
   (h, k, l) = (rng.between(-2, 2), rng.between(-1, 1), rng.between(-1, 1))
