@@ -12,6 +12,7 @@ test are_same {
   "h = 500n", "h = 1000n; h = 1000n+500"                               => true
   "2h = 1", "h = 20 and h = 21"                                        => true
   "h = 1000n+500", "k = 1000n+500"                                     => false
+  "h = 4n+3 and h = 6n+5", "h = 4n and h = 6n+5"                       => false
   "h != 20 and k = 2n", "k = 2n"                                       => false
   "h = 2k and k = 2l and l = 8n+4", "h = 2k and k = -2l and l = 8n+4"  => false
   "h = 900 and k = 800 and l = 700", "h = 900 and k = 800 and l = 701" => false
