@@ -1,4 +1,5 @@
 import random
+import tasks
 import ./indices { Label }
 import ./samples { candidate_of, face_centered, pattern_of }
 
@@ -97,6 +98,21 @@ test "a search that would pass a limit says so, and gives no solutions" {
   expect solve(measured, candidate_of(cube), Limits {
     max_labelings: 23,
   }) fails Unfinished.too_many_labelings
+}
+
+// Searches a cell until it finds a labeling, with a gigabyte of memory and the largest index limit.
+fn solve_in_a_gigabyte(cell: Str, spots: [(F64, F64)]) -> List<Solution> {
+  limits = Limits { max_index: 1000, max_labelings: 0 }
+  tasks.isolated(limits: tasks.Limits { memory: 1 << 30 }, () => {
+    solve(pattern_of("200 +- 25%", 0.01, spots), candidate_of(cell), limits)
+  })
+}
+
+test "a spot that 60 million labels could suit doesn't fill the memory" {
+  expect solve_in_a_gigabyte("200 200 200 90 90 90", [
+    (1, 0),
+    (141, 141),
+  ]) fails Unfinished.too_many_labelings
 }
 
 fn turned(spots: [(F64, F64)], degrees: u16) -> List<(F64, F64)> {
