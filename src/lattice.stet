@@ -16,6 +16,11 @@ pub type Lattice { axes: [Vec3<F64>; 3], reciprocal_axes: [Vec3<F64>; 3] }
 // A label with its reciprocal vector.
 pub data Reflection { label: Label, vector: Vec3<F64> }
 
+// It takes a few hundred megabytes to hold this many.
+pub const most_reflections = 5_000_000
+
+type Reflections = List<Reflection> where it.size <= most_reflections
+
 // The least share of a × b × c that a cell's volume may be. Rounding can leave a flat cell just
 // above 0.
 const least_volume = 0.001
@@ -68,7 +73,7 @@ fn index_range(axis: Vec3<F64>, center: Vec3<F64>, radius: F64) -> (Int, Int) {
 }
 
 // Lists the reflections whose vectors have a length in the given range.
-pub fn Lattice.shell(self, shortest: F64, longest: F64) -> List<Reflection> {
+pub fn Lattice.shell(self, shortest: F64, longest: F64) -> Reflections {
   (first_h, last_h) = index_range(@axes[0], Vec3.zero(), longest)
   (first_k, last_k) = index_range(@axes[1], Vec3.zero(), longest)
   (first_l, last_l) = index_range(@axes[2], Vec3.zero(), longest)
