@@ -72,19 +72,19 @@ fn index_range(axis: Vec3<F64>, center: Vec3<F64>, radius: F64) -> (Int, Int) {
   (first, last)
 }
 
-// Lists the reflections whose vectors have a length in the given range.
-pub fn Lattice.shell(self, shortest: F64, longest: F64) -> Reflections {
-  (first_h, last_h) = index_range(@axes[0], Vec3.zero(), longest)
+// The largest h that a vector of this length can have.
+pub fn Lattice.last_h(self, length: F64) -> Int { index_range(@axes[0], Vec3.zero(), length).1 }
+
+// Lists the reflections with this h whose vectors have a length in the given range.
+pub fn Lattice.shell_layer(self, h: Int, shortest: F64, longest: F64) -> Reflections {
   (first_k, last_k) = index_range(@axes[1], Vec3.zero(), longest)
   (first_l, last_l) = index_range(@axes[2], Vec3.zero(), longest)
   var found = List<Reflection>()
-  for h in first_h..=last_h {
-    for k in first_k..=last_k {
-      for l in first_l..=last_l {
-        label = Label(h, k, l)
-        vector = @vector(label)
-        if shortest <= vector.length() <= longest { found.push(Reflection { label, vector }) }
-      }
+  for k in first_k..=last_k {
+    for l in first_l..=last_l {
+      label = Label(h, k, l)
+      vector = @vector(label)
+      if shortest <= vector.length() <= longest { found.push(Reflection { label, vector }) }
     }
   }
 

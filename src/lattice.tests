@@ -46,7 +46,9 @@ test "angles that enclose no volume are refused" {
 
 test "a shell has every label of those lengths" {
   lattice = triclinic()
-  expect lattice.shell(0.5, 0.8).map(reflection => reflection.label)
+  last = lattice.last_h(0.8)
+  layers = List.filled_by(2 * last + 1, at => lattice.shell_layer(at - last, 0.5, 0.8))
+  expect layers.flat_map(layer => layer).map(reflection => reflection.label)
     == small_labels().filter(label => 0.5 <= lattice.vector(label).length() <= 0.8)
 }
 

@@ -11,6 +11,7 @@ import ./indices { Label, Zone, lies_in }
 import ./lattice { Reflection }
 import ./pattern { Pattern, Scale, Spot }
 import ./placements { Choice, Disc }
+import ./shell { Ray, Shell }
 import ./solution { Match, Solution }
 
 pub spec fn is_lawful(label: Label, zone: Zone, rules: [Rule]) -> Bool {
@@ -21,7 +22,7 @@ pub spec fn has_lawful_labels(solution: Solution, rules: [Rule]) -> Bool {
   every each in solution.matches { is_lawful(each.label, solution.zone, rules) }
 }
 
-// A shell of reflections has to fit in memory.
+// One layer of a shell, with up to 2001 × 2001 reflections, has to fit in memory.
 pub type IndexLimit = Int where 1 <= it <= 1000
 
 pub const default_max_index = 100
@@ -123,18 +124,53 @@ fn solutions_within(
   solutions
 }
 
-fn allowed_shell(spot: Spot, scale: Scale, candidate: Candidate) -> List<Reflection> {
-  (shortest, longest) = length_range(spot, scale)
-  candidate.lattice.shell(shortest, longest)
-    .filter(each => not is_absent(candidate.rules, each.label))
-}
-
 // The least and the greatest cosine that the true angle between two spots can have.
 fn cosine_range(first: Spot, second: Spot) -> (F64, F64) {
   angle = first.position.cross(second.position).abs().atan2(first.position.dot(second.position))
   error = first.angle_error() + second.angle_error()
   (min(angle + error, math.pi).cos(), max(angle - error, 0.0).cos())
 }
+
+// A spot, with some of the reflections that could have made it.
+data Anchor { spot: Spot, rays: [Ray] }
+
+// Adds the solutions in which the two anchors have labels that are among theirs, and not parallel.
+fn try_pairs(
+  edit found: Set<Solution>,
+  pattern: Pattern,
+  plan: Plan,
+  candidate: Candidate,
+  first: Anchor,
+  second: Anchor,
+) {
+  claim every solution in found {
+    (old found).has(solution) or has_lawful_labels(solution, candidate.rules)
+  }
+
+  (least_cosine, greatest_cosine) = cosine_range(first.spot, second.spot)
+  for one in first.rays {
+    for other in second.rays {
+      if not (least_cosine <= one.direction.dot(other.direction) <= greatest_cosine) { continue }
+
+      axis = indices.zone_of(one.reflection.label, other.reflection.label) else continue
+      for zone in [axis, axis.opposite()] {
+        net = Net(candidate, zone, one.reflection)
+        bounds = net.disc(second.spot, other.reflection)
+        if not bounds.meets(net.disc(first.spot, one.reflection)) { continue }
+
+        for solution in solutions_within(pattern, plan, candidate, net, bounds) {
+          found.add(solution)
+        }
+
+        if found.size > plan.limits.max_labelings { fail Unfinished.too_many_labelings }
+      }
+    }
+  }
+}
+
+// This many of the first anchor's reflections share each pass over the second's, which makes up
+// for working out the layers that aren't kept.
+const batch_size = 64
 
 // Adds the solutions in which the two anchors have labels that aren't parallel.
 fn add_solutions(
@@ -149,25 +185,15 @@ fn add_solutions(
     (old found).has(solution) or has_lawful_labels(solution, candidate.rules)
   }
 
-  (least_cosine, greatest_cosine) = cosine_range(first, second)
-  second_shell = allowed_shell(second, pattern.scale, candidate)
-  directions = second_shell.map(each => each.vector / each.vector.length())
-  for one in allowed_shell(first, pattern.scale, candidate) {
-    direction = one.vector / one.vector.length()
-    for at, other in second_shell {
-      if not (least_cosine <= direction.dot(directions[at]) <= greatest_cosine) { continue }
-
-      axis = indices.zone_of(one.label, other.label) else continue
-      for zone in [axis, axis.opposite()] {
-        net = Net(candidate, zone, one)
-        bounds = net.disc(second, other)
-        if not bounds.meets(net.disc(first, one)) { continue }
-
-        for solution in solutions_within(pattern, plan, candidate, net, bounds) {
-          found.add(solution)
-        }
-
-        if found.size > plan.limits.max_labelings { fail Unfinished.too_many_labelings }
+  // The first shell is only read once, so none of it is kept.
+  first_shell = Shell(candidate, length_range(first, pattern.scale), room: 0)
+  second_shell = Shell(candidate, length_range(second, pattern.scale))
+  for first_layer in 0..first_shell.layer_count() {
+    for batch in first_shell.layer(first_layer).chunks(batch_size) {
+      for second_layer in 0..second_shell.layer_count() {
+        rays = second_shell.layer(second_layer)
+        (one, other) = (Anchor { spot: first, rays: batch }, Anchor { spot: second, rays })
+        try_pairs(edit found, pattern, plan, candidate, one, other)
       }
     }
   }

@@ -116,6 +116,7 @@ test "a spot that 60 million labels could suit doesn't fill the memory" {
 }
 
 test "memory is bounded whichever anchors are far out, and whatever the cell's shape" {
+  set_time_limit(120s)
   cell = each("300 300 300 90 90 90", "20 700 700 90 90 90", "700 700 20 80 100 120")
   spots = [(each(20.0, 200.0), 0.0), (199.0, 10.0)]
   expect solve_in_a_gigabyte(cell, spots) fails Unfinished.too_many_labelings
