@@ -9,6 +9,18 @@
   rotations and reflections that keep both its cell and its absence rules. A crystal's atoms can
   have less symmetry than that, as quartz's do, and then one group holds orientations that only the
   spots' brightness could tell apart.
+- **Must the labeling that's shown in full survive reordering?** The groups do, and `--all` lists
+  them whole. But if a group's members use the same zone and labels, the spots' order picks the one
+  to show: swap the first two of four spots in a square, and one goes from (1 0 0) to (0 -1 0).
+  Picking by position would let a rotation change it, since turning a perfect square only reorders
+  it. The alternative is to always list every member.
+- **Should a cell that's symmetric to within its last digit count as symmetric?** Iron's primitive
+  cell, with angles of 109.4712, isn't taken as cubic, so one view of it is called ambiguous. A
+  tolerance would mend that, but could merge views of a crystal that's only nearly cubic.
+- **Should a condition that doesn't depend on h, k or l be refused?** `absent 1 = 2n+1`, a slip for
+  `l`, is taken as written, so it forbids every label and rules its candidate out.
+- **Should a search have a limit on its time or its report's size?** It has neither, and README.md
+  says what's slow. With a time limit, the verdict would depend on the machine.
 
 ## Rules that must always hold
 1. No spot gets a label that its candidate's absence rules forbid.
@@ -33,6 +45,7 @@
 - Candidates are listed in the file's order. Solutions with fewer strays come first, and then those
   with simpler zones. The order says nothing about how well they fit.
 - Reordering the spots can change which member of a group is shown in full, but not the group.
+  Reordering or rotating can also swap two groups that use the same zone and labels.
 - A cell only has a symmetry if it's exact: edges of 4 and 4.001 aren't equivalent.
 - A symmetry has to keep the absence rules on all labels. If they're too intricate to compare, as
   `absent h+k+l = 101n` is, since it only repeats after a million labels, solutions stay apart.

@@ -75,11 +75,13 @@ plane that it holds for. Spell out a row such as 00l, as in the table.
 
 ## What's proved, and what's tested
 The proofs cover every run that finishes. They don't show that a run finishes, or that it can't
-panic. They start from the files as they were parsed, and take the search's answers as they come.
+panic, or that good input isn't refused. They start from the files as they were parsed, and take the
+search's answers as they come.
 
 Proved:
 - No solution has a label that its candidate's rules forbid, and each label lies in its solution's
-  zone. Reading the rules from their text, and printing the labels, are only tested.
+  zone. Reading the rules from their text, printing the labels, and that a zone isn't [0 0 0], are
+  only tested.
 - Each candidate in the file is searched, with the pattern and the limits that you gave. Its groups
   have every solution that the search returned and no others, and a search that was cut short is
   never taken as finished.
@@ -100,6 +102,7 @@ them with rules that lower their symmetry. Their scales are in many units and ha
   called settled rests on this as well as on the proofs.** It's compared with a brute-force model on
   up to seven spots and three strays, and finds the known answer of patterns with up to 30 spots.
 - Equivalent solutions do share a group, by the crystals' textbook Laue groups.
+- A symmetry keeps which labels are forbidden past index 12 too, on drawn rules about large labels.
 - A pattern is refused just when it could be one row of spots, and a search stops just when it
   passes a limit.
 - Rotating a pattern or reordering its spots leaves the matches, the groups, the verdict, that
@@ -113,6 +116,11 @@ them with rules that lower their symmetry. Their scales are in many units and ha
 Checked as it runs: an index that's out of range, or a whole number that overflows, stops the
 program with exit code 101 and no verdict.
 
-A pattern of 3,000 spots takes under a second. If the spot error is about as large as the gaps
-between a candidate's reflections, nearly anything fits, and it can take a minute or two to reach
-`--max-labelings`.
+A pattern of 3,000 spots takes under a second, as do two grains of 200 spots each. The limits don't
+bound a search's time, and two things make it slow:
+- **Errors about as large as the gaps between a candidate's reflections.** Nearly anything fits, and
+  `--max-labelings` is only checked after each orientation of a zone has been searched in full. Three
+  spots can take a minute. With 1,800 spots, a 24 angstrom cube and 2% distortion, a search took six
+  minutes and 5 GB. Leave out the outer spots, whose errors are largest.
+- **No spots near the center.** If the innermost have indices around 50, it takes ten seconds or so,
+  and with indices in the hundreds, it may never finish in practice.
