@@ -1,6 +1,7 @@
 // These tests run the real main on a simulated machine.
 import tasks
 import server/scenarios { CommandResult, run_command, write_file }
+import ./samples { face_centered }
 
 const example_pattern: [u8] = embed "../examples/pattern.txt"
 const example_lattices: [u8] = embed "../examples/lattices.txt"
@@ -103,6 +104,73 @@ test "a rule counts although the comment before it ends with a lone CR" with sce
     write_file("p", calibration + "spot 100 0\nspot 0 100\n")
     write_file("l", "lattice A\ncell 4 4 4 90 90 90\n# body-centered\rabsent h+k+l = 2n+1\n")
     expect ending("p l") == "1 NO FIT: no candidate fits within the calibration error."
+  })
+}
+
+const aluminum = "lattice Aluminum\ncell 4.0495 4.0495 4.0495 90 90 90\n{face_centered}\n"
+const gold_cell = "lattice Gold\ncell 4.0782 4.0782 4.0782 90 90 90\n"
+
+test "a rule in which 1 and l were mixed up is refused, and doesn't rule gold out" with scenarios {
+  cristobalite = "lattice Cristobalite\ncell 4.971 4.971 6.922 90 90 90\n"
+  (rules, line) = each(
+    ("absent h+k = 2n+1\nabsent h+1 = 2n+1", 8),
+    ("absent h+k = 2n+1\nabsent 1 = 2n+1", 8),
+    ("absent h+k = 2n+l\nabsent h+l = 2n+1", 7),
+    ("{face_centered}\n{cristobalite}absent h = 0 and k = 0 and 1 != 4n", 11),
+    ("{face_centered}\nabsent 2h = 2n+1", 9),
+    ("{face_centered}\nabsent l = 0 and h = n", 9),
+  )
+
+  with_tool(() => {
+    write_file("p", calibration + square)
+    write_file("l", "{aluminum}{gold_cell}{rules}\n")
+    result = run_command("p l")
+    expect (result.exit_code, result.stdout) == (2, "")
+    expect result.stderr.starts_with("spotindex: l:{line}: ")
+  })
+}
+
+// How a face-centered cube with this spacing for (2 0 0), and that one for (2 2 0), fits `square`.
+fn square_solution(name: Str, side: Str, diagonal: Str) -> Text {
+  """
+    {name}: 1 solution
+
+      1. Along zone axis [0 0 1]
+        spot  label    d seen  d lattice  angle seen  angle lattice
+           1  (2 0 0)   2.030      {side}         0.0            0.0
+           2  (0 2 0)   2.030      {side}        90.0           90.0
+           3  (2 2 0)   1.436      {diagonal}        45.0           45.0
+        This is one of 24 labelings that are equivalent by symmetry, along:
+          [0 0 1] [0 1 0] [1 0 0] [-1 0 0] [0 -1 0] [0 0 -1]
+
+
+    """
+}
+
+test "unusual rules, and conditions that contradict each other, keep their meaning" with scenarios {
+  with_tool(() => {
+    write_file("p", calibration + square)
+    write_file(
+      "l",
+      "{aluminum}{gold_cell}absent 2n+1 = h+k\nabsent 2h+2l = 4n+2\nabsent h = 0 and h = 1\n",
+    )
+
+    expect run_command("p l") == CommandResult {
+      stdout: square_solution("Aluminum", "2.025", "1.432")
+        + square_solution("Gold", "2.039", "1.442")
+        + "AMBIGUOUS: 2 solutions fit, for Aluminum, Gold.\n",
+    }
+
+    write_file(
+      "l",
+      "{aluminum}lattice Silicon\ncell 5.431 5.431 5.431 90 90 90\n{face_centered}\n"
+        + "absent h+k+l = 4n+2\nabsent h = -k and l = 2n+1\nabsent h-k = 1\nabsent h = 20\n",
+    )
+
+    expect run_command("p l") == CommandResult {
+      stdout: square_solution("Aluminum", "2.025", "1.432")
+        + "Silicon: no solution\n\nSETTLED: only Aluminum fits, along zone axis [0 0 1].\n",
+    }
   })
 }
 
