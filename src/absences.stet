@@ -31,6 +31,17 @@ pub spec fn forbids(rules: [Rule], label: Label) -> Bool {
   }
 }
 
+spec fn tells_labels_apart(equation: Equation) -> Bool {
+  (any label: Label { solves(label, equation) })
+    and (any label: Label { not solves(label, equation) })
+}
+
+// Each of the rule's conditions is true of some label, and false of another.
+pub spec fn is_about_labels(rule: Rule) -> Bool {
+  opaque
+  every condition in rule.conditions { tells_labels_apart(condition.equation) }
+}
+
 proof fn solved_by(label: Label, equation: Equation, n: Whole) {
   claim if left_side(equation, label) == equation.n * n.value { solves(label, equation) }
 }
@@ -112,6 +123,8 @@ fn read_condition(edit input: scan.Scanner) -> Condition {
 }
 
 pub fn parse(text: Str) -> Rule {
+  claim if succeeds { is_about_labels(result) }
+
   var input = scan.new(text)
   var conditions: List<Condition> = [read_condition(edit input)]
   while input.eat_keyword("and", letters) { conditions.push(read_condition(edit input)) }

@@ -91,6 +91,51 @@ fn plain_rule(tokens: [Str], label: Label) -> Bool? {
   first and rest
 }
 
+// Whether h, k or l is written in this sum along with n, or with a number that has no letter.
+fn plain_is_mixed(tokens: [Str]) -> Bool {
+  endings = tokens.split_where(token => token is "+" | "-").filter_map(term => term.last())
+  endings.any(token => token is "h" | "k" | "l")
+    and endings.any(token => token is not "h" | "k" | "l")
+}
+
+// Whether adding and taking away steps can bring `start` to 0.
+fn can_reach_zero(start: Int, steps: [Int]) -> Bool {
+  farthest = start.abs() + steps.sum(step => step.abs())
+  var seen = Set.of([start]), waiting: List<Int> = [start]
+  while waiting.pop() is some(value) {
+    for next in steps.flat_map(step => [value + step, value - step]) {
+      if next.abs() <= farthest and seen.add(next) { waiting.push(next) }
+    }
+  }
+
+  seen.has(0)
+}
+
+// Whether some label can make the two sums equal, and some other label can't.
+fn plain_depends_on_label(left: [Str], right: [Str]) -> Bool {
+  [start, after_h, after_k, after_l, after_n] = [
+    (0, 0, 0, 0),
+    (1, 0, 0, 0),
+    (0, 1, 0, 0),
+    (0, 0, 1, 0),
+    (0, 0, 0, 1),
+  ].map(((h, k, l, n)) => {
+    (plain_sum(left, Label(h, k, l), n) else panic("expected a sum"))
+      - (plain_sum(right, Label(h, k, l), n) else panic("expected a sum"))
+  }) else panic("expected five gaps")
+
+  can_reach_zero(start, [after_h, after_k, after_l, after_n].map(gap => gap - start))
+    and [start, after_h, after_k, after_l].any(gap => not can_reach_zero(gap, [after_n - start]))
+}
+
+// Whether a rule with good grammar has a condition that's to be refused.
+fn plain_has_slip(tokens: [Str]) -> Bool {
+  tokens.split_where(token => token == "and").any(condition => {
+    [left, right] = condition.split_where(token => token is "=" | "!=") else panic("expected sides")
+    plain_is_mixed(left) or plain_is_mixed(right) or not plain_depends_on_label(left, right)
+  })
+}
+
 // Puts any spacing between the tokens that doesn't run two words or two numbers together.
 fn spaced(tokens: [Str], edit rng: random.Rng) -> Text {
   var text = ""
@@ -105,7 +150,7 @@ fn spaced(tokens: [Str], edit rng: random.Rng) -> Text {
 
 fn expect_read_plainly(tokens: [Str], edit rng: random.Rng) {
   text = spaced(tokens, edit rng)
-  if plain_rule(tokens, Label(0, 0, 0)) is none {
+  if plain_rule(tokens, Label(0, 0, 0)) is none or plain_has_slip(tokens) {
     expect parse(text) fails _
     return
   }
@@ -152,12 +197,21 @@ fn drawn_condition(edit rng: random.Rng) -> List<Str> {
   tokens
 }
 
+// Most drawn conditions are refused, so this keeps drawing.
+fn accepted_condition(edit rng: random.Rng) -> List<Str> {
+  loop {
+    tokens = drawn_condition(edit rng)
+    if not plain_has_slip(tokens) { return tokens }
+  }
+}
+
 // In a whole rule, one condition that's never met would hide a mistake in the others.
 test "a long condition is read as the plain reader does" (seed: u64) {
   var rng = random.new(seed)
   for _ in 0..50 {
-    tokens = drawn_condition(edit rng)
-    expect_read_plainly(tokens, edit rng)
+    for tokens in [drawn_condition(edit rng), accepted_condition(edit rng)] {
+      expect_read_plainly(tokens, edit rng)
+    }
   }
 }
 
@@ -165,7 +219,9 @@ test "a long rule is read as the plain reader does, even with a token changed" (
   var rng = random.new(seed), tokens = List<Str>()
   for condition in 0..rng.between(1, 4) {
     if condition > 0 { tokens.push("and") }
-    tokens.append(drawn_condition(edit rng))
+    tokens.append(
+      if rng.chance(0.2) { drawn_condition(edit rng) } else { accepted_condition(edit rng) }
+    )
   }
 
   expect plain_rule(tokens, Label(0, 0, 0)) is not none

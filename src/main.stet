@@ -4,6 +4,7 @@
 import cli
 import io
 import system
+import ./absences { is_about_labels }
 import ./candidates
 import ./findings { Verdict }
 import ./lines { Mistake }
@@ -60,6 +61,11 @@ fn run(options: Options) -> Verdict {
       and limits.max_strays == options.strays
       and limits.max_index == options.max_index
       and limits.max_labelings == options.max_labelings
+  }
+
+  // Nothing is searched if a condition in any rule is true of every label, or of none.
+  claim before findings.examine_all(_, lattices, _) {
+    every candidate in lattices { every rule in candidate.rules { is_about_labels(rule) } }
   }
 
   // The report that's printed and the verdict that's returned are both of what that search found.
