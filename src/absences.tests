@@ -45,6 +45,41 @@ test "the textbooks' names for rows and planes of labels aren't taken for produc
   expect parse("{each("h00", "0k0", "0kl", "h0l", "hk0", "hhl", "hkl")} = 2n+1") fails _
 }
 
+// What the message for a mixed side says to write.
+fn suggestion(text: Str) -> Text? {
+  _ = parse(text) catch e {
+    return if e is :mixed_side(condition) { "{condition}" } else { none }
+  }
+
+  none
+}
+
+test suggestion {
+  "h = k+1"                 => "h-k = 1"
+  "h+1 = 2n+1"              => "h = 2n"
+  "h+k = 2n+l"              => "h+k-l = 2n"
+  "l = 0 and -h+2k+1 != 3n" => "-h+2k != 3n-1"
+  "h+0 = k"                 => "h-k = 0"  // What's written counts, even if it cancels.
+  "h+n-n = 1"               => "h = 1"
+  "h = 2n+k-k"              => "h = 2n"
+  "h = 0l+2n"               => "h = 2n"
+  "1000h+1000 = -1000k"     => "1000h+1000k = -1000"
+  "h = 1"                   => none
+}
+
+test "a condition that's true of every label, or of none, is refused" {
+  true_of_all = ["1 = 2n+1", "1 != 4n", "h = h", "h = n", "0h = 0", "2h+4k = 2n", "h+1 = h+1"]
+  true_of_none = ["1 = 4n", "2h = 2n+1", "2h = 1", "6h+10k = 4n+1", "h != n", "h-h = 1"]
+  expect parse(each(true_of_all[..] + true_of_none)) fails :ignores_label
+}
+
+expect parse("h = 0 and k = 0 and 1 != 4n") fails :ignores_label
+expect rule_forbids("6h+10k+15l = 30n+1", 1, 1, -1)  // It takes all three indices to meet this.
+
+test "bad grammar is named as that, whatever the part before it comes to" {
+  expect parse(each("h = n*2", "h = k+2*l", "2h = 3x")) fails :no_and
+}
+
 test "no text makes the parser panic" (text: Text) {
   _ = parse(text) catch _ { return }
 }
@@ -148,6 +183,13 @@ fn spaced(tokens: [Str], edit rng: random.Rng) -> Text {
   text
 }
 
+fn expect_same_meaning(rule: Rule, tokens: [Str], edit rng: random.Rng) {
+  for _ in 0..40 {
+    label = Label(rng.between(-3, 3), rng.between(-3, 3), rng.between(-3, 3))
+    expect is_absent([rule], label) == plain_rule(tokens, label)
+  }
+}
+
 fn expect_read_plainly(tokens: [Str], edit rng: random.Rng) {
   text = spaced(tokens, edit rng)
   if plain_rule(tokens, Label(0, 0, 0)) is none or plain_has_slip(tokens) {
@@ -155,11 +197,7 @@ fn expect_read_plainly(tokens: [Str], edit rng: random.Rng) {
     return
   }
 
-  rule = parse(text)
-  for _ in 0..40 {
-    label = Label(rng.between(-3, 3), rng.between(-3, 3), rng.between(-3, 3))
-    expect is_absent([rule], label) == plain_rule(tokens, label)
-  }
+  expect_same_meaning(parse(text), tokens, edit rng)
 }
 
 const all_tokens: [Str; 11] = ["h", "k", "l", "n", "2", "13", "+", "-", "=", "!=", "and"]
@@ -212,6 +250,15 @@ test "a long condition is read as the plain reader does" (seed: u64) {
     for tokens in [drawn_condition(edit rng), accepted_condition(edit rng)] {
       expect_read_plainly(tokens, edit rng)
     }
+  }
+}
+
+test "the suggestion for a mixed side is accepted, and means what was written" (seed: u64) {
+  var rng = random.new(seed)
+  for _ in 0..50 {
+    tokens = drawn_condition(edit rng)
+    rule = parse(suggestion(spaced(tokens, edit rng)) else continue)
+    expect_same_meaning(rule, tokens, edit rng)
   }
 }
 

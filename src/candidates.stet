@@ -42,7 +42,7 @@ fn read_candidate(heading: Line, body: [Line]) -> Candidate {
     match line.keyword {
       "cell" if cell is not none => fail line.mistake("{name} already has a cell")
       "cell" => cell = read_cell(line)
-      "absent" => rules.push(absences.parse(line.rest) catch e { fail line.mistake(e.message) })
+      "absent" => rules.push(absences.parse(line.rest) catch e { fail line.mistake(e.message()) })
       else => fail line.mistake("expected `lattice`, `cell` or `absent`")
     }
   }

@@ -32,6 +32,15 @@ test mistake_in {
   "{cube}\nabsent h odd"      => "4: expected = or !=, as in `absent h+k = 2n+1`"
 }
 
+test "a rule in which 1 and l may be mixed up is told what's wrong" {
+  expect mistake_in("{cube}absent h = k+1")
+    == "3: h, k and l can't share a side with n or a lone number. Check whether 1 and l were mixed "
+      + "up, and if they weren't, write `h-k = 1`"
+  expect mistake_in("{cube}absent 1 = 2n+1")
+    == "3: a condition doesn't depend on the label, since it's true of all or of none. Check "
+      + "whether 1 and l were mixed up"
+}
+
 test "a cell that can't exist is refused" {
   expect mistake_in("lattice A\ncell 4 4 4 90 90").starts_with("2: expected three edges")
   expect mistake_in("lattice A\ncell 4 4 nan 90 90 90").starts_with("2: expected three edges")

@@ -10,12 +10,18 @@ test are_same {
   "h+k = 2n+1; h+l = 2n+1", "k+l != 2n; h-l != 2n"                     => true
   "h = 0 and k = 0 and l != 393n", "h+k = 0 and k = 0 and l != 393n"   => true
   "h = 500n", "h = 1000n; h = 1000n+500"                               => true
-  "2h = 1", "h = 20 and h = 21"                                        => true
+  "h+k = 1 and h = k", "h = 20 and h = 21"                             => true
   "h = 1000n+500", "k = 1000n+500"                                     => false
   "h = 4n+3 and h = 6n+5", "h = 4n and h = 6n+5"                       => false
   "h != 20 and k = 2n", "k = 2n"                                       => false
   "h = 2k and k = 2l and l = 8n+4", "h = 2k and k = -2l and l = 8n+4"  => false
   "h = 900 and k = 800 and l = 700", "h = 900 and k = 800 and l = 701" => false
+}
+
+test "a plane with no labels on it forbids none" {
+  equation = Equation { h: 2, k: 0, l: 0, constant: -1, n: 0 }  // The parser refuses `2h = 1`.
+  rule = Rule { conditions: [Condition { equation, is_negated: false }] }
+  expect surely_forbid_same([rule], [absences.parse("h = 20 and h = 21")])
 }
 
 test "rules that are too intricate to compare only count as the same if they're written alike" {

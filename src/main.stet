@@ -65,7 +65,9 @@ fn run(options: Options) -> Verdict {
 
   // Nothing is searched if a condition in any rule is true of every label, or of none.
   claim before findings.examine_all(_, lattices, _) {
-    every candidate in lattices { every rule in candidate.rules { is_about_labels(rule) } }
+    every candidate in lattices {
+      every rule in candidate.rules { is_about_labels(rule) }
+    }
   }
 
   // The report that's printed and the verdict that's returned are both of what that search found.
