@@ -8,7 +8,6 @@ fn Equation.depends_on_label(self) -> Bool {
   claim result == tells_labels_apart(self)
 
   step = @h.gcd(@k).gcd(@l).gcd(@n)
-  proof step_divides_factors(self)
   proof judged_by_step(self)
   step != @n.abs() and @constant % step == 0
 }
@@ -56,7 +55,6 @@ proof fn gcd_with_zero(a: Factor) {
   claim a.gcd(0) == a.abs()
 
   prove divides(a.abs(), a)
-  prove divides(a.abs(), a.gcd(0))
 }
 
 proof fn product_within(a: Int, b: Int, most_a: Int, most_b: Int) {
@@ -131,15 +129,7 @@ proof fn label_moves_by_steps(label: Label, equation: Equation) {
   claim divides(step_of(equation), left_side(equation, label))
     == divides(step_of(equation), equation.constant)
 
-  Equation { h, k, l, constant, .. } = equation
-  step = step_of(equation)
   step_divides_factors(equation)
-  divides_multiple(step, h, label.h)
-  divides_multiple(step, k, label.k)
-  divides_multiple(step, l, label.l)
-  divides_sum(step, h * label.h, k * label.k)
-  divides_sum(step, h * label.h + k * label.k, l * label.l)
-  divides_sum(step, h * label.h + k * label.k + l * label.l, constant)
 }
 
 proof fn has_non_solution(equation: Equation) {
@@ -172,7 +162,6 @@ proof fn step_is_greatest(equation: Equation) {
 
   Equation { h, k, l, n, .. } = equation
   divides_gcd(n, h, k)
-  divides_gcd(n, h.gcd(k), l)
   if n != 0 { euclid_step(h.gcd(k).gcd(l), n) }
   gcd_with_zero(n)
 }
@@ -186,7 +175,6 @@ proof fn judged_by_step(equation: Equation) {
   prove every label: Label {
     if solves(label, equation) { divides(step, equation.constant) }
   } by {
-    solves_by_dividing(label, equation)
     label_moves_by_steps(label, equation)
     divides_in_turn(step, equation.n, left_side(equation, label))
   }
