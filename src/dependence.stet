@@ -1,9 +1,9 @@
 // Decides whether a condition depends on the label. The rest of this file is the proof.
 part of absences
 
-// Changing the label and n moves the gap between the two sides by just the multiples of `step`. So
-// some label is a solution if `step` divides the constant. If n alone can make that move, then the
-// label makes no difference.
+// The terms with a letter can add up to any multiple of `step`, and nothing else, so there's a
+// solution just when `step` divides the constant. If n's term can reach all of those multiples by
+// itself, the label makes no difference.
 fn Equation.depends_on_label(self) -> Bool {
   claim result == tells_labels_apart(self)
 
@@ -81,15 +81,6 @@ spec fn weights(a: Factor, b: Factor) -> (Int, Int) {
   (y, x - a / b * y)
 }
 
-spec fn scaled(weight: Int, times: Int, most_times: Int) -> Int {
-  require weight.abs() <= 1000, times.abs() <= most_times
-  claim result.abs() <= 1000 * most_times
-
-  proof product_within(weight, times, 1000, most_times)
-
-  weight * times
-}
-
 // Splits `total` into a multiple of `a` and a multiple of `b`.
 spec fn split(total: Int, a: Factor, b: Factor) -> (Int, Int) {
   require divides(a.gcd(b), total)
@@ -100,20 +91,23 @@ spec fn split(total: Int, a: Factor, b: Factor) -> (Int, Int) {
   times = if total == 0 { 0 } else { total / a.gcd(b) }
   prove a.gcd(b) * times == total
   proof multiply_both_sides(a * x + b * y, a.gcd(b), times)
-  (scaled(x, times, total.abs()), scaled(y, times, total.abs()))
+  proof product_within(x, times, 1000, total.abs())
+  proof product_within(y, times, 1000, total.abs())
+  (x * times, y * times)
 }
 
+// Builds a solution by splitting the constant among the factors, one at a time.
 proof fn has_solution(equation: Equation) {
   require divides(step_of(equation), equation.constant)
   claim any label: Label { solves(label, equation) }
 
   Equation { h, k, l, constant, n } = equation
   (of_hkl, of_n) = split(-constant, h.gcd(k).gcd(l), n)
-  proof divides_multiple(h.gcd(k).gcd(l), h.gcd(k).gcd(l), of_hkl)
-  proof product_within(h.gcd(k).gcd(l), of_hkl, 1000, 1_000_000)
+  divides_multiple(h.gcd(k).gcd(l), h.gcd(k).gcd(l), of_hkl)
+  product_within(h.gcd(k).gcd(l), of_hkl, 1000, 1_000_000)
   (of_hk, of_l) = split(h.gcd(k).gcd(l) * of_hkl, h.gcd(k), l)
-  proof divides_multiple(h.gcd(k), h.gcd(k), of_hk)
-  proof product_within(h.gcd(k), of_hk, 1000, 1_000_000_000_000)
+  divides_multiple(h.gcd(k), h.gcd(k), of_hk)
+  product_within(h.gcd(k), of_hk, 1000, 1_000_000_000_000)
   (of_h, of_k) = split(h.gcd(k) * of_hk, h, k)
   solved_by(Label(of_h, of_k, of_l), equation, Whole { value: -of_n })
 }
@@ -132,6 +126,7 @@ proof fn label_moves_by_steps(label: Label, equation: Equation) {
   step_divides_factors(equation)
 }
 
+// If (0 0 0) and the three labels next to it were all solutions, n would divide every factor.
 proof fn has_non_solution(equation: Equation) {
   require step_of(equation) != equation.n.abs()
   claim any label: Label { not solves(label, equation) }
