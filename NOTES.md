@@ -17,8 +17,6 @@
 - **Should a cell that's symmetric to within its last digit count as symmetric?** Iron's primitive
   cell, with angles of 109.4712, isn't taken as cubic, so one view of it is called ambiguous. A
   tolerance would mend that, but could merge views of a crystal that's only nearly cubic.
-- **Should a condition that doesn't depend on h, k or l be refused?** `absent 1 = 2n+1`, a slip for
-  `l`, is taken as written, so it forbids every label and rules its candidate out.
 - **Should a search have a limit on its time or its report's size?** It has neither, and README.md
   says what's slow. With a time limit, the verdict would depend on the machine.
 
@@ -29,6 +27,9 @@
 4. Solutions share a group just when they're equivalent by symmetry, and grouping loses none.
 5. A pattern is never called settled if a second solution fits, or if a search was left unfinished.
 6. Rotating the pattern or reordering its spots doesn't change the matches.
+7. A condition is always refused, with its line, and never reaches a verdict, if a side has h, k or l
+   along with n or a lone number, or if it's true of every label or of none. Every other condition
+   means just what it says.
 
 ## Other rules
 - A solution has every match that can fit along with its others. So a spot is only a stray if no
@@ -53,5 +54,7 @@
   a × b × c, and a rule's numbers go up to 1,000. Coordinates go up to 1e12, and the scale and the
   spot error run from 1e-12 to 1e12.
 - A number in a rule can't begin with 00, since the textbooks' `00l` would be read as 0 times l.
+- Only a file's first mistake is named. In a rule, bad grammar comes first, and a condition that has
+  a mixed side and doesn't depend on the label either is told the second.
 - Any of Unicode's line breaks ends a line and its comment, even a lone CR.
 - Two lattices can't have the same name.

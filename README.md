@@ -73,6 +73,17 @@ plane that it holds for. Spell out a row such as 00l, as in the table.
 | A fourfold screw axis along c | `absent h = 0 and k = 0 and l != 4n` |
 | A glide plane that halves hhl | `absent h = k and l = 2n+1` |
 
+In print, `1` and `l` look alike, and one wrong rule can rule out the right candidate. So the file is
+refused, with the line, if a condition is of either of these kinds:
+- **A side has `h`, `k` or `l`, and also `n` or a number that stands alone,** as in `h+1 = 2n+1` or
+  `h+k = 2n+l`, even if they'd cancel. If you do mean `h = k+1`, write `h-k = 1`, as the message
+  shows.
+- **It's true of every label, or of none,** as `1 = 2n+1`, `h = n` and `2h = 2n+1` are. Each
+  condition is judged alone, so a rule whose conditions contradict each other is accepted.
+
+Some slips can't be told from what was meant, such as `h = 1` for `h = l`. Those are taken as
+written, so check your rules against their source.
+
 ## What's proved, and what's tested
 The proofs cover every run that finishes. They don't show that a run finishes, or that it can't
 panic, or that good input isn't refused. They start from the files as they were parsed, and take the
@@ -82,6 +93,9 @@ Proved:
 - No solution has a label that its candidate's rules forbid, and each label lies in its solution's
   zone. Reading the rules from their text, printing the labels, and that a zone isn't [0 0 0], are
   only tested.
+- Nothing is searched if a condition, as it was parsed, is true of every label or of none, and the
+  check for that flags no other condition. Refusing a mixed side, and both messages and their line
+  numbers, are only tested.
 - Each candidate in the file is searched, with the pattern and the limits that you gave. Its groups
   have every solution that the search returned and no others, and a search that was cut short is
   never taken as finished.
@@ -107,9 +121,10 @@ them with rules that lower their symmetry. Their scales are in many units and ha
   passes a limit.
 - Rotating a pattern or reordering its spots leaves the matches, the groups, the verdict, that
   refusal and both limits the same.
-- A rule means what it says, or is refused. The parser is compared with a plain reader on every
-  rule of up to five tokens from a small set, and on long drawn ones. Reading the rest of the files
-  is tested too.
+- A rule means what it says, or is refused for its grammar, its numbers or one of the two kinds of
+  condition above. The parser is compared with a plain reader on every rule of up to five tokens
+  from a small set, and on long drawn ones. What a message says to write is accepted, and means the
+  same. Reading the rest of the files is tested too.
 - A report shows its solutions' labels, zones, spacings and angles. Reports are read back, with and
   without `--all`.
 
