@@ -1,25 +1,5 @@
 # Notes
 
-## Open questions about the spec
-- **What is "calibration error"?** The spec only names the scale's, but with exact positions no
-  measured pattern would fit. So a pattern also says how far a spot may be from its true place. A
-  solution fits if *one* scale within the bounds and *one* rotation bring each label's reflection
-  that close to its spot.
-- **Which symmetry makes solutions equivalent?** A candidate has no point group, so we use the
-  rotations and reflections that keep both its cell and its absence rules. A crystal's atoms can
-  have less symmetry than that, as quartz's do, and then one group holds orientations that only the
-  spots' brightness could tell apart.
-- **Must the labeling that's shown in full survive reordering?** The groups do, and `--all` lists
-  them whole. But if a group's members use the same zone and labels, the spots' order picks the one
-  to show: swap the first two of four spots in a square, and one goes from (1 0 0) to (0 -1 0).
-  Picking by position would let a rotation change it, since turning a perfect square only reorders
-  it. The alternative is to always list every member.
-- **Should a cell that's symmetric to within its last digit count as symmetric?** Iron's primitive
-  cell, with angles of 109.4712, isn't taken as cubic, so one view of it is called ambiguous. A
-  tolerance would mend that, but could merge views of a crystal that's only nearly cubic.
-- **Should a search have a limit on its time or its report's size?** It has neither, and README.md
-  says what's slow. With a time limit, the verdict would depend on the machine.
-
 ## Rules that must always hold
 1. No spot gets a label that its candidate's absence rules forbid.
 2. Every solution that fits within the calibration error is reported.
@@ -32,6 +12,10 @@
    means just what it says.
 
 ## Other rules
+- A solution fits if one scale within the bounds and one rotation bring each label's reflection
+  within its spot's own error.
+- Equivalence is by the rotations and reflections that keep both a candidate's cell and its absence
+  rules, even if its atoms have less symmetry.
 - A solution has every match that can fit along with its others. So a spot is only a stray if no
   label can be added for it, and a spot with two reflections within its error shows both.
 - Two spots that are within their errors of one reflection both get its label.
@@ -43,11 +27,13 @@
 - A pattern can be settled with strays, and then the last line says how many.
 - A candidate that passes a limit lists no solutions, since a partial list would depend on how the
   pattern is turned. The other candidates are still reported.
+- A search has no limit on its time or its report's size.
 - Candidates are listed in the file's order. Solutions with fewer strays come first, and then those
   with simpler zones. The order says nothing about how well they fit.
 - Reordering the spots can change which member of a group is shown in full, but not the group.
   Reordering or rotating can also swap two groups that use the same zone and labels.
-- A cell only has a symmetry if it's exact: edges of 4 and 4.001 aren't equivalent.
+- A cell only has a symmetry if it's exact: edges of 4 and 4.001 aren't equivalent, and angles of
+  109.4712 don't make a cell cubic.
 - A symmetry has to keep the absence rules on all labels. If they're too intricate to compare, as
   `absent h+k+l = 101n` is, since it only repeats after a million labels, solutions stay apart.
 - Edges run from 0.1 to 10,000 angstroms, a cell's volume has to be at least a thousandth of

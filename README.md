@@ -84,6 +84,13 @@ refused, with the line, if a condition is of either of these kinds:
 Some slips can't be told from what was meant, such as `h = 1` for `h = l`. Those are taken as
 written, so check your rules against their source.
 
+Solutions are grouped by the symmetry of the cell and its absence rules, which has two pitfalls:
+- **The atoms can have less symmetry than that,** as quartz's do. One group, even in a pattern that's
+  SETTLED, can then hold orientations that only the spots' brightness could tell apart.
+- **The cell's symmetry has to be exact.** A rounded angle, such as 109.4712 in iron's primitive
+  cell, can split one solution in two, and make the pattern AMBIGUOUS. The conventional cell avoids
+  that: `cell 2.8665 2.8665 2.8665 90 90 90`, with `absent h+k+l = 2n+1`.
+
 ## What's proved, and what's tested
 The proofs cover every run that finishes. They don't show that a run finishes, or that it can't
 panic, or that good input isn't refused. They start from the files as they were parsed, and take the
