@@ -3,8 +3,9 @@
 import math { pi, tau }
 import random
 import ./crystals { Crystal, is_in, zone_through }
-import ./groups
-import ./indices { Zone }
+import ./groups { Group }
+import ./indices { Label, Zone }
+import ./samples { pattern_of }
 import ./search { OneRow }
 import ./solution { Match, Solution }
 import ./trials { Camera, Trial, plant, renumbered }
@@ -288,6 +289,18 @@ test "the solution that a pattern came from is found although most spots are str
   expect_same_when_moved(trial, found, edit rng)
 }
 
+fn zone_and_labels(group: Group) -> (Zone, List<Label>) {
+  (group[0].zone, group[0].matches.map(each => each.label))
+}
+
+// The order in which solutions were found can only swap groups that use the same zone and labels.
+fn expect_same_when_reversed(found: [Solution], crystal: Crystal) {
+  gathered = groups.gather(found, crystal.candidate())
+  regathered = groups.gather(found.reversed(), crystal.candidate())
+  expect Set.of(regathered) == Set.of(gathered)
+  expect regathered.map(zone_and_labels) == gathered.map(zone_and_labels)
+}
+
 test "each group is all the images of one solution under the Laue group" (
   camera: Camera,
   seed: u64,
@@ -302,5 +315,19 @@ test "each group is all the images of one solution under the Laue group" (
     expect Set.of(group.map(member => member.matches)) == crystal.orbit(group[0].matches)
   }
 
-  expect groups.gather(found.reversed(), crystal.candidate()) == gathered
+  expect_same_when_reversed(found, crystal)
+}
+
+test "two groups can use the same zone and labels, when a label suits either of two spots" {
+  measured = pattern_of("126.1 +- 2.52", 14.82, [
+    (-8.4, 44.4),
+    (-130.2, -68.5),
+    (131.4, 5.6),
+    (129.6, -24.5),
+  ])
+  candidate = Crystal.tetragonal.candidate()
+  found = search.solve(measured, candidate)
+  gathered = groups.gather(found, candidate)
+  expect Set.of(gathered.map(zone_and_labels)).size < gathered.size
+  expect_same_when_reversed(found, :tetragonal)
 }
