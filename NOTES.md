@@ -1,8 +1,15 @@
 # Notes
 
+## Open question
+- Do two groups "use the same zone and labels" if their tables have those labels in different
+  orders? It's taken that they don't. Turning the pattern never swapped such groups, so they keep
+  the numbers that they had, and spot numbers only decide where the labels agree row for row.
+
 ## Rules that must always hold
-1. No spot gets a label that its candidate's absence rules forbid.
-2. Every solution that fits within the calibration error is reported.
+1. No spot is shown with a label that its candidate's absence rules forbid. A spot only matches one
+   with `--double`, as a double, whose parents are allowed, lie in the solution's zone and add up to
+   it.
+2. Every solution that fits within the calibration error is reported, with or without `--double`.
 3. Every reported solution does fit, and its labels all lie in its zone.
 4. Solutions share a group just when they're equivalent by symmetry, and grouping loses none.
 5. A pattern is never called settled if a second solution fits, or if a search was left unfinished.
@@ -10,6 +17,9 @@
 7. A condition is always refused, with its line, and never reaches a verdict, if a side has h, k or l
    along with n or a lone number, or if it's true of every label or of none. Every other condition
    means just what it says.
+8. Unless a limit is passed, each solution that's found without `--double` is found with it, alone
+   or within one that has more matches.
+9. Rotating the pattern doesn't change the solutions' numbers.
 
 ## Other rules
 - A solution fits if one scale within the bounds and one rotation bring each label's reflection
@@ -21,6 +31,8 @@
 - Two spots that are within their errors of one reflection both get its label.
 - A spot that's exactly at its limit fits. Errors are widened by a billionth of the spot's distance,
   so that rounding doesn't decide.
+- A parent's spacing may be a billionth short of its limit, for the same reason. The limit goes by
+  the stated scale, as `d seen` does, and not by the scale at which a solution fits.
 - A pattern is refused if, apart from the strays that are allowed, its spots could lie on one line
   through the center, since endless zones would fit. So is a spot within its error of the center.
 - A reflection that's allowed but isn't among the spots doesn't count against a solution.
@@ -28,10 +40,14 @@
 - A candidate that passes a limit lists no solutions, since a partial list would depend on how the
   pattern is turned. The other candidates are still reported.
 - A search has no limit on its time or its report's size.
-- Candidates are listed in the file's order. Solutions with fewer strays come first, and then those
-  with simpler zones. The order says nothing about how well they fit.
+- Candidates are listed in the file's order. Solutions with fewer strays come first, then those with
+  fewer double spots, and then those with simpler zones. The order says nothing about how well they
+  fit.
+- If two groups' tables have the same zone and the same labels, row for row, the one with the lower
+  spot number at the first difference comes first. An `or` row has its spot's number, and a stray's
+  row isn't counted.
 - Reordering the spots can change which member of a group is shown in full, but not the group.
-  Reordering or rotating can also swap two groups that use the same zone and labels.
+  It can also swap two groups that use the same zone and labels, in whatever order.
 - A cell only has a symmetry if it's exact: edges of 4 and 4.001 aren't equivalent, and angles of
   109.4712 don't make a cell cubic.
 - A symmetry has to keep the absence rules on all labels. If they're too intricate to compare, as
