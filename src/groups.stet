@@ -55,11 +55,12 @@ fn zone_rank(zone: Zone) -> (Int, Int, Zone) {
   (indices.sum(index => index.abs()), indices.count(index => index < 0), zone)
 }
 
-// Orders a group's members. The order of the spots only decides between those that use the same
-// zone and the same labels.
-fn rank(solution: Solution) -> ((Int, Int, Zone), List<Label>, List<Label>) {
+// Orders a group's members, and groups by their first. The order of the spots only decides between
+// those that use the same zone and the same labels. No two solutions tie, so the order in which
+// they were found never shows.
+fn rank(solution: Solution) -> ((Int, Int, Zone), List<Label>, List<Label>, List<Int>) {
   negated = solution.matches.map(each => Label(-each.label.h, -each.label.k, -each.label.l))
-  (zone_rank(solution.zone), negated.sorted(), negated)
+  (zone_rank(solution.zone), negated.sorted(), negated, solution.matches.map(each => each.spot))
 }
 
 // Equivalent solutions have the same images, so they have the same best one.

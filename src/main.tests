@@ -1,7 +1,7 @@
 // These tests run the real main on a simulated machine.
 import tasks
 import server/scenarios { CommandResult, run_command, write_file }
-import ./samples { face_centered }
+import ./samples { face_centered, pattern_file, turned }
 
 const example_pattern: [u8] = embed "../examples/pattern.txt"
 const example_lattices: [u8] = embed "../examples/lattices.txt"
@@ -85,6 +85,43 @@ test "a solution with no equivalents doesn't list any" with scenarios {
     write_file("l", "lattice Lopsided\ncell 4 5 7 89 90.5 100\nabsent h = -1\n")
     expect ending("p l") == "0 SETTLED: only Lopsided fits, along zone axis [0 0 1]."
     expect not run_command("p l").stdout.contains("equivalent")
+  })
+}
+
+test "groups with the same zone and labels go by their spots, however they're turned"
+    with scenarios {
+  expected = """
+    Cubic: 2 solutions
+
+      1. Along zone axis [0 0 1], with 1 stray spot
+        spot  label     d seen  d lattice  angle seen  angle lattice
+           1  (0 -1 0)   4.000      4.000         0.0            0.0
+           2  (1 0 0)    4.000      4.000        90.0           90.0
+           3  (2 -1 0)   1.778      1.789        62.8           63.4
+           4  stray      1.800                   64.1
+        This is one of 24 labelings that are equivalent by symmetry, along:
+          [0 0 1] [0 1 0] [1 0 0] [-1 0 0] [0 -1 0] [0 0 -1]
+
+      2. Along zone axis [0 0 1], with 1 stray spot
+        spot  label     d seen  d lattice  angle seen  angle lattice
+           1  (0 -1 0)   4.000      4.000         0.0            0.0
+           2  (1 0 0)    4.000      4.000        90.0           90.0
+           3  stray      1.778                   62.8
+           4  (2 -1 0)   1.800      1.789        64.1           63.4
+        This is one of 24 labelings that are equivalent by symmetry, along:
+          [0 0 1] [0 1 0] [1 0 0] [-1 0 0] [0 -1 0] [0 0 -1]
+
+    AMBIGUOUS: 2 solutions fit, for Cubic.
+
+    """
+
+  with_tool(() => {
+    write_file("l", "lattice Cubic\ncell 4 4 4 90 90 90\n")
+    for degrees in 0..360 by 15 {
+      spots = turned([(100, 0), (0, 100), (103, 200), (97, 200)], u16(degrees))
+      write_file("p", pattern_file("400 +- 0%", 1.5, spots))
+      expect run_command("--strays 1 p l") == CommandResult { stdout: expected }
+    }
   })
 }
 

@@ -293,12 +293,9 @@ fn zone_and_labels(group: Group) -> (Zone, List<Label>) {
   (group[0].zone, group[0].matches.map(each => each.label))
 }
 
-// The order in which solutions were found can only swap groups that use the same zone and labels.
 fn expect_same_when_reversed(found: [Solution], crystal: Crystal) {
   gathered = groups.gather(found, crystal.candidate())
-  regathered = groups.gather(found.reversed(), crystal.candidate())
-  expect Set.of(regathered) == Set.of(gathered)
-  expect regathered.map(zone_and_labels) == gathered.map(zone_and_labels)
+  expect groups.gather(found.reversed(), crystal.candidate()) == gathered
 }
 
 test "each group is all the images of one solution under the Laue group" (

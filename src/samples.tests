@@ -11,7 +11,16 @@ pub fn candidate_of(cell: Str, rules: Str = "") -> Candidate {
   candidates.parse("lattice Sample\ncell {cell}\n{rules}")[0]
 }
 
-pub fn pattern_of(scale: Str, error: F64, spots: [(F64, F64)]) -> Pattern {
+pub fn pattern_file(scale: Str, error: F64, spots: [(F64, F64)]) -> Text {
   spot_lines = spots.map(((x, y)) => "spot {x} {y}\n").join("")
-  pattern.parse("scale {scale}\nspot-error {error}\n{spot_lines}")
+  "scale {scale}\nspot-error {error}\n{spot_lines}"
+}
+
+pub fn pattern_of(scale: Str, error: F64, spots: [(F64, F64)]) -> Pattern {
+  pattern.parse(pattern_file(scale, error, spots))
+}
+
+pub fn turned(spots: [(F64, F64)], degrees: u16) -> List<(F64, F64)> {
+  (cosine, sine) = (F64(degrees).to_radians().cos(), F64(degrees).to_radians().sin())
+  spots.map(((x, y)) => (x * cosine - y * sine, x * sine + y * cosine))
 }

@@ -1,7 +1,7 @@
 import random
 import tasks
 import ./indices { Label }
-import ./samples { candidate_of, face_centered, pattern_of }
+import ./samples { candidate_of, face_centered, pattern_of, turned }
 
 const cube = "4 4 4 90 90 90"
 
@@ -120,11 +120,6 @@ test "memory is bounded whichever anchors are far out, and whatever the cell's s
   cell = each("300 300 300 90 90 90", "20 700 700 90 90 90", "700 700 20 80 100 120")
   spots = [(each(20.0, 200.0), 0.0), (199.0, 10.0)]
   expect solve_in_a_gigabyte(cell, spots) fails Unfinished.too_many_labelings
-}
-
-fn turned(spots: [(F64, F64)], degrees: u16) -> List<(F64, F64)> {
-  (cosine, sine) = (F64(degrees).to_radians().cos(), F64(degrees).to_radians().sin())
-  spots.map(((x, y)) => (x * cosine - y * sine, x * sine + y * cosine))
 }
 
 test "spots that just touch one line are refused, however the pattern is turned" (degrees: u16) {
