@@ -21,6 +21,15 @@ pub fn Label.new(h: Int, k: Int, l: Int) -> Label { Label { h, k, l } }
 
 pub fn Zone.new(u: Int, v: Int, w: Int) -> Zone { Zone { u, v, w } }
 
+pub fn Label.plus(self, other: Label) -> Label { Label(@h + other.h, @k + other.k, @l + other.l) }
+
+pub fn Label.minus(self, other: Label) -> Label { Label(@h - other.h, @k - other.k, @l - other.l) }
+
+pub fn Label.times(self, factor: Int) -> Label { Label(@h * factor, @k * factor, @l * factor) }
+
+// Which Laue zone the label is in. The zone's own labels are in layer 0.
+pub fn Zone.layer(self, label: Label) -> Int { label.h * @u + label.k * @v + label.l * @w }
+
 // The zone law: planes can only diffract a beam that runs along them.
 pub spec fn lies_in(label: Label, zone: Zone) -> Bool {
   label.h * zone.u + label.k * zone.v + label.l * zone.w == 0
@@ -29,7 +38,7 @@ pub spec fn lies_in(label: Label, zone: Zone) -> Bool {
 pub fn Zone.has(self, label: Label) -> Bool {
   claim result == lies_in(label, self)
 
-  label.h * @u + label.k * @v + label.l * @w == 0
+  @layer(label) == 0
 }
 
 pub fn Zone.opposite(self) -> Zone { Zone(-@u, -@v, -@w) }

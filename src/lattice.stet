@@ -62,9 +62,15 @@ pub fn Lattice.index_reach(self, length: F64) -> F64 {
   (max(a.length(), max(b.length(), c.length())) * length).floor()
 }
 
+// How many `step`s to add to the vector, to make it as short as it can be.
+pub fn best_multiple(vector: Vec3<F64>, step: Vec3<F64>) -> Int {
+  (-vector.dot(step) / step.length_squared()).round().to_int()
+    else panic("a cell's shape is bounded")
+}
+
 // The first and last values that one index can have within a ball. An index is the dot product of
 // the reciprocal vector with that axis.
-fn index_range(axis: Vec3<F64>, center: Vec3<F64>, radius: F64) -> (Int, Int) {
+pub fn index_range(axis: Vec3<F64>, center: Vec3<F64>, radius: F64) -> (Int, Int) {
   middle = axis.dot(center)
   reach = axis.length() * radius
   first = (middle - reach).ceil().to_int() else panic("the ball is too large to search")

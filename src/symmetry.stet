@@ -1,9 +1,8 @@
 // The rotations and reflections that keep a candidate's cell and its absence rules.
-import vectors { Vec3 }
 import ./absences { Factor, Rule, forbids, is_absent }
 import ./comparison
 import ./indices { Label, Zone, cross }
-import ./lattice { Lattice }
+import ./lattice { Lattice, best_multiple }
 
 // A linear map of labels, given by where it takes (1 0 0), (0 1 0) and (0 0 1).
 pub data Operation { images: [Label; 3] }
@@ -153,12 +152,6 @@ fn labels_up_to(limit: Int) -> List<Label> {
   }
 
   labels
-}
-
-// How many `step`s to add to the vector, to make it as short as it can be.
-fn best_multiple(vector: Vec3<F64>, step: Vec3<F64>) -> Int {
-  (-vector.dot(step) / step.length_squared()).round().to_int()
-    else panic("a cell's shape is bounded")
 }
 
 // Adds multiples of the other two vectors to the first, which can then take its place.

@@ -1,4 +1,5 @@
 import random
+import vectors { Vec3 }
 import ./absences { Condition, Equation }
 import ./lattice { Cell }
 import ./samples { candidate_of, face_centered, pyrite_glides }
