@@ -2,7 +2,7 @@
 // symmetry here, from the textbooks, and only `candidate` calls the program.
 import ./candidates { Candidate }
 import ./indices { Label, Zone }
-import ./samples { candidate_of, face_centered, pyrite_glides }
+import ./samples { candidate_of, diamond_absences, face_centered, pyrite_glides }
 import ./solution { Match }
 
 const rutile_glides = "absent h = 0 and k+l = 2n+1\nabsent k = 0 and h+l = 2n+1"
@@ -11,7 +11,7 @@ const pnma_glides = "absent h = 0 and k+l = 2n+1\nabsent l = 0 and h = 2n+1"
 const corundum_glides =
   "absent h = k and l = 2n+1\nabsent k = l and h = 2n+1\nabsent l = h and k = 2n+1"
 
-// The last three have rules with less symmetry than their cells.
+// Pyrite, obverse and base_centered have rules with less symmetry than their cells.
 pub table Crystal | cell: [F64; 6]                     | rules: Str {
   cubic           | [4.0, 4.0, 4.0, 90.0, 90.0, 90.0]  | face_centered
   hexagonal       | [3.2, 3.2, 5.2, 90.0, 90.0, 120.0] | "absent h+2k = 3n and l = 2n+1"
@@ -24,6 +24,7 @@ pub table Crystal | cell: [F64; 6]                     | rules: Str {
   pyrite          | [4.2, 4.2, 4.2, 90.0, 90.0, 90.0]  | pyrite_glides
   obverse         | [4.5, 4.5, 7.0, 90.0, 90.0, 120.0] | "absent -h+k+l != 3n"
   base_centered   | [4.4, 4.4, 4.4, 90.0, 90.0, 90.0]  | "absent h+k = 2n+1"
+  diamond         | [4.3, 4.3, 4.3, 90.0, 90.0, 90.0]  | diamond_absences
 }
 
 pub fn Crystal.candidate(self) -> Candidate {
@@ -48,6 +49,7 @@ pub fn Crystal.allows(self, label: Label) -> Bool {
     :pyrite => cycled.all(((first, second, _)) => first != 0 or is_even(second))
     :obverse => (k + l - h) % 3 == 0
     :base_centered => is_even(h) == is_even(k)
+    :diamond => not [h, k, l].any(is_even) or ([h, k, l].all(is_even) and (h + k + l) % 4 == 0)
   }
 }
 
@@ -85,7 +87,8 @@ pub fn Crystal.polar(self, label: Label, origin: Label, zone: Zone) -> (F64, F64
   (length, if axis == zone { angle } else { -angle })
 }
 
-pub fn Crystal.labels_between(self, shortest: F64, longest: F64) -> List<Label> {
+// The labels whose vectors have those lengths, allowed or not, apart from (0 0 0).
+pub fn Crystal.points_between(self, shortest: F64, longest: F64) -> List<Label> {
   // An index counts the planes that cut an edge, so it's at most the edge over their spacing.
   reach = @cell[..3].map(edge => (edge * longest).to_int() else panic("it's a small number"))
   var labels = List<Label>()
@@ -93,7 +96,7 @@ pub fn Crystal.labels_between(self, shortest: F64, longest: F64) -> List<Label> 
     for k in -reach[1]..=reach[1] {
       for l in -reach[2]..=reach[2] {
         label = Label { h, k, l }
-        if @allows(label) and shortest <= @dot(label, label).sqrt() <= longest {
+        if label != Label(0, 0, 0) and shortest <= @dot(label, label).sqrt() <= longest {
           labels.push(label)
         }
       }
@@ -103,12 +106,30 @@ pub fn Crystal.labels_between(self, shortest: F64, longest: F64) -> List<Label> 
   labels
 }
 
+pub fn Crystal.labels_between(self, shortest: F64, longest: F64) -> List<Label> {
+  @points_between(shortest, longest).filter(label => @allows(label))
+}
+
+// The parents that are shown for a forbidden label, or none if it isn't a double of the zone. It
+// tries every pair of the zone's allowed labels whose vectors are up to `longest`.
+pub fn Crystal.parents(self, sum: Label, zone: Zone, longest: F64) -> (Label, Label)? {
+  labels = @labels_between(0, longest).filter(label => is_in(label, zone))
+  var pairs = List<(Label, Label)>()
+  for p in labels {
+    for q in labels {
+      if Label(p.h + q.h, p.k + q.k, p.l + q.l) == sum and p >= q { pairs.push((p, q)) }
+    }
+  }
+
+  pairs.max_by(((p, q)) => (-[p.h, p.k, p.l, q.h, q.k, q.l].sum(index => index.abs()), p))
+}
+
 // A label's images under operations that generate the crystal's Laue group.
 fn Crystal.generated(self, label: Label) -> List<Label> {
   Label { h, k, l } = label
   inverted = Label(-h, -k, -l)
   match self {
-    :cubic => [inverted, Label(k, l, h), Label(-k, h, l)]
+    :cubic | :diamond => [inverted, Label(k, l, h), Label(-k, h, l)]
     :hexagonal => [inverted, Label(-k, h + k, l), Label(k, h, l)]
     :monoclinic => [inverted, Label(h, -k, l)]
     :triclinic => [inverted]
@@ -140,4 +161,4 @@ fn laue_order(crystal: Crystal) -> Int {
   crystal.orbit([Match { spot: 0, label: Label(1, 3, 8) }]).size
 }
 
-expect Crystal.all.map(laue_order) == [48, 24, 4, 2, 16, 16, 8, 12, 24, 12, 16]
+expect Crystal.all.map(laue_order) == [48, 24, 4, 2, 16, 16, 8, 12, 24, 12, 16, 48]

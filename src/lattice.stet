@@ -62,6 +62,12 @@ pub fn Lattice.index_reach(self, length: F64) -> F64 {
   (max(a.length(), max(b.length(), c.length())) * length).floor()
 }
 
+// No vector is longer than this, in a label whose indices add up to `total`, ignoring signs.
+pub fn Lattice.length_reach(self, total: Int) -> F64 {
+  [a, b, c] = @reciprocal_axes
+  max(a.length(), max(b.length(), c.length())) * F64(total)
+}
+
 // How many `step`s to add to the vector, to make it as short as it can be.
 pub fn best_multiple(vector: Vec3<F64>, step: Vec3<F64>) -> Int {
   (-vector.dot(step) / step.length_squared()).round().to_int()

@@ -16,7 +16,7 @@ type Positive = F64 where 1e-12 <= it <= 1e12
 
 // Each error is widened by this share of the spot's distance. Otherwise rounding would decide
 // whether a spot that's exactly at its limit fits, and a rotation could change that.
-const rounding_margin = 1e-9
+pub const rounding_margin = 1e-9
 
 pub fn Spot.distance(self) -> F64 { @position.length() }
 

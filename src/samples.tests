@@ -3,6 +3,7 @@ import ./candidates { Candidate }
 import ./pattern { Pattern }
 
 pub const face_centered = "absent h+k = 2n+1\nabsent h+l = 2n+1"
+pub const diamond_absences = "absent h+k = 2n+1\nabsent h+l = 2n+1\nabsent h+k+l = 4n+2"
 
 pub const pyrite_glides =
   "absent h = 0 and k != 2n\nabsent k = 0 and l != 2n\nabsent l = 0 and h != 2n"

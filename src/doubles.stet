@@ -1,0 +1,98 @@
+// Double diffraction. A diffracted beam can diffract again, so two allowed reflections of one zone
+// can make a spot at their sum, even where the absence rules allow none.
+import ./absences { Rule, forbids, is_absent }
+import ./candidates { Candidate }
+import ./indices { Label, Zone, lies_in }
+import ./mesh { Mesh }
+import ./pattern { Pattern, rounding_margin }
+
+pub data Parents { first: Label, second: Label }
+
+pub spec fn are_parents(parents: Parents, sum: Label, zone: Zone, rules: [Rule]) -> Bool {
+  opaque
+  Parents { first, second } = parents
+  not forbids(rules, first)
+    and not forbids(rules, second)
+    and lies_in(first, zone)
+    and lies_in(second, zone)
+    and first.h + second.h == sum.h
+    and first.k + second.k == sum.k
+    and first.l + second.l == sum.l
+}
+
+// The longest vector that a parent may have, since its spacing is at least a third of the smallest
+// that's seen. The margin keeps rounding from deciding on one that's exactly a third.
+pub fn longest_parent(pattern: Pattern) -> F64 {
+  outermost = pattern.spots.map(spot => spot.distance()).max() else panic("there are spots")
+  3 * outermost / pattern.scale.middle() * (1 + rounding_margin)
+}
+
+fn index_total(label: Label) -> Int { label.h.abs() + label.k.abs() + label.l.abs() }
+
+fn Parents.total(self) -> Int { index_total(@first) + index_total(@second) }
+
+// The least total comes first, and then the greatest first label.
+fn Parents.comes_before(self, other: Parents) -> Bool {
+  (@total(), other.first) < (other.total(), @first)
+}
+
+// A search for the parents of `sum`, whose vectors are at most `longest`.
+type Search { candidate: read Candidate, zone: Zone, mesh: Mesh, sum: Label, longest: F64 }
+
+fn Search.new(candidate: Candidate, zone: Zone, sum: Label, longest: F64) -> Search {
+  Search { candidate, zone, mesh: Mesh(candidate.lattice, zone), sum, longest }
+}
+
+fn Search.can_be_parent(self, label: Label) -> Bool {
+  @zone.has(label)
+    and @candidate.lattice.vector(label).length() <= @longest
+    and not is_absent(@candidate.rules, label)
+}
+
+// Two parents are equally far from half their sum. This tries, in both orders, every pair that's
+// within `radius` of there.
+fn Search.best_within(self, radius: F64) -> Parents? {
+  claim if result is some(parents) { are_parents(parents, @sum, @zone, @candidate.rules) }
+
+  var best: Parents? = none
+  @mesh.each_near(@candidate.lattice.vector(@sum) / 2, min(radius, @longest), first => {
+    pair = Parents { first, second: @sum.minus(first) }
+    if best is some(known) and not pair.comes_before(known) { return }
+    if @can_be_parent(pair.first) and @can_be_parent(pair.second) { best = pair }
+  })
+
+  best
+}
+
+// Most doubles have a pair close to half their sum, so it works outward from there.
+fn Search.any_pair(self) -> Parents? {
+  claim if result is some(parents) { are_parents(parents, @sum, @zone, @candidate.rules) }
+
+  var radius = @candidate.lattice.vector(@mesh.steps[0]).length()
+  loop {
+    found = @best_within(radius)
+    if found is not none or radius >= @longest { return found }
+
+    radius *= 2
+  }
+}
+
+// Whether the forbidden label `sum` is a double of the zone.
+pub fn has_parents(candidate: Candidate, zone: Zone, sum: Label, longest: F64) -> Bool {
+  claim if result {
+    any parents: Parents { are_parents(parents, sum, zone, candidate.rules) }
+  }
+
+  Search(candidate, zone, sum, longest).any_pair() is not none
+}
+
+// The pair that a report shows for the forbidden label `sum`, or none if it isn't a double.
+pub fn simplest_parents(candidate: Candidate, zone: Zone, sum: Label, longest: F64) -> Parents? {
+  claim if result is some(parents) { are_parents(parents, sum, zone, candidate.rules) }
+
+  search = Search(candidate, zone, sum, longest)
+  known = try search.any_pair()
+
+  // A better pair has no greater total, which limits how far apart its two vectors can be.
+  search.best_within(candidate.lattice.length_reach(known.total()) / 2 * (1 + rounding_margin))
+}

@@ -1,0 +1,52 @@
+import random
+import ./crystals { Crystal }
+import ./samples { candidate_of, diamond_absences }
+
+const cube = "4 4 4 90 90 90"
+
+// The pair that's shown for a label of a cube, whose parents may be `reach` steps from the center.
+fn shown(rules: Str, zone: Zone, sum: Label, reach: F64) -> Text {
+  parents = simplest_parents(candidate_of(cube, rules), zone, sum, reach / 4) else return "none"
+  "{parents.first}+{parents.second}"
+}
+
+test "silicon's (2 0 0) is a double along [0 1 1], but not along [0 0 1]" {
+  expect shown(diamond_absences, Zone(0, 1, 1), Label(2, 0, 0), 6) == "(1 1 -1)+(1 -1 1)"
+  expect shown(diamond_absences, Zone(0, 0, 1), Label(2, 0, 0), 6) == "none"
+}
+
+test "the parents may be the same label" {
+  expect shown(diamond_absences, Zone(0, 1, 1), Label(2, 2, -2), 6) == "(1 1 -1)+(1 1 -1)"
+}
+
+test "a double is never a parent" {
+  expect shown("absent h != 1", Zone(0, 0, 1), Label(2, 0, 0), 9) == "(1 0 0)+(1 0 0)"
+  expect shown("absent h != 1", Zone(0, 0, 1), Label(3, 0, 0), 9) == "none"
+}
+
+test "parents are found however far they are from their sum, up to the limit" {
+  rules = "absent h != 40 and h != -39"
+  expect shown(rules, Zone(0, 0, 1), Label(1, 0, 0), 40.1) == "(40 0 0)+(-39 0 0)"
+  expect shown(rules, Zone(0, 0, 1), Label(1, 0, 0), 39.9) == "none"
+}
+
+test "a simpler pair isn't shown if a parent is past the limit" {
+  expect shown("absent h = 6", Zone(0, 0, 1), Label(6, 0, 0), 5.1) == "(5 0 0)+(1 0 0)"
+  expect shown("absent h = 6", Zone(0, 0, 1), Label(6, 0, 0), 4.9) == "(4 0 0)+(2 0 0)"
+}
+
+test "each forbidden label of a zone has the parents that the plain model gives it" (seed: u64) {
+  crystal = each(Crystal.all)
+  var rng = random.stream(seed, Int(crystal))
+  [one, other] = rng.sample(crystal.labels_between(0, 0.6), 2) else panic("it was asked for two")
+  zone = indices.zone_of(one, other) else return
+  (candidate, longest) = (crystal.candidate(), 0.2 + 1.5 * rng.float())
+  for sum in crystal.points_between(0, 1.1) {
+    if crystal.allows(sum) or not zone.has(sum) { continue }
+
+    expected = crystal.parents(sum, zone, longest)
+    expect has_parents(candidate, zone, sum, longest) == (expected is not none)
+    expect simplest_parents(candidate, zone, sum, longest).map(pair => (pair.first, pair.second))
+      == expected
+  }
+}
