@@ -27,10 +27,10 @@ pub fn examine(pattern: Pattern, candidate: Candidate, limits: Limits) -> Findin
     identical(result.candidate, candidate) and result.follows_search(pattern, limits)
   }
 
-  // No label is forbidden by the candidate's rules, and each one lies in its solution's zone.
+  // Each label lies in its solution's zone, and is allowed, or is a double that was asked for.
   claim if succeeds and result.outcome is :finished(found) {
     every group in found {
-      every member in group { has_lawful_labels(member, candidate.rules) }
+      every member in group { has_lawful_labels(member, candidate.rules, limits) }
     }
   }
 

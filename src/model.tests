@@ -90,7 +90,21 @@ fn matches_for(trial: Trial, spot: Int) -> List<Match> {
   error = trial.calibration.error_at(distance)
   shortest = (distance - error) / trial.calibration.greatest()
   longest = (distance + error) / trial.calibration.least()
-  trial.crystal.labels_between(shortest, longest).map(label => Match { spot, label })
+  trial.crystal.points_between(shortest, longest)
+    .filter(label => trial.allows_doubles or trial.crystal.allows(label))
+    .map(label => Match { spot, label })
+}
+
+// Keeps the solutions in which each label is allowed, or is a double that was asked for.
+fn lawful_ones(trial: Trial, solutions: [Solution]) -> List<Solution> {
+  var is_double = Map<(Label, Zone), Bool>()
+  solutions.filter(solution => solution.matches.all(each => {
+    (label, zone) = (each.label, solution.zone)
+    if trial.crystal.allows(label) { return true }
+    if not trial.allows_doubles or label == Label(0, 0, 0) { return false }
+
+    is_double.get_or_insert_by((label, zone), () => trial.parents(label, zone) is not none)
+  }))
 }
 
 const any_zone = Zone { u: 0, v: 0, w: 0 }
@@ -124,7 +138,7 @@ fn solve_plainly(trial: Trial) -> List<Solution> {
     sets.retain(matches => spot + 1 - spot_count(matches) <= trial.max_strays)
   }
 
-  sets.flat_map(matches => solutions_with(trial, matches))
+  lawful_ones(trial, sets.flat_map(matches => solutions_with(trial, matches)))
 }
 
 fn covers(found: [Solution], wanted: Solution) -> Bool {
@@ -132,10 +146,11 @@ fn covers(found: [Solution], wanted: Solution) -> Bool {
 }
 
 fn expect_sound(trial: Trial, found: [Solution]) {
+  expect lawful_ones(trial, found) == found
+
   by_zone = found.group_by(solution => solution.zone)
   for solution in found {
     expect fits(trial, solution, precision)
-    expect solution.matches.all(each => trial.crystal.allows(each.label))
     expect solution.matches.all(each => is_in(each.label, solution.zone))
     expect spot_count(solution.matches) >= trial.spots.size - trial.max_strays
     expect by_zone[solution.zone].count(other => covers([other], solution)) == 1
@@ -287,6 +302,52 @@ test "the solution that a pattern came from is found although most spots are str
   expect_sound(trial, found)
   expect covers(found, planted)
   expect_same_when_moved(trial, found, edit rng)
+}
+
+// Compares a search with doubles to the model, to a moved pattern's, and to one without them.
+fn expect_right_with_doubles(trial: Trial, edit rng: random.Rng) {
+  found = solutions_of(trial) else return
+  expect_sound(trial, found)
+  expect_complete(trial, found)
+  expect_same_when_moved(trial, found, edit rng)
+  for solution in (Trial { ..trial, allows_doubles: false }).solve() {
+    expect covers(found, solution)
+  }
+}
+
+test "with doubles, the search agrees with the plain model, and loses no solution" (
+  camera: Camera,
+  seed: u64,
+) {
+  set_time_limit(120s)
+  crystal = each(Crystal.all)
+  var rng = random.stream(seed, Int(crystal))
+  (clean, _) = plant(crystal, camera, edit rng, rng.between(2, 5), 0.55, allows_doubles: true)
+  var trial = clean
+  trial.add_strays(edit rng, rng.between(0, 1), 0.55)
+  expect_right_with_doubles(trial, edit rng)
+}
+
+test "where spots have several matches of either kind, the search agrees with the plain model" (
+  crystal: Crystal,
+  seed: u64,
+) {
+  set_time_limit(120s)
+  var rng = random.new(seed)
+  trial = Trial { ..crowded_trial(crystal, edit rng), allows_doubles: true }
+  expect_right_with_doubles(trial, edit rng)
+}
+
+test "the solution that a large pattern with doubles came from is found just when it's lawful" (
+  crystal: Crystal,
+  camera: Camera,
+  seed: u64,
+) {
+  var rng = random.new(seed)
+  (trial, planted) = plant(crystal, camera, edit rng, rng.between(4, 30), 1.1, allows_doubles: true)
+  found = solutions_of(trial) else return
+  expect_sound(trial, found)
+  expect covers(found, planted) == lawful_ones(trial, [planted]).has(planted)
 }
 
 fn zone_and_labels(group: Group) -> (Zone, List<Label>) {

@@ -7,6 +7,7 @@ import math
 import vectors { Vec2, Vec3, vec2 }
 import ./absences { Rule, forbids, is_absent }
 import ./candidates { Candidate }
+import ./doubles { Parents, are_parents }
 import ./indices { Label, Zone, lies_in }
 import ./lattice { Reflection }
 import ./pattern { Pattern, Scale, Spot }
@@ -14,12 +15,16 @@ import ./placements { Choice, Disc }
 import ./shell { Ray, Shell }
 import ./solution { Match, Solution }
 
-pub spec fn is_lawful(label: Label, zone: Zone, rules: [Rule]) -> Bool {
-  not forbids(rules, label) and lies_in(label, zone)
+// The label lies in the zone. It isn't forbidden, unless doubles were asked for and it's one.
+pub spec fn is_lawful(label: Label, zone: Zone, rules: [Rule], limits: Limits) -> Bool {
+  lies_in(label, zone)
+    and if forbids(rules, label) {
+      limits.allows_doubles and any parents: Parents { are_parents(parents, label, zone, rules) }
+    }
 }
 
-pub spec fn has_lawful_labels(solution: Solution, rules: [Rule]) -> Bool {
-  every each in solution.matches { is_lawful(each.label, solution.zone, rules) }
+pub spec fn has_lawful_labels(solution: Solution, rules: [Rule], limits: Limits) -> Bool {
+  every each in solution.matches { is_lawful(each.label, solution.zone, rules, limits) }
 }
 
 // One layer of a shell, with up to 2001 × 2001 reflections, has to fit in memory.
@@ -28,10 +33,12 @@ pub type IndexLimit = Int where 1 <= it <= 1000
 pub const default_max_index = 100
 pub const default_max_labelings = 100_000
 
-// A solution may leave up to `max_strays` spots unlabeled. The other two stop a search that would
-// take too long, as when the scale is in the wrong unit.
+// A solution may leave up to `max_strays` spots unlabeled, and may match doubles if
+// `allows_doubles`. The other two stop a search that would take too long, as when the scale is in
+// the wrong unit.
 pub data Limits {
   max_strays: Size = 0,
+  allows_doubles: Bool = false,
   max_index: IndexLimit = default_max_index,
   max_labelings: Size = default_max_labelings,
 }
@@ -58,15 +65,30 @@ fn length_range(spot: Spot, scale: Scale) -> (F64, F64) {
   ((spot.distance() - spot.error) / scale.greatest, (spot.distance() + spot.error) / scale.least)
 }
 
-// The allowed reflections that could have made the spot, under some placement within `bounds`.
+// `order` lists the spots' indexes.
+data Plan { order: List<Int>, limits: Limits, longest_parent: F64 }
+
+// Whether a spot may match this label of the zone.
+fn Plan.admits(self, candidate: Candidate, zone: Zone, label: Label) -> Bool {
+  claim if result and lies_in(label, zone) { is_lawful(label, zone, candidate.rules, @limits) }
+
+  if not is_absent(candidate.rules, label) { return true }
+
+  @limits.allows_doubles and doubles.has_parents(candidate, zone, label, @longest_parent)
+}
+
+// The reflections that could have made the spot, under some placement within `bounds`.
 fn reflections_for(
   spot: Spot,
   scale: Scale,
+  plan: Plan,
   candidate: Candidate,
   net: Net,
   bounds: Disc,
 ) -> List<Reflection> {
-  claim every each in result { is_lawful(each.label, net.zone, candidate.rules) }
+  claim every each in result {
+    is_lawful(each.label, net.zone, candidate.rules, plan.limits)
+  }
 
   // Undo the placement at the disc's center, and allow for how far the others move a reflection.
   middle = bounds.center
@@ -77,7 +99,7 @@ fn reflections_for(
   candidate.lattice.near(net.zone, net.x * flat.x + net.y * flat.y, radius).filter(each => {
     each.vector.length() >= shortest
       and net.disc(spot, each).meets(bounds)
-      and not is_absent(candidate.rules, each.label)
+      and plan.admits(candidate, net.zone, each.label)
   })
 }
 
@@ -87,9 +109,6 @@ fn pick(matches: [Match], indexes: [Int]) -> List<Match> {
   indexes.map(at => matches[at]).sorted()
 }
 
-// `order` lists the spots' indexes.
-data Plan { order: List<Int>, limits: Limits }
-
 // The solutions in one zone that have the match whose disc is `bounds`.
 fn solutions_within(
   pattern: Pattern,
@@ -98,14 +117,16 @@ fn solutions_within(
   net: Net,
   bounds: Disc,
 ) -> List<Solution> {
-  claim every solution in result { has_lawful_labels(solution, candidate.rules) }
+  claim every solution in result { has_lawful_labels(solution, candidate.rules, plan.limits) }
 
   var matches = List<Match>(), choices = List<Choice>(), strays = 0
   for index in plan.order {
-    invariant every each in matches { is_lawful(each.label, net.zone, candidate.rules) }
+    invariant every each in matches {
+      is_lawful(each.label, net.zone, candidate.rules, plan.limits)
+    }
 
     spot = pattern.spots[index]
-    reflections = reflections_for(spot, pattern.scale, candidate, net, bounds)
+    reflections = reflections_for(spot, pattern.scale, plan, candidate, net, bounds)
     if reflections.is_empty() { strays += 1 }
     if strays > plan.limits.max_strays { return [] }
 
@@ -144,7 +165,7 @@ fn try_pairs(
   second: Anchor,
 ) {
   claim every solution in found {
-    (old found).has(solution) or has_lawful_labels(solution, candidate.rules)
+    (old found).has(solution) or has_lawful_labels(solution, candidate.rules, plan.limits)
   }
 
   (least_cosine, greatest_cosine) = cosine_range(first.spot, second.spot)
@@ -157,6 +178,10 @@ fn try_pairs(
         net = Net(candidate, zone, one.reflection)
         bounds = net.disc(second.spot, other.reflection)
         if not bounds.meets(net.disc(first.spot, one.reflection)) { continue }
+
+        // Whether a forbidden label is a double depends on the zone, so the shells can't tell.
+        if not plan.admits(candidate, zone, one.reflection.label) { continue }
+        if not plan.admits(candidate, zone, other.reflection.label) { continue }
 
         for solution in solutions_within(pattern, plan, candidate, net, bounds) {
           found.add(solution)
@@ -182,12 +207,15 @@ fn add_solutions(
   second: Spot,
 ) {
   claim every solution in found {
-    (old found).has(solution) or has_lawful_labels(solution, candidate.rules)
+    (old found).has(solution) or has_lawful_labels(solution, candidate.rules, plan.limits)
   }
 
+  // Any label could be a double in some zone.
+  source = if plan.limits.allows_doubles { Candidate { ..candidate, rules: [] } } else { candidate }
+
   // The first shell is only read once, so none of it is kept.
-  first_shell = Shell(candidate, length_range(first, pattern.scale), room: 0)
-  second_shell = Shell(candidate, length_range(second, pattern.scale))
+  first_shell = Shell(source, length_range(first, pattern.scale), room: 0)
+  second_shell = Shell(source, length_range(second, pattern.scale))
   for first_layer in 0..first_shell.layer_count() {
     for batch in first_shell.layer(first_layer).chunks(batch_size) {
       for second_layer in 0..second_shell.layer_count() {
@@ -255,7 +283,7 @@ pub data OneRow {}
 // match could join.
 pub fn solve(pattern: Pattern, candidate: Candidate, limits: Limits = Limits {}) -> List<Solution> {
   claim if succeeds {
-    every solution in result { has_lawful_labels(solution, candidate.rules) }
+    every solution in result { has_lawful_labels(solution, candidate.rules, limits) }
   }
 
   if pattern.longest_row() >= pattern.spots.size - limits.max_strays { fail OneRow {} }
@@ -272,7 +300,7 @@ pub fn solve(pattern: Pattern, candidate: Candidate, limits: Limits = Limits {})
     .filled_by(spots.size, index => index)
     .sorted_by(index => (spots[index].distance(), spots[index].position.x, spots[index].position.y))
 
-  plan = Plan { order, limits }
+  plan = Plan { order, limits, longest_parent: doubles.longest_parent(pattern) }
   var found = Set<Solution>()
   for (first, second) in anchor_pairs(spots, plan) {
     add_solutions(edit found, pattern, plan, candidate, first, second)

@@ -1,7 +1,7 @@
 import random
 import tasks
 import ./indices { Label }
-import ./samples { candidate_of, face_centered, pattern_of, turned }
+import ./samples { candidate_of, diamond_absences, face_centered, pattern_of, turned }
 
 const cube = "4 4 4 90 90 90"
 
@@ -21,6 +21,32 @@ test "a forbidden label is used neither for an anchor nor for another spot" {
   expect solve(pattern_of("200 +- 2", 1, [(100, 0), (0, 100), (100, 100)]), aluminum).size == 24
   expect solve(pattern_of("200 +- 2", 1, [(50, 0), (0, 100)]), aluminum).is_empty()
   expect solve(pattern_of("200 +- 2", 1, [(100, 0), (0, 100), (150, 100)]), aluminum).is_empty()
+}
+
+const with_doubles = Limits { allows_doubles: true }
+
+test "a spot isn't a stray if a double can be added for it" {
+  measured = pattern_of("200 +- 2", 1, [(50, 70.7), (50, -70.7), (0, 141.4), (100, 0)])
+  found =
+    solve(measured, candidate_of(cube, diamond_absences), Limits { ..with_doubles, max_strays: 1 })
+  expect found.map(each => each.matches.size) == [4; 24]
+}
+
+test "a parent with exactly a third of the least spacing counts, however it's turned" (
+  degrees: u16,
+) {
+  // The shortest parents of (1 0 0) are (3 0 0) and (-2 0 0). They're past the limit on indices.
+  candidate = candidate_of("4 5 1 90 90 90", "absent h != 0 and h != 3 and h != -2")
+  (distance, expected) = each((50.0, 2), (49.99999, 0))
+  measured = pattern_of("200 +- 2", 1, turned([(distance, 0), (0, 40)], degrees))
+  expect solve(measured, candidate, Limits { ..with_doubles, max_index: 1 }).size == expected
+}
+
+test "a stray's spacing counts toward the limit on parents" {
+  candidate = candidate_of("4 5 1 90 90 90", "absent h != 0 and h != 5 and h != -4")
+  (stray, expected) = each((84.0, 2), (83.0, 0))
+  measured = pattern_of("200 +- 2", 1, [(50, 0), (0, 40), (50, 40), (-stray, 0)])
+  expect solve(measured, candidate, Limits { ..with_doubles, max_strays: 1 }).size == expected
 }
 
 test "spots that each fit at a different scale don't fit together" {
@@ -165,7 +191,7 @@ fn drawn_rows(edit rng: random.Rng, row_count: Int) -> Pattern {
 
 fn anchors_of(measured: Pattern, max_strays: Size) -> List<(Spot, Spot)> {
   order = List.filled_by(measured.spots.size, index => index)
-  anchor_pairs(measured.spots, Plan { order, limits: Limits { max_strays } })
+  anchor_pairs(measured.spots, Plan { order, limits: Limits { max_strays }, longest_parent: 0 })
 }
 
 test "whichever spots are the strays, two anchors are left that aren't in line" (seed: u64) {

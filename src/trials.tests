@@ -63,6 +63,7 @@ pub data Trial {
   spots: List<Place>,
   center: (F64, F64) = (0.0, 0.0),
   max_strays: Size = 0,
+  allows_doubles: Bool = false,
 }
 
 pub fn Trial.pattern_file(self) -> Text {
@@ -78,30 +79,56 @@ pub fn Trial.pattern_file(self) -> Text {
 
 pub fn Trial.pattern(self) -> Pattern { pattern.parse(@pattern_file()) }
 
+pub fn Trial.limits(self) -> Limits {
+  Limits { max_strays: @max_strays, allows_doubles: @allows_doubles }
+}
+
 pub fn Trial.solve(self) -> List<Solution> {
-  search.solve(@pattern(), @crystal.candidate(), Limits { max_strays: @max_strays })
+  search.solve(@pattern(), @crystal.candidate(), @limits())
+}
+
+// A parent's spacing is at least a third of the smallest that's seen.
+pub fn Trial.parents(self, sum: Label, zone: Zone) -> (Label, Label)? {
+  smallest =
+    @spots.map(spot => @calibration.scale / spot.distance).min() else panic("there are spots")
+  @crystal.parents(sum, zone, 1 / (smallest / 3))
+}
+
+// Whether a drawn pattern may have a spot there. Besides doubles, that includes a few forbidden
+// labels that have no parents, which a search has to turn down.
+fn could_show(crystal: Crystal, label: Label, zone: Zone, edit rng: random.Rng) -> Bool {
+  crystal.allows(label) or crystal.parents(label, zone, 1.2) is not none or rng.chance(0.05)
 }
 
 // Makes a pattern from a random zone, scale and rotation, with reciprocal vectors up to `longest`.
 // Half of its spots are moved by the whole error, and the rest by less. Returns it with the
-// solution that it came from.
+// solution that it came from, which with `allows_doubles` may not be a lawful one.
 pub fn plant(
   crystal: Crystal,
   camera: Camera,
   edit rng: random.Rng,
   spot_count: Size,
   longest: F64,
+  allows_doubles: Bool = false,
 ) -> (Trial, Solution) {
   // The program refuses a spot that's within its error of the center.
   calibration = camera.draw(edit rng)
-  labels = crystal.labels_between(2.5 * calibration.spot_error / calibration.least(), longest)
+  labels = crystal.points_between(2.5 * calibration.spot_error / calibration.least(), longest)
+    .filter(label => allows_doubles or crystal.allows(label))
+
   var chosen = List<Label>()
   while chosen.size < 2 or crystal.polar(chosen[1], chosen[0], Zone(0, 0, 0)).1.sin().abs() < 0.5 {
-    chosen = rng.sample(labels, 2)
+    pair = rng.sample(labels, 2)
+    chosen =
+      pair.filter(label => could_show(crystal, label, zone_through(pair[0], pair[1]), edit rng))
   }
 
   zone = zone_through(chosen[0], chosen[1])
-  others = labels.filter(label => is_in(label, zone) and not chosen.has(label))
+  others = labels.filter(
+    label => is_in(label, zone)
+      and not chosen.has(label)
+      and could_show(crystal, label, zone, edit rng)
+  )
   chosen.append(rng.sample(others, min(spot_count - 2, others.size)))
 
   scale = calibration.scale + calibration.scale_error * [-1, 1, 2 * rng.float() - 1][rng.below(3)]
@@ -115,7 +142,7 @@ pub fn plant(
   }
 
   center = (5 * scale * rng.float(), -5 * scale * rng.float())
-  (Trial { crystal, calibration, spots, center }, Solution { zone, matches })
+  (Trial { crystal, calibration, spots, center, allows_doubles }, Solution { zone, matches })
 }
 
 // Adds spots at random places, after the others, and allows that many strays. They look like
