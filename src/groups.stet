@@ -118,7 +118,8 @@ fn symmetry_for(solutions: [Solution], candidate: Candidate) -> List<Operation> 
   symmetry.of_crystal(candidate.lattice, candidate.rules, labels.keys())
 }
 
-// Groups that label more spots come first, and then those with simpler zones.
+// Groups that label more spots come first, then those with fewer double spots, and then those with
+// simpler zones.
 pub fn gather(solutions: [Solution], candidate: Candidate) -> List<Group> {
   claim is_grouping(result, solutions, candidate)
 
@@ -126,5 +127,7 @@ pub fn gather(solutions: [Solution], candidate: Candidate) -> List<Group> {
 
   ranked = solutions.sorted_by(solution => rank(solution))
   groups = by_best_image(ranked, candidate)
-  groups.sorted_by(group => -group[0].labeled_spot_count())
+  groups.sorted_by(group => {
+    (-group[0].labeled_spot_count(), group[0].double_spot_count(candidate.rules))
+  })
 }

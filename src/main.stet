@@ -18,6 +18,7 @@ data Options {
   pattern_file: cli.File,
   lattices_file: cli.File,
   strays: Size = 0,                                  // let a solution leave up to N spots unlabeled
+  double: Bool,                                      // let double diffraction explain spots
   all: Bool,                                         // list the labels of every equivalent solution
   max_index: IndexLimit = search.default_max_index,  // the largest index to search to
   // the most labelings to find
@@ -59,6 +60,7 @@ fn run(options: Options) -> Verdict {
           and identical(parsed, lattices)
       })
       and limits.max_strays == options.strays
+      and limits.allows_doubles == options.double
       and limits.max_index == options.max_index
       and limits.max_labelings == options.max_labelings
   }
@@ -83,6 +85,7 @@ fn run(options: Options) -> Verdict {
   lattices = load(options.lattices_file, candidates.parse)
   limits = Limits {
     max_strays: options.strays,
+    allows_doubles: options.double,
     max_index: options.max_index,
     max_labelings: options.max_labelings,
   }

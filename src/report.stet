@@ -1,8 +1,11 @@
 // Lays out the findings for a terminal.
 import unicode
+import ./absences { forbids, is_absent }
+import ./candidates { Candidate }
+import ./doubles { Parents, are_parents }
 import ./findings { Finding, Verdict }
 import ./groups { Group }
-import ./lattice { Lattice }
+import ./indices { Label, Zone }
 import ./pattern { Pattern }
 import ./search { Unfinished }
 import ./solution { Solution }
@@ -13,8 +16,31 @@ fn indented(text: Str) -> Text { text.lines().map(line => "    {line}\n").join("
 
 fn degrees(sine: F64, cosine: F64) -> Text { sine.abs().atan2(cosine).to_degrees().to_fixed(1) }
 
+fn sum_text(parents: Parents) -> Text { "{parents.first}+{parents.second}" }
+
+// What stands for a match, in a table or a member's line.
+fn match_text(label: Label, zone: Zone, candidate: Candidate, longest_parent: F64) -> Text {
+  // A forbidden label is never shown. In its place are two allowed ones of the zone that add up to
+  // it.
+  claim if forbids(candidate.rules, label) {
+    any parents: Parents {
+      are_parents(parents, label, zone, candidate.rules) and result == sum_text(parents)
+    }
+  } else {
+    result == label.text()
+  }
+
+  if not is_absent(candidate.rules, label) { return label.text() }
+
+  parents = doubles.simplest_parents(candidate, zone, label, longest_parent)
+    else panic("a forbidden label is only matched if it has parents")
+  sum_text(parents)
+}
+
 // Sets each spot's spacing, and its angle from the first labeled spot, beside those of its label.
-fn spot_table(pattern: Pattern, lattice: Lattice, solution: Solution) -> Text {
+fn spot_table(pattern: Pattern, candidate: Candidate, solution: Solution) -> Text {
+  lattice = candidate.lattice
+  longest_parent = doubles.longest_parent(pattern)
   first_spot = pattern.spots[solution.matches[0].spot].position
   first_vector = lattice.vector(solution.matches[0].label)
   var rows: List<List<Text>> = [
@@ -30,7 +56,7 @@ fn spot_table(pattern: Pattern, lattice: Lattice, solution: Solution) -> Text {
       vector = lattice.vector(each.label)
       rows.push([
         if at == 0 { "{index + 1}" } else { "or" },
-        "{each.label}",
+        match_text(each.label, solution.zone, candidate, longest_parent),
         spacing,
         lattice.spacing(each.label).to_fixed(3),
         angle,
@@ -48,10 +74,13 @@ fn zone_list(group: Group) -> Text {
 }
 
 // One line for each member, with its zone and then its labels in the order of the spots.
-fn member_list(pattern: Pattern, group: Group) -> Text {
+fn member_list(pattern: Pattern, candidate: Candidate, group: Group) -> Text {
+  longest_parent = doubles.longest_parent(pattern)
   rows = group.map(member => {
     var labels = List.filled(pattern.spots.size, List<Text>())
-    for each in member.matches { labels[each.spot].push("{each.label}") }
+    for each in member.matches {
+      labels[each.spot].push(match_text(each.label, member.zone, candidate, longest_parent))
+    }
 
     cells = labels.map(choices => if choices.is_empty() { "stray" } else { choices.join(" or ") })
     var row: List<Text> = ["  {member.zone}"]
@@ -62,10 +91,14 @@ fn member_list(pattern: Pattern, group: Group) -> Text {
   unicode.format_table(rows, [])
 }
 
-fn zone_and_strays(pattern: Pattern, solution: Solution) -> Text {
+fn zone_and_counts(pattern: Pattern, candidate: Candidate, solution: Solution) -> Text {
+  double_spots = solution.double_spot_count(candidate.rules)
   strays = pattern.spots.size - solution.labeled_spot_count()
-  "zone axis {solution.zone}"
-    + if strays > 0 { ", with {strays.with_noun("stray spot")}" } else { "" }
+  var counts = List<Text>()
+  if double_spots > 0 { counts.push(double_spots.with_noun("double spot")) }
+  if strays > 0 { counts.push(strays.with_noun("stray spot")) }
+
+  "zone axis {solution.zone}" + if counts.is_empty() { "" } else { ", with {counts.join(" and ")}" }
 }
 
 fn why_unfinished(reason: Unfinished) -> Text {
@@ -78,7 +111,8 @@ fn why_unfinished(reason: Unfinished) -> Text {
 }
 
 fn section(pattern: Pattern, finding: Finding, shows_all: Bool) -> Text {
-  name = finding.candidate.name
+  candidate = finding.candidate
+  name = candidate.name
   found = match finding.outcome {
     :finished(found) => found
     :unfinished(reason) => return "{name}: not ruled out, since {why_unfinished(reason)}.\n"
@@ -88,14 +122,16 @@ fn section(pattern: Pattern, finding: Finding, shows_all: Bool) -> Text {
 
   var text = "{name}: {found.size.with_noun("solution")}\n"
   for index, group in found {
-    text.add("\n  {index + 1}. Along {zone_and_strays(pattern, group[0])}\n")
-    text.add(indented(spot_table(pattern, finding.candidate.lattice, group[0])))
+    text.add("\n  {index + 1}. Along {zone_and_counts(pattern, candidate, group[0])}\n")
+    text.add(indented(spot_table(pattern, candidate, group[0])))
     if group.size == 1 { continue }
 
     text.add(
       indented("This is one of {group.size} labelings that are equivalent by symmetry, along:")
     )
-    text.add(indented(if shows_all { member_list(pattern, group) } else { zone_list(group) }))
+    text.add(
+      indented(if shows_all { member_list(pattern, candidate, group) } else { zone_list(group) })
+    )
   }
 
   text
@@ -120,7 +156,7 @@ fn conclusion(pattern: Pattern, all_findings: [Finding]) -> Text {
     :no_fit => "NO FIT: no candidate fits within the calibration error."
     :settled => {
       :finished([only]) = fitting[0].outcome else panic("a settled pattern has one group")
-      "SETTLED: only {names} fits, along {zone_and_strays(pattern, only[0])}."
+      "SETTLED: only {names} fits, along {zone_and_counts(pattern, fitting[0].candidate, only[0])}."
     }
     :ambiguous if count == 1 =>
       "AMBIGUOUS: only {names} fits, but a spot has more than one possible label."

@@ -1,7 +1,8 @@
 // One way to index a pattern.
+import ./absences { Rule, is_absent }
 import ./indices { Label, Zone }
 
-// `spot` is an index into the pattern's spots.
+// `spot` is an index into the pattern's spots. For a double, `label` is its parents' sum.
 pub data Match { spot: Int, label: Label }
 
 pub Match is Ordered
@@ -12,3 +13,9 @@ pub Match is Ordered
 pub data Solution { zone: Zone, matches: List<Match> }
 
 pub fn Solution.labeled_spot_count(self) -> Int { Set.of(@matches.map(each => each.spot)).size }
+
+// Counts the spots whose matches are all doubles.
+pub fn Solution.double_spot_count(self, rules: [Rule]) -> Int {
+  allowed = @matches.filter(each => not is_absent(rules, each.label))
+  @labeled_spot_count() - Set.of(allowed.map(each => each.spot)).size
+}
