@@ -376,6 +376,23 @@ test "each group is all the images of one solution under the Laue group" (
   expect_same_when_reversed(found, crystal)
 }
 
+test "turning a pattern changes neither its groups nor their order" (
+  crystal: Crystal,
+  camera: Camera,
+  seed: u64,
+) {
+  var rng = random.new(seed)
+  (clean, _) = plant(crystal, camera, edit rng, rng.between(2, 5), 0.75, each(false, true))
+  var trial = clean
+  trial.add_strays(edit rng, rng.between(0, 1), 0.5)
+  found = solutions_of(trial) else return
+
+  turn = tau * rng.float()
+  for edit spot in trial.spots { spot.angle += turn }
+  expect groups.gather(trial.solve(), crystal.candidate())
+    == groups.gather(found, crystal.candidate())
+}
+
 test "two groups can use the same zone and labels, when a label suits either of two spots" {
   measured = pattern_of("126.1 +- 2.52", 14.82, [
     (-8.4, 44.4),

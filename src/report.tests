@@ -2,7 +2,7 @@
 import random
 import ./crystals { Crystal }
 import ./indices { Label, Zone }
-import ./search { Limits }
+import ./search
 import ./solution { Match }
 import ./trials { Camera, Trial, plant }
 
@@ -37,6 +37,18 @@ fn is_rounded(cell: Str, exact: F64, places: Int) -> Bool {
   cell.to_float() is some(shown) and (shown - exact).abs() <= 0.5001 / F64(10).powi(places)
 }
 
+// Reads a label, or the sum of a double's parents, which have to be the pair that the model
+// chooses.
+fn read_match(trial: Trial, zone: Zone, written: Str) -> Label {
+  if labels_in(written) is [only] { return only }
+
+  [p, q] = labels_in(written) else panic("{written} is neither a label nor a double")
+  sum = Label(p.h + q.h, p.k + q.k, p.l + q.l)
+  expect written == "{p}+{q}" and not trial.crystal.allows(sum)
+  expect trial.parents(sum, zone) == (p, q)
+  sum
+}
+
 // Reads the table of one solution, and checks its numbers against the model's geometry.
 fn read_table(trial: Trial, zone: Zone, rows: [Str]) -> Solution {
   var matches = List<Match>(), spot = -1
@@ -51,7 +63,7 @@ fn read_table(trial: Trial, zone: Zone, rows: [Str]) -> Solution {
     expect is_rounded(cells[2], trial.calibration.scale / place.distance, 3)
     if cells[1] == "stray" { continue }
 
-    [label] = labels_in(cells[1]) else panic("{row} has no label")
+    label = read_match(trial, zone, cells[1])
     matches.push(Match { spot, label })
     angle_seen = (place.angle - trial.spots[matches[0].spot].angle).cos().acos()
     (length, angle) = trial.crystal.polar(label, matches[0].label, zone)
@@ -69,17 +81,35 @@ fn read_member(trial: Trial, row: Str) -> Solution {
   cells = cells_in(row)
   expect cells.size == 1 + trial.spots.size
 
+  zone = zones_in(cells[0])[0]
   var matches = List<Match>()
   for spot, cell in cells[1..] {
-    expect labels_in(cell).is_empty() == (cell == "stray")
-    matches.append(labels_in(cell).map(label => Match { spot, label }))
+    if cell == "stray" { continue }
+
+    for written in cell.split_text(" or ") {
+      matches.push(Match { spot, label: read_match(trial, zone, written) })
+    }
   }
 
-  Solution { zone: zones_in(cells[0])[0], matches }
+  Solution { zone, matches }
 }
 
 fn stray_count(trial: Trial, solution: Solution) -> Int {
   trial.spots.size - Set.of(solution.matches.map(each => each.spot)).size
+}
+
+fn double_count(trial: Trial, solution: Solution) -> Int {
+  by_spot = solution.matches.group_by(each => each.spot)
+  by_spot.count((_, matches) => matches.all(each => not trial.crystal.allows(each.label)))
+}
+
+fn heading_end(double_spots: Int, strays: Int) -> Text {
+  match (double_spots, strays) {
+    (0, 0) => "]"
+    (0, _) => "], with {strays.with_noun("stray spot")}"
+    (_, 0) => "], with {double_spots.with_noun("double spot")}"
+    else => "], with {double_spots.with_noun("double spot")} and {strays.with_noun("stray spot")}"
+  }
 }
 
 // Reads one group from its paragraph in the report with --all, and checks the one without.
@@ -91,10 +121,7 @@ fn read_group(trial: Trial, full: Str, brief: Str) -> Group {
   expect members.has(shown)
   expect lines[end].contains(" one of {members.size} labelings ")
 
-  strays = stray_count(trial, shown)
-  expect lines[0].ends_with(
-    if strays == 0 { "]" } else { "], with {strays.with_noun("stray spot")}" }
-  )
+  expect lines[0].ends_with(heading_end(double_count(trial, shown), stray_count(trial, shown)))
 
   expect brief.lines()[..end + 1] == lines[..end + 1]
   expect Set.of(brief.lines()[end + 1..].flat_map(line => zones_in(line)))
@@ -115,22 +142,25 @@ fn expected_ending(trial: Trial, printed: [Group], first_heading: Str) -> Text {
   "SETTLED: only Sample fits, along {first_heading.trim_prefix("  1. Along ")}."
 }
 
-test "a report shows the solutions that were found, in their groups, and no forbidden label" (
-  camera: Camera,
-  seed: u64,
-) {
-  crystal = each(Crystal.all)
+fn expect_faithful_report(crystal: Crystal, camera: Camera, seed: u64, allows_doubles: Bool) {
   var rng = random.stream(seed, Int(crystal))
-  (clean, _) = plant(crystal, camera, edit rng, rng.between(2, 8), 0.6)
+  (clean, _) = plant(crystal, camera, edit rng, rng.between(2, 8), 0.6, allows_doubles)
   var planted = clean
   planted.add_strays(edit rng, rng.between(0, 2), 0.5)
   (trial, _) = planted.moved(edit rng)
   found = trial.solve() catch search.OneRow {} { return }
 
-  limits = Limits { max_strays: trial.max_strays }
-  finding = findings.examine(trial.pattern(), crystal.candidate(), limits)
+  finding = findings.examine(trial.pattern(), crystal.candidate(), trial.limits())
   (full, brief) = (text(trial.pattern(), [finding], true), text(trial.pattern(), [finding], false))
   expect labels_in(full + brief).all(label => crystal.allows(label))
+
+  // A pattern that's drawn with doubles can have a forbidden spot with no parents.
+  if allows_doubles and found.is_empty() {
+    expect full
+      == "Sample: no solution\n\nNO FIT: no candidate fits within the calibration error.\n"
+    expect brief == full
+    return
+  }
 
   // The paragraphs are the heading, one for each group, and the ending.
   (parts, brief_parts) = (full.split_text("\n\n").list(), brief.split_text("\n\n").list())
@@ -142,7 +172,26 @@ test "a report shows the solutions that were found, in their groups, and no forb
     expect Set.of(group.map(member => member.matches)) == crystal.orbit(group[0].matches)
   }
 
+  expect printed
+    .map(group => (stray_count(trial, group[0]), double_count(trial, group[0])))
+    .is_sorted()
   expect parts[0] == "Sample: {printed.size.with_noun("solution")}"
   expect parts.last() == expected_ending(trial, printed, parts[1].lines()[0]) + "\n"
   expect brief_parts.size == parts.size and brief_parts.last() == parts.last()
+}
+
+test "a report shows the solutions that were found, in their groups, and no forbidden label" (
+  camera: Camera,
+  seed: u64,
+) {
+  expect_faithful_report(each(Crystal.all), camera, seed, allows_doubles: false)
+}
+
+test "a report with doubles also shows their simplest parents, and counts and sorts by them" (
+  crystal: Crystal,
+  camera: Camera,
+  seed: u64,
+) {
+  set_time_limit(120s)
+  expect_faithful_report(crystal, camera, seed, allows_doubles: true)
 }
