@@ -59,10 +59,14 @@ fn Equation.holds(self, label: Label) -> Bool {
   if @n == 0 { total == 0 } else { total % @n == 0 }
 }
 
+pub fn Rule.applies_to(self, label: Label) -> Bool {
+  @conditions.all(each => each.equation.holds(label) != each.is_negated)
+}
+
 pub fn is_absent(rules: [Rule], label: Label) -> Bool {
   claim result == forbids(rules, label)
 
-  rules.any(rule => rule.conditions.all(each => each.equation.holds(label) != each.is_negated))
+  rules.any(rule => rule.applies_to(label))
 }
 
 // Writes a sum of terms, each of which is a factor and its letter, if it has one.

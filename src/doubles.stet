@@ -36,6 +36,26 @@ fn Parents.comes_before(self, other: Parents) -> Bool {
   (@total(), other.first) < (other.total(), @first)
 }
 
+// Any space group's rules repeat within 12 steps. This only affects speed.
+const longest_period = 60
+
+// The least multiple of `start` such that the rule repeats after that many of either step. It's
+// none if the rule is about certain rows of the zone, or takes too long to repeat.
+fn period_with(start: Int, rule: Rule, zone_mesh: Mesh) -> Int? {
+  var period = start
+  for condition in rule.conditions {
+    equation = condition.equation
+    rise = equation.rise(zone_mesh.steps[0]).gcd(equation.rise(zone_mesh.steps[1]))
+    if rise == 0 { continue }
+    if equation.n == 0 { return none }
+
+    period *= equation.n.abs() / equation.n.gcd(rise * period)
+    if period > longest_period { return none }
+  }
+
+  period
+}
+
 // A search for the parents of `sum`, whose vectors are at most `longest`.
 type Search { candidate: read Candidate, zone: Zone, mesh: Mesh, sum: Label, longest: F64 }
 
@@ -64,9 +84,33 @@ fn Search.best_within(self, radius: F64) -> Parents? {
   best
 }
 
+// Whether the rules that repeat across the zone leave no pair, however far out. One repeat shows
+// that, which spares a search of the whole zone for each label that centering forbids.
+fn Search.is_hopeless(self) -> Bool {
+  var repeating = List<read Rule>(), period = 1
+  for rule in @candidate.rules {
+    period = period_with(period, rule, @mesh) else continue
+    repeating.push(rule)
+  }
+
+  for row in 0..period {
+    for column in 0..period {
+      first = @mesh.label(column, row)
+      second = @sum.minus(first)
+      if not repeating.any(rule => rule.applies_to(first) or rule.applies_to(second)) {
+        return false
+      }
+    }
+  }
+
+  true
+}
+
 // Most doubles have a pair close to half their sum, so it works outward from there.
 fn Search.any_pair(self) -> Parents? {
   claim if result is some(parents) { are_parents(parents, @sum, @zone, @candidate.rules) }
+
+  if @is_hopeless() { return none }
 
   var radius = @candidate.lattice.vector(@mesh.steps[0]).length()
   loop {

@@ -50,3 +50,30 @@ test "each forbidden label of a zone has the parents that the plain model gives 
       == expected
   }
 }
+
+// Draws a condition that holds on or off a plane, or repeats after a few steps or many.
+fn drawn_condition(edit rng: random.Rng) -> Text {
+  left = ["h", "k", "l", "h+k", "h-l", "h+2k", "-h+k+l", "2k+3l"][rng.below(8)]
+  comparison = if rng.chance(0.4) { "!=" } else { "=" }
+  "{left} {comparison} {[0, 0, 2, 2, 3, 4, 5, 7, 61][rng.below(9)]}n+{rng.below(3)}"
+}
+
+test "under any rules, a label has parents just when trying every pair finds some" (seed: u64) {
+  crystal = each(Crystal.all)
+  var rng = random.stream(seed, Int(crystal))
+  rules = List.filled_by(rng.between(1, 3), _ => {
+    absences.parse(List.filled_by(rng.between(1, 2), _ => drawn_condition(edit rng)).join(" and "))
+  })
+
+  candidate = Candidate { ..crystal.candidate(), rules }
+  zone = Zone(rng.between(-2, 2), rng.between(-1, 1), rng.between(0, 1))
+  if zone == Zone(0, 0, 0) { return }
+
+  longest = 0.5 + 1.5 * rng.float()
+  points = crystal.points_between(0, longest).filter(label => zone.has(label))
+  allowed = Set.of(points.filter(label => not is_absent(rules, label)))
+  for sum in points.filter(label => is_absent(rules, label)) {
+    expect has_parents(candidate, zone, sum, longest)
+      == allowed.any(first => allowed.has(sum.minus(first)))
+  }
+}

@@ -56,3 +56,18 @@ code=0
 "$PROGRAM" square huge > out || code=$?
 [ "$code" = 3 ] || { echo "expected exit code 3, but got $code"; exit 1; }
 expect_ending "INCOMPLETE: the search wasn't finished for Huge."
+
+# Diamond's net along [0 1 1], with some 2,800 spots. A quarter are doubles, and the labels between the
+# spots have no parents, which mustn't take a search of the whole zone for each.
+awk 'BEGIN {
+  print "scale 2000 +- 2%"
+  print "spot-error 2"
+  for (h = -50; h <= 50; h++) for (k = -50; k <= 50; k++) {
+    if ((h == 0 && k == 0) || (h + k) % 2 != 0 || h * h + 2 * k * k > 2500) continue
+    print "spot", 40 * h, 40 * k * sqrt(2)
+  }
+}' > thick
+printf 'lattice Diamond\ncell 50 50 50 90 90 90\n' > diamond
+printf 'absent %s\n' 'h+k = 2n+1' 'h+l = 2n+1' 'h+k+l = 4n+2' >> diamond
+(ulimit -t 30; "$PROGRAM" thick diamond --double --all > out) || { echo "doubles took too long"; exit 1; }
+expect_ending 'SETTLED: only Diamond fits, along zone axis [0 1 1], with 686 double spots.'
