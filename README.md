@@ -37,9 +37,44 @@ Input that can't be used, or a report that can't be written, gives a message and
 | Option | Effect |
 |-|-|
 | `--strays N` | Lets a solution leave up to N spots unlabeled. The default is 0 |
+| `--double` | Lets double diffraction explain spots. **Without it, the right candidate can be ruled out** |
 | `--all` | Lists the labels of every equivalent labeling, and not just their zones |
 | `--max-index N` | Skips a candidate if the outermost spot could need an index above N (100) |
 | `--max-labelings N` | Gives up on a candidate if more than N labelings fit (100,000) |
+
+A candidate's solutions are numbered with the fewest strays first, then the fewest double spots, and
+then the simplest zone. If two tables have the same zone and labels, read the spot number of each
+match down both: the one with the lower number at the first difference comes first. Turning the
+pattern doesn't change the numbering.
+
+## Double diffraction
+In all but the thinnest crystals, a diffracted beam diffracts again, and makes spots where the
+absence rules allow none. Silicon along [0 1 1] nearly always shows a spot at the forbidden (2 0 0).
+**Without `--double`, such a spot rules out the right candidate.** You get NO FIT or, worse, SETTLED
+for a wrong one that allows the spot, such as ceria.
+
+    out/spotindex --double examples/thick.txt examples/lattices.txt
+
+That shows each such spot by the two reflections that add up to it, with the spacing and angle of
+their sum.
+
+      1. Along zone axis [0 1 1], with 2 double spots
+        spot  label              d seen  d lattice  angle seen  angle lattice
+           1  (1 1 -1)            3.134      3.136         0.0            0.0
+           2  (1 -1 1)            3.134      3.136       109.5          109.5
+           3  (1 1 -1)+(1 -1 1)   2.716      2.715        54.7           54.7
+           4  (1 1 -1)+(1 1 -1)   1.568      1.568         0.0            0.0
+
+A **double** is a forbidden label, other than (0 0 0), that's the sum of two **parents**.
+- Both parents are allowed labels in the solution's zone. So silicon's (2 0 0) is a double along
+  [0 1 1], but not along [0 0 1]. They may be the same label, and needn't be among your spots.
+- Each parent's spacing is at least a third of the pattern's smallest `d seen`, strays included.
+  `--max-index` doesn't apply to parents.
+- Several pairs for one sum are one match. The pair that's shown has the least total of indices,
+  ignoring signs, and then the greatest label. It needn't be the pair that made the spot.
+
+A spot matches a double just as it does an allowed reflection, and the solution counts toward the
+verdict like any other. A **double spot** is one whose matches are all doubles.
 
 ## The pattern file
 Lengths are in any one unit, such as pixels. In both files, `#` begins a comment.
@@ -97,15 +132,19 @@ panic, or that good input isn't refused. They start from the files as they were 
 search's answers as they come.
 
 Proved:
-- No solution has a label that its candidate's rules forbid, and each label lies in its solution's
-  zone. Reading the rules from their text, printing the labels, and that a zone isn't [0 0 0], are
+- Each label that's matched lies in its solution's zone. Without `--double`, none is forbidden by its
+  candidate's rules. With it, any that's forbidden is the sum of two allowed labels in that zone.
+  Reading the rules from their text, that a zone isn't [0 0 0] and that a label isn't (0 0 0), are
   only tested.
+- The text that's made for a match is its label if that's allowed, and otherwise two allowed labels
+  of the zone that add up to it. Writing out their indices, and putting that text in the right place
+  in the report, are only tested.
 - Nothing is searched if a condition, as it was parsed, is true of every label or of none, and the
   check for that flags no other condition. Refusing a mixed side, and both messages and their line
   numbers, are only tested.
-- Each candidate in the file is searched, with the pattern and the limits that you gave. Its groups
-  have every solution that the search returned and no others, and a search that was cut short is
-  never taken as finished.
+- Each candidate in the file is searched, with the pattern, the limits and any `--double` that you
+  gave. Its groups have every solution that the search returned and no others, and a search that was
+  cut short is never taken as finished.
 - Two solutions only share a group if symmetries turn them into the same zone and labels, spot for
   spot. A symmetry keeps which labels are forbidden, for indices up to 12, and passes a check that
   it keeps the cell's lengths and angles. The floating-point geometry in that check is only tested.
@@ -116,12 +155,17 @@ Proved:
 - The report that's printed is the one for those searches, it ends with that verdict, and the exit
   code agrees. The rest of its text is only tested.
 
-Only tested, mostly on drawn patterns. Those come from 11 crystals in all seven systems, three of
+Only tested, mostly on drawn patterns. Those come from 12 crystals in all seven systems, three of
 them with rules that lower their symmetry. Their scales are in many units and have errors of up to
 25%, with distortion of up to 12%, and spot errors from tiny to wide enough for several labels.
 - The search finds every solution that fits, and no others. **So that an ambiguous pattern is never
   called settled rests on this as well as on the proofs.** It's compared with a brute-force model on
   up to seven spots and three strays, and finds the known answer of patterns with up to 30 spots.
+- The same goes with `--double`, where the comparison is on up to five spots and a stray. Each
+  solution that's found without the option is still there, alone or within a larger one.
+- Parents are found whenever there are some within the limit on their spacing, and the right pair is
+  shown. Both are compared with trying every pair.
+- Solutions come in the order given above, which rotating a pattern doesn't change.
 - Equivalent solutions do share a group, by the crystals' textbook Laue groups.
 - A symmetry keeps which labels are forbidden past index 12 too, on drawn rules about large labels.
 - A pattern is refused just when it could be one row of spots, and a search stops just when it
@@ -132,17 +176,21 @@ them with rules that lower their symmetry. Their scales are in many units and ha
   condition above. The parser is compared with a plain reader on every rule of up to five tokens
   from a small set, and on long drawn ones. What a message says to write is accepted, and means the
   same. Reading the rest of the files is tested too.
-- A report shows its solutions' labels, zones, spacings and angles. Reports are read back, with and
-  without `--all`.
+- A report shows its solutions' labels, parents, zones, spacings and angles, and counts their double
+  spots and strays. Reports are read back, with and without `--all` and `--double`.
 
 Checked as it runs: an index that's out of range, or a whole number that overflows, stops the
-program with exit code 101 and no verdict.
+program with exit code 101 and no verdict. So does a double whose parents can't be found again for
+the report.
 
-A pattern of 3,000 spots takes under a second, as do two grains of 200 spots each. The limits don't
-bound a search's time, and two things make it slow:
+A pattern of 3,000 spots takes under a second, even with `--double`, as do two grains of 200 spots
+each. The limits don't bound a search's time, and three things make it slow:
 - **Errors about as large as the gaps between a candidate's reflections.** Nearly anything fits, and
   `--max-labelings` is only checked after each orientation of a zone has been searched in full. Three
   spots can take a minute. With 1,800 spots, a 24 angstrom cube and 2% distortion, a search took six
   minutes and 5 GB. Leave out the outer spots, whose errors are largest.
 - **No spots near the center.** If the innermost have indices around 50, it takes ten seconds or so,
-  and with indices in the hundreds, it may never finish in practice.
+  and with indices in the hundreds, it may never finish in practice. With `--double`, a centered
+  cell can take as long as it would with no absence rules.
+- **With `--double`, rules that only allow a few planes of labels,** as `absent h != 0 and k != 0`
+  does, and no space group's do. Parents are then far away, and 10,000 spots take over a minute.

@@ -24,6 +24,10 @@ examples=$here/../examples
 expect_exit 0 "$PROGRAM" "$examples/pattern.txt" "$examples/lattices.txt"
 diff "$here/example.out" out
 
+expect_exit 1 "$PROGRAM" "$examples/thick.txt" "$examples/lattices.txt"
+expect_exit 0 "$PROGRAM" --double "$examples/thick.txt" "$examples/lattices.txt"
+expect_text out 'SETTLED: only Silicon fits, along zone axis [0 1 1], with 2 double spots.'
+
 expect_exit 2 "$PROGRAM" missing "$examples/lattices.txt"
 expect_text err 'no such file or folder'
 
