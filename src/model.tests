@@ -332,9 +332,12 @@ test "where spots have several matches of either kind, the search agrees with th
   crystal: Crystal,
   seed: u64,
 ) {
-  set_time_limit(120s)
+  set_time_limit(480s)
   var rng = random.new(seed)
-  trial = Trial { ..crowded_trial(crystal, edit rng), allows_doubles: true }
+  var trial = Trial { ..crowded_trial(crystal, edit rng), allows_doubles: true }
+
+  // The model lists every set of matches, and doubles make many more of them.
+  trial.spots.truncate(3)
   expect_right_with_doubles(trial, edit rng)
 }
 
