@@ -1,14 +1,16 @@
 # Notes
 
 ## Open question
-- Do two groups "use the same zone and labels" if their tables have those labels in different
-  orders? It's taken that they don't. Turning the pattern never swapped such groups, so they keep
-  the numbers that they had, and spot numbers only decide where the labels agree row for row.
+- Should `--near` ever name a forbidden label? Its ticket asks for the zone's nearest label and
+  doesn't mention absences, but rule 1 says that no spot is shown with a forbidden one. The rule is
+  kept, so `--near` passes over such a label for the nearest that a spot could match. With `--double`
+  that includes doubles, which are shown by their parents. The cost is that a stray right on a
+  forbidden label, such as silicon's (2 0 0) without `--double`, is said to be near a farther one.
 
 ## Rules that must always hold
 1. No spot is shown with a label that its candidate's absence rules forbid. A spot only matches one
    with `--double`, as a double, whose parents are allowed, lie in the solution's zone and add up to
-   it.
+   it. The same goes for the label that a stray is said to be near.
 2. Every solution that fits within the calibration error is reported, with or without `--double`.
 3. Every reported solution does fit, and its labels all lie in its zone.
 4. Solutions share a group just when they're equivalent by symmetry, and grouping loses none.
@@ -20,6 +22,9 @@
 8. Unless a limit is passed, each solution that's found without `--double` is found with it, alone
    or within one that has more matches.
 9. Rotating the pattern doesn't change the solutions' numbers.
+10. `--near` changes no solution, no solution's number, no verdict and no exit code.
+11. The label that `--near` names lies in its solution's zone, and rotating the pattern doesn't
+    change it.
 
 ## Other rules
 - A solution fits if one scale within the bounds and one rotation bring each label's reflection
@@ -45,9 +50,10 @@
   fit.
 - If two groups' tables have the same zone and the same labels, row for row, the one with the lower
   spot number at the first difference comes first. An `or` row has its spot's number, and a stray's
-  row isn't counted.
+  row isn't counted. Tables that have those labels in different orders don't count as the same.
 - Reordering the spots can change which member of a group is shown in full, but not the group.
-  It can also swap two groups that use the same zone and labels, in whatever order.
+  It can also swap two groups that use the same zone and labels, in whatever order. `--near` goes by the
+  member that's shown, both for its label and to settle a tie.
 - A cell only has a symmetry if it's exact: edges of 4 and 4.001 aren't equivalent, and angles of
   109.4712 don't make a cell cubic.
 - A symmetry has to keep the absence rules on all labels. If they're too intricate to compare, as
