@@ -4,12 +4,12 @@
 // their distances and angle gives a zone, and roughly where its net lies. That leaves a few choices
 // of label for each spot, and the placements module works out which of them fit together.
 import math
-import vectors { Vec2, Vec3, vec2 }
 import ./absences { Rule, forbids, is_absent }
 import ./candidates { Candidate }
 import ./doubles { Parents, are_parents }
 import ./indices { Label, Zone, lies_in }
 import ./lattice { Reflection }
+import ./net { Net }
 import ./pattern { Pattern, Scale, Spot }
 import ./placements { Choice, Disc }
 import ./shell { Ray, Shell }
@@ -47,17 +47,8 @@ pub data Limits {
 // reached would depend on how the pattern is turned.
 pub type Unfinished = index_too_large(reach: F64) | too_many_labelings
 
-// Axes for the plane in which a zone's reflections lie.
-type Net { zone: Zone, x: Vec3<F64>, y: Vec3<F64> }
-
-fn Net.new(candidate: Candidate, zone: Zone, along: Reflection) -> Net {
-  beam = candidate.lattice.direction(zone)
-  x = along.vector / along.vector.length()
-  Net { zone, x, y: beam.cross(x) / beam.length() }
-}
-
-fn Net.disc(self, spot: Spot, reflection: Reflection) -> Disc {
-  Disc.matching(spot, vec2(reflection.vector.dot(@x), reflection.vector.dot(@y)))
+fn disc_of(net: Net, spot: Spot, reflection: Reflection) -> Disc {
+  Disc.matching(spot, net.point(reflection.vector))
 }
 
 // The shortest and the longest reciprocal vector that could have made the spot.
@@ -92,13 +83,12 @@ fn reflections_for(
 
   // Undo the placement at the disc's center, and allow for how far the others move a reflection.
   middle = bounds.center
-  flat = vec2(middle.dot(spot.position), middle.cross(spot.position)) / middle.length_squared()
   least = max(scale.least, middle.length() - bounds.radius)
   (shortest, longest) = length_range(spot, Scale { ..scale, least })
   radius = (spot.error + bounds.radius * longest) / middle.length()
-  candidate.lattice.near(net.zone, net.x * flat.x + net.y * flat.y, radius).filter(each => {
+  candidate.lattice.near(net.zone, net.vector_at(spot.position, middle), radius).filter(each => {
     each.vector.length() >= shortest
-      and net.disc(spot, each).meets(bounds)
+      and disc_of(net, spot, each).meets(bounds)
       and plan.admits(candidate, net.zone, each.label)
   })
 }
@@ -132,7 +122,7 @@ fn solutions_within(
 
     for reflection in reflections {
       matches.push(Match { spot: index, label: reflection.label })
-      choices.push(Choice { spot: index, disc: net.disc(spot, reflection) })
+      choices.push(Choice { spot: index, disc: disc_of(net, spot, reflection) })
     }
   }
 
@@ -175,9 +165,9 @@ fn try_pairs(
 
       axis = indices.zone_of(one.reflection.label, other.reflection.label) else continue
       for zone in [axis, axis.opposite()] {
-        net = Net(candidate, zone, one.reflection)
-        bounds = net.disc(second.spot, other.reflection)
-        if not bounds.meets(net.disc(first.spot, one.reflection)) { continue }
+        net = Net(candidate.lattice, zone, one.reflection.vector)
+        bounds = disc_of(net, second.spot, other.reflection)
+        if not bounds.meets(disc_of(net, first.spot, one.reflection)) { continue }
 
         // Whether a forbidden label is a double depends on the zone, so the shells can't tell.
         if not plan.admits(candidate, zone, one.reflection.label) { continue }
