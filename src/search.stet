@@ -56,16 +56,26 @@ fn length_range(spot: Spot, scale: Scale) -> (F64, F64) {
   ((spot.distance() - spot.error) / scale.greatest, (spot.distance() + spot.error) / scale.least)
 }
 
-// `order` lists the spots' indexes.
-data Plan { order: List<Int>, limits: Limits, longest_parent: F64 }
-
 // Whether a spot may match this label of the zone.
-fn Plan.admits(self, candidate: Candidate, zone: Zone, label: Label) -> Bool {
-  claim if result and lies_in(label, zone) { is_lawful(label, zone, candidate.rules, @limits) }
+pub fn can_match(
+  candidate: Candidate,
+  zone: Zone,
+  label: Label,
+  limits: Limits,
+  longest_parent: F64,
+) -> Bool {
+  claim if result and lies_in(label, zone) { is_lawful(label, zone, candidate.rules, limits) }
 
   if not is_absent(candidate.rules, label) { return true }
 
-  @limits.allows_doubles and doubles.has_parents(candidate, zone, label, @longest_parent)
+  limits.allows_doubles and doubles.has_parents(candidate, zone, label, longest_parent)
+}
+
+// `order` lists the spots' indexes.
+data Plan { order: List<Int>, limits: Limits, longest_parent: F64 }
+
+fn Plan.admits(self, candidate: Candidate, zone: Zone, label: Label) -> Bool {
+  can_match(candidate, zone, label, @limits, @longest_parent)
 }
 
 // The reflections that could have made the spot, under some placement within `bounds`.

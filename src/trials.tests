@@ -41,7 +41,7 @@ pub fn Calibration.error_at(self, distance: F64) -> F64 { @spot_error + @distort
 // A spot's place, from the center. The angle is in radians.
 pub data Place { distance: F64, angle: F64 }
 
-fn Place.shifted(self, shift: F64, heading: F64) -> Place {
+pub fn Place.shifted(self, shift: F64, heading: F64) -> Place {
   x = @distance * @angle.cos() + shift * heading.cos()
   y = @distance * @angle.sin() + shift * heading.sin()
   Place { distance: x.hypot(y), angle: y.atan2(x) }
@@ -92,6 +92,48 @@ pub fn Trial.parents(self, sum: Label, zone: Zone) -> (Label, Label)? {
   smallest =
     @spots.map(spot => @calibration.scale / spot.distance).min() else panic("there are spots")
   @crystal.parents(sum, zone, 1 / (smallest / 3))
+}
+
+// Where the label falls, under the scale and rotation that fit the solution's matches best. By the
+// law of cosines, a match's squared distance is
+// distance² + (scale × length)² - 2 × distance × scale × length × cos(turn - rotation).
+pub fn Trial.place_of(self, label: Label, solution: Solution) -> Place {
+  origin = solution.matches[0].label
+  var sines = 0.0, cosines = 0.0, squares = 0.0
+  for each in solution.matches {
+    (length, angle) = @crystal.polar(each.label, origin, solution.zone)
+    (distance, turn) = (@spots[each.spot].distance, @spots[each.spot].angle - angle)
+    sines += distance * length * turn.sin()
+    cosines += distance * length * turn.cos()
+    squares += length * length
+  }
+
+  (length, angle) = @crystal.polar(label, origin, solution.zone)
+  Place { distance: length * sines.hypot(cosines) / squares, angle: angle + sines.atan2(cosines) }
+}
+
+// The label that --near names for a spot. It measures to every label of the zone that could be as
+// near as the solution's first.
+pub fn Trial.label_near(self, spot: Place, solution: Solution) -> Label {
+  origin = solution.matches[0].label
+  longest = @crystal.dot(origin, origin).sqrt()
+    * (1.01 + 2 * spot.distance / @place_of(origin, solution).distance)
+  by_distance = @crystal.points_between(0, longest)
+    .filter(label => is_in(label, solution.zone))
+    .map(label => (@place_of(label, solution).shifted(-spot.distance, spot.angle).distance, label))
+    .sorted_by(((distance, _)) => distance)
+
+  var tied = List<(F64, Label)>()
+  for (distance, label) in by_distance {
+    if tied.first() is some((least, _)) and distance - least > spot.distance / 1e9 { break }
+
+    if @crystal.allows(label) or (@allows_doubles and @parents(label, solution.zone) is not none) {
+      tied.push((distance, label))
+    }
+  }
+
+  tied.map(((_, label)) => label).max_by(label => (label.h, label.k, label.l))
+    else panic("the solution's first label is among them")
 }
 
 // Whether a drawn pattern may have a spot there. Besides doubles, that includes a few forbidden

@@ -1,0 +1,95 @@
+// Lays a solution's zone over the pattern, to find the label that a stray is nearest to.
+import vectors { Vec2, vec2 }
+import ./candidates { Candidate }
+import ./doubles
+import ./indices { Label }
+import ./mesh { Mesh }
+import ./net { Net }
+import ./pattern { Pattern, rounding_margin }
+import ./search { Limits, is_lawful }
+import ./solution { Solution }
+
+pub type Overlay {
+  pub readonly candidate: read Candidate,
+  pub readonly limits: Limits,
+  pub readonly net: Net,
+  mesh: Mesh,
+  placement: Vec2<F64>,
+  longest_parent: F64,
+}
+
+// The placement with the least sum of squared distances between the matches and their spots. The
+// calibration's bounds play no part.
+fn best_placement(
+  pattern: Pattern,
+  candidate: Candidate,
+  solution: Solution,
+  net: Net,
+) -> Vec2<F64> {
+  var total = Vec2.zero<F64>(), weight = 0.0
+  for each in solution.matches {
+    point = net.point(candidate.lattice.vector(each.label))
+    position = pattern.spots[each.spot].position
+    total += vec2(point.dot(position), point.cross(position))
+    weight += point.length_squared()
+  }
+
+  total / weight
+}
+
+// `limits` are those of the search that found the solution.
+pub fn Overlay.new(
+  pattern: Pattern,
+  candidate: Candidate,
+  solution: Solution,
+  limits: Limits,
+) -> Overlay {
+  lattice = candidate.lattice
+  net = Net(lattice, solution.zone, lattice.vector(solution.matches[0].label))
+  Overlay {
+    candidate,
+    limits,
+    net,
+    mesh: Mesh(lattice, solution.zone),
+    placement: best_placement(pattern, candidate, solution, net),
+    longest_parent: doubles.longest_parent(pattern),
+  }
+}
+
+// No spot is shown with a forbidden label, so even a stray only gets one that a spot could match.
+fn Overlay.can_name(self, label: Label) -> Bool {
+  label != Label(0, 0, 0)
+    and @net.zone.has(label)
+    and search.can_match(@candidate, @net.zone, label, @limits, @longest_parent)
+}
+
+// Of the labels that are nearest to this position on the pattern, it returns the greatest.
+pub fn Overlay.nearest(self, position: Vec2<F64>) -> Label {
+  claim result != Label(0, 0, 0) and is_lawful(result, @net.zone, @candidate.rules, @limits)
+
+  lattice = @candidate.lattice
+  center = @net.vector_at(position, @placement)
+  tie = rounding_margin * center.length()
+
+  // It works outward, and can't get past the solution's own labels.
+  var radius = lattice.vector(@mesh.steps[0]).length()
+  loop {
+    var least = radius, found = List<(Label, F64)>()
+
+    // The walk goes a little farther, so that it can't cut off one of a tie.
+    @mesh.each_near(center, 1.1 * radius + tie, label => {
+      distance = (lattice.vector(label) - center).length()
+      if distance > least + tie or not @can_name(label) { return }
+
+      least = min(least, distance)
+      found.push((label, distance))
+    })
+
+    if least < radius {
+      tied = found.filter(((_, distance)) => distance <= least + tie).map(((label, _)) => label)
+      return tied.max() else panic("one of them is at the least distance")
+    }
+
+    radius *= 2
+  }
+}
