@@ -50,7 +50,8 @@ fn contents(finding: Finding, order: [Int]) -> Set<List<(Zone, List<Match>)>> {
 }
 
 fn last_line(trial: Trial, found: [Finding]) -> Text {
-  report.text(trial.pattern(), found, false).lines().last() else panic("it has a conclusion")
+  report.text(trial.pattern(), found, trial.limits(), report.Detail {}).lines().last()
+    else panic("it has a conclusion")
 }
 
 // Returns the verdict, or none if the pattern is refused.

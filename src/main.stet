@@ -9,7 +9,7 @@ import ./candidates
 import ./findings { Verdict }
 import ./lines { Mistake }
 import ./pattern
-import ./report
+import ./report { Detail }
 import ./search { IndexLimit, Limits }
 
 // Labels the spots in PATTERN, and finds their zone axis, for each candidate in LATTICES. It
@@ -18,6 +18,7 @@ data Options {
   pattern_file: cli.File,
   lattices_file: cli.File,
   strays: Size = 0,                                  // let a solution leave up to N spots unlabeled
+  near: Bool,                                        // name the label that each stray is nearest to
   double: Bool,                                      // let double diffraction explain spots
   all: Bool,                                         // list the labels of every equivalent solution
   max_index: IndexLimit = search.default_max_index,  // the largest index to search to
@@ -26,6 +27,8 @@ data Options {
 }
 
 Options is cli.Cli { pattern_file as "PATTERN", lattices_file as "LATTICES" }
+
+fn Options.detail(self) -> Detail { Detail { shows_all: @all, shows_near: @near } }
 
 // Holds the message for the user.
 data Failure { message: Text }
@@ -75,7 +78,7 @@ fn run(options: Options) -> Verdict {
   // The report that's printed and the verdict that's returned are both of what that search found.
   claim if succeeds {
     any findings.examine_all(measured, lattices, limits) returned found {
-      io.printed() == report.text(measured, found, options.all)
+      io.printed() == report.text(measured, found, limits, options.detail())
         and result == findings.verdict(found)
         and findings.is_borne_out(result, measured, lattices, limits)
     }
@@ -97,7 +100,7 @@ fn run(options: Options) -> Verdict {
     }
   }
 
-  io.write_stdout(report.text(measured, found, options.all)) catch e {
+  io.write_stdout(report.text(measured, found, limits, options.detail())) catch e {
     fail Failure { message: "the report is incomplete: {e}" }
   }
 

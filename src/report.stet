@@ -6,9 +6,14 @@ import ./doubles { Parents, are_parents }
 import ./findings { Finding, Verdict }
 import ./groups { Group }
 import ./indices { Label, Zone }
+import ./overlay { Overlay }
 import ./pattern { Pattern }
-import ./search { Unfinished }
+import ./search { Limits, Unfinished }
 import ./solution { Solution }
+
+// `shows_all` lists the labels of every equivalent solution, in place of just their zones.
+// `shows_near` names the nearest label in each stray's row.
+pub data Detail { shows_all: Bool = false, shows_near: Bool = false }
 
 const zones_per_line = 6
 
@@ -18,7 +23,7 @@ fn degrees(sine: F64, cosine: F64) -> Text { sine.abs().atan2(cosine).to_degrees
 
 fn sum_text(parents: Parents) -> Text { "{parents.first}+{parents.second}" }
 
-// What stands for a match, in a table or a member's line.
+// What stands for a match, in a table or a member's line, or for the label that a stray is near.
 fn match_text(label: Label, zone: Zone, candidate: Candidate, longest_parent: F64) -> Text {
   // A forbidden label is never shown. In its place are two allowed ones of the zone that add up to
   // it.
@@ -38,27 +43,37 @@ fn match_text(label: Label, zone: Zone, candidate: Candidate, longest_parent: F6
 }
 
 // Sets each spot's spacing, and its angle from the first labeled spot, beside those of its label.
-fn spot_table(pattern: Pattern, candidate: Candidate, solution: Solution) -> Text {
+fn spot_table(
+  pattern: Pattern,
+  candidate: Candidate,
+  solution: Solution,
+  limits: Limits,
+  shows_near: Bool,
+) -> Text {
   lattice = candidate.lattice
   longest_parent = doubles.longest_parent(pattern)
   first_spot = pattern.spots[solution.matches[0].spot].position
   first_vector = lattice.vector(solution.matches[0].label)
+  laid: Overlay? = if shows_near { Overlay(pattern, candidate, solution, limits) } else { none }
   var rows: List<List<Text>> = [
     ["spot", "label", "d seen", "d lattice", "angle seen", "angle lattice"],
   ]
   for index, spot in pattern.spots {
     spacing = (pattern.scale.middle() / spot.distance()).to_fixed(3)
     angle = degrees(first_spot.cross(spot.position), first_spot.dot(spot.position))
-    matches = solution.matches.filter(each => each.spot == index)
-    if matches.is_empty() { rows.push(["{index + 1}", "stray", spacing, "", angle]) }
+    var labels = solution.matches.filter(each => each.spot == index).map(each => each.label)
+    is_stray = labels.is_empty()
+    if is_stray and laid is some(placed) { labels.push(placed.nearest(spot.position)) }
+    if labels.is_empty() { rows.push(["{index + 1}", "stray", spacing, "", angle]) }
 
-    for at, each in matches {
-      vector = lattice.vector(each.label)
+    for at, label in labels {
+      vector = lattice.vector(label)
+      written = match_text(label, solution.zone, candidate, longest_parent)
       rows.push([
         if at == 0 { "{index + 1}" } else { "or" },
-        match_text(each.label, solution.zone, candidate, longest_parent),
+        if is_stray { "stray near {written}" } else { written },
         spacing,
-        lattice.spacing(each.label).to_fixed(3),
+        lattice.spacing(label).to_fixed(3),
         angle,
         degrees(first_vector.cross(vector).length(), first_vector.dot(vector)),
       ])
@@ -110,7 +125,7 @@ fn why_unfinished(reason: Unfinished) -> Text {
   }
 }
 
-fn section(pattern: Pattern, finding: Finding, shows_all: Bool) -> Text {
+fn section(pattern: Pattern, finding: Finding, limits: Limits, detail: Detail) -> Text {
   candidate = finding.candidate
   name = candidate.name
   found = match finding.outcome {
@@ -123,14 +138,16 @@ fn section(pattern: Pattern, finding: Finding, shows_all: Bool) -> Text {
   var text = "{name}: {found.size.with_noun("solution")}\n"
   for index, group in found {
     text.add("\n  {index + 1}. Along {zone_and_counts(pattern, candidate, group[0])}\n")
-    text.add(indented(spot_table(pattern, candidate, group[0])))
+    text.add(indented(spot_table(pattern, candidate, group[0], limits, detail.shows_near)))
     if group.size == 1 { continue }
 
     text.add(
       indented("This is one of {group.size} labelings that are equivalent by symmetry, along:")
     )
     text.add(
-      indented(if shows_all { member_list(pattern, candidate, group) } else { zone_list(group) })
+      indented(
+        if detail.shows_all { member_list(pattern, candidate, group) } else { zone_list(group) }
+      )
     )
   }
 
@@ -168,10 +185,10 @@ fn conclusion(pattern: Pattern, all_findings: [Finding]) -> Text {
   }
 }
 
-// `shows_all` lists the labels of every equivalent solution, in place of just their zones.
-pub fn text(pattern: Pattern, all_findings: [Finding], shows_all: Bool) -> Text {
+// `limits` are those that the candidates were searched with.
+pub fn text(pattern: Pattern, all_findings: [Finding], limits: Limits, detail: Detail) -> Text {
   claim result.ends_with("\n{conclusion(pattern, all_findings)}\n")
 
-  sections = all_findings.map(finding => section(pattern, finding, shows_all))
+  sections = all_findings.map(finding => section(pattern, finding, limits, detail))
   "{sections.join("\n")}\n{conclusion(pattern, all_findings)}\n"
 }

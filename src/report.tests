@@ -151,7 +151,8 @@ fn expect_faithful_report(crystal: Crystal, camera: Camera, seed: u64, allows_do
   found = trial.solve() catch search.OneRow {} { return }
 
   finding = findings.examine(trial.pattern(), crystal.candidate(), trial.limits())
-  (full, brief) = (text(trial.pattern(), [finding], true), text(trial.pattern(), [finding], false))
+  full = text(trial.pattern(), [finding], trial.limits(), Detail { shows_all: true })
+  brief = text(trial.pattern(), [finding], trial.limits(), Detail {})
   expect labels_in(full + brief).all(label => crystal.allows(label))
 
   // A pattern that's drawn with doubles can have a forbidden spot with no parents.
