@@ -1,6 +1,7 @@
 // Reads reports on drawn patterns back, and compares them with what the search found.
+import math { tau }
 import random
-import ./crystals { Crystal }
+import ./crystals { Crystal, is_in }
 import ./indices { Label, Zone }
 import ./search
 import ./solution { Match }
@@ -195,4 +196,72 @@ test "a report with doubles also shows their simplest parents, and counts and so
 ) {
   set_time_limit(120s)
   expect_faithful_report(crystal, camera, seed, allows_doubles: true)
+}
+
+// Checks a stray's row with --near against the model, and against its row without.
+fn expect_near_row(trial: Trial, solution: Solution, cells: [Str], plain_cells: [Str]) {
+  expect cells.size == 6 and [cells[0], "stray", cells[2], cells[4]] == plain_cells
+
+  spot = trial.spots[(cells[0].to_int() else panic("a stray's row has its number")) - 1]
+  written = cells[1].strip_prefix("stray near ") else panic("{cells[1]} names no label")
+  label = read_match(trial, solution.zone, written)
+  expect is_in(label, solution.zone) and label == trial.label_near(spot, solution)
+
+  (length, angle) = trial.crystal.polar(label, solution.matches[0].label, solution.zone)
+  expect is_rounded(cells[3], 1 / length, 3)
+  expect is_rounded(cells[5], angle.abs().to_degrees(), 1)
+}
+
+// Compares a group's paragraph with --near to the one without.
+fn expect_near_group(trial: Trial, solution: Solution, near: Str, plain: Str) {
+  if stray_count(trial, solution) == 0 { expect near == plain }
+
+  lines = near.lines()
+  expect lines.size == plain.lines().size
+  for at, plain_line in plain.lines() {
+    (cells, plain_cells) = (cells_in(lines[at]), cells_in(plain_line))
+    if plain_cells is [number, "stray", ..] and number.to_int() is not none {
+      expect_near_row(trial, solution, cells, plain_cells)
+    } else {
+      expect cells == plain_cells
+    }
+  }
+}
+
+test "--near only changes the strays' rows, and its labels stay when the pattern is turned" (
+  crystal: Crystal,
+  camera: Camera,
+  allows_doubles: Bool,
+  shows_all: Bool,
+  seed: u64,
+) {
+  set_time_limit(120s)
+  var rng = random.new(seed)
+  (clean, _) = plant(crystal, camera, edit rng, rng.between(3, 8), 0.6, allows_doubles)
+  var trial = clean
+  trial.add_strays(edit rng, rng.between(1, 2), 0.6)
+  trial = trial.moved(edit rng).0
+  limits = trial.limits()
+  finding = findings.examine(trial.pattern(), crystal.candidate(), limits) catch search.OneRow {} {
+    return
+  }
+
+  :finished(found) = finding.outcome else panic("it's within the limits")
+
+  detail = Detail { shows_all, shows_near: true }
+  near = text(trial.pattern(), [finding], limits, detail)
+  plain = text(trial.pattern(), [finding], limits, Detail { shows_all })
+  expect labels_in(near).all(label => crystal.allows(label))
+
+  (parts, plain_parts) = (near.split_text("\n\n").list(), plain.split_text("\n\n").list())
+  expect parts.size == found.size + 2
+  expect (parts[0], parts.last()) == (plain_parts[0], plain_parts.last())
+  for at, group in found {
+    expect_near_group(trial, group[0], parts[at + 1], plain_parts[at + 1])
+  }
+
+  turn = tau * rng.float()
+  for edit spot in trial.spots { spot.angle += turn }
+  turned = findings.examine(trial.pattern(), crystal.candidate(), limits)
+  expect labels_in(text(trial.pattern(), [turned], limits, detail)) == labels_in(near)
 }

@@ -71,3 +71,14 @@ printf 'lattice Diamond\ncell 50 50 50 90 90 90\n' > diamond
 printf 'absent %s\n' 'h+k = 2n+1' 'h+l = 2n+1' 'h+k+l = 4n+2' >> diamond
 (ulimit -t 30; "$PROGRAM" thick diamond --double --all > out) || { echo "doubles took too long"; exit 1; }
 expect_ending 'SETTLED: only Diamond fits, along zone axis [0 1 1], with 686 double spots.'
+
+# With --near, each of the two grains' 392 strays gets a label.
+(ulimit -t 30; "$PROGRAM" grains grain --strays 196 --near > out) || { echo "--near took too long"; exit 1; }
+expect_ending 'AMBIGUOUS: 2 solutions fit, for Grain.'
+[ "$(grep -c 'stray near (' out)" = 392 ] || { echo "expected 392 strays with labels"; exit 1; }
+
+# At the largest index limit, a stray is 600 steps from the nearest label that's allowed.
+printf 'scale 1000 +- 0\nspot-error 0.001\nspot 1 0\nspot 0 1\nspot 790.2 600\n' > far
+printf 'lattice Axes\ncell 1000 1000 1 90 90 90\nabsent h != 0 and k != 0\n' > axes
+(ulimit -t 30; "$PROGRAM" far axes --strays 1 --near --max-index 1000 > out) || { echo "a far label took too long"; exit 1; }
+grep -qF 'stray near (790 0 0)' out || { echo "expected a stray near (790 0 0), but got: $(cat out)"; exit 1; }
