@@ -44,6 +44,10 @@ pub fn Overlay.new(
   solution: Solution,
   limits: Limits,
 ) -> Overlay {
+  claim result.net.zone == solution.zone
+    and result.candidate.rules == candidate.rules
+    and result.limits == limits
+
   lattice = candidate.lattice
   net = Net(lattice, solution.zone, lattice.vector(solution.matches[0].label))
   Overlay {
@@ -57,7 +61,14 @@ pub fn Overlay.new(
 }
 
 // No spot is shown with a forbidden label, so even a stray only gets one that a spot could match.
+spec fn Overlay.may_show(self, label: Label) -> Bool {
+  opaque
+  label != Label(0, 0, 0) and is_lawful(label, @net.zone, @candidate.rules, @limits)
+}
+
 fn Overlay.can_name(self, label: Label) -> Bool {
+  claim if result { @may_show(label) }
+
   label != Label(0, 0, 0)
     and @net.zone.has(label)
     and search.can_match(@candidate, @net.zone, label, @limits, @longest_parent)
@@ -65,7 +76,7 @@ fn Overlay.can_name(self, label: Label) -> Bool {
 
 // Of the labels that are nearest to this position on the pattern, it returns the greatest.
 pub fn Overlay.nearest(self, position: Vec2<F64>) -> Label {
-  claim result != Label(0, 0, 0) and is_lawful(result, @net.zone, @candidate.rules, @limits)
+  claim @may_show(result)
 
   lattice = @candidate.lattice
   center = @net.vector_at(position, @placement)
@@ -78,6 +89,8 @@ pub fn Overlay.nearest(self, position: Vec2<F64>) -> Label {
 
     // The walk goes a little farther, so that it can't cut off one of a tie.
     @mesh.each_near(center, 1.1 * radius + tie, label => {
+      invariant every each in found { @may_show(each.0) }
+
       distance = (lattice.vector(label) - center).length()
       if distance > least + tie or not @can_name(label) { return }
 
