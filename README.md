@@ -37,6 +37,7 @@ Input that can't be used, or a report that can't be written, gives a message and
 | Option | Effect |
 |-|-|
 | `--strays N` | Lets a solution leave up to N spots unlabeled. The default is 0 |
+| `--near` | Names the label that each stray is nearest to |
 | `--double` | Lets double diffraction explain spots. **Without it, the right candidate can be ruled out** |
 | `--all` | Lists the labels of every equivalent labeling, and not just their zones |
 | `--max-index N` | Skips a candidate if the outermost spot could need an index above N (100) |
@@ -75,6 +76,30 @@ A **double** is a forbidden label, other than (0 0 0), that's the sum of two **p
 
 A spot matches a double just as it does an allowed reflection, and the solution counts toward the
 verdict like any other. A **double spot** is one whose matches are all doubles.
+
+## What a stray is near
+A stray may be one of the crystal's own spots that was picked badly, or may come from something else.
+With `--near` as well as `--strays`, its row in each table names the nearest label of that solution's
+zone, other than (0 0 0), and gives that label's spacing and angle.
+
+        spot  label               d seen  d lattice  angle seen  angle lattice
+           1  (1 0 0)              3.906      3.905         0.0            0.0
+           2  (0 1 0)              3.906      3.905        90.0           90.0
+           3  (1 1 0)              2.762      2.761        45.0           45.0
+           4  stray near (2 1 0)   1.707      1.746        26.6           26.6
+
+- Nearest means by distance on the pattern. The labels are placed by the scale and rotation that give
+  the least sum of squared distances between the table's matches and their spots, `or` rows included.
+  That scale is used even if it's outside your bounds.
+- **A forbidden label is never named,** even if the stray is right on it. You get the nearest that's
+  allowed. With `--double`, doubles count too, as in `stray near (1 1 -1)+(1 -1 1)`.
+- Distances count as equal within a billionth of the stray's distance from the center. Of the nearest
+  labels, the greatest is named, comparing h, then k, then l.
+- The label may be any distance away, past `--max-index`, or one that another spot has. So compare
+  the row's numbers to see how near it is.
+
+The spot still counts as a stray, and the lines under `--all` still say just `stray`. The option
+changes no solution, no solution's number, no verdict and no exit code.
 
 ## The pattern file
 Lengths are in any one unit, such as pixels. In both files, `#` begins a comment.
@@ -139,6 +164,9 @@ Proved:
 - The text that's made for a match is its label if that's allowed, and otherwise two allowed labels
   of the zone that add up to it. Writing out their indices, and putting that text in the right place
   in the report, are only tested.
+- The label that's found for a stray lies in its solution's zone, and isn't (0 0 0). It's allowed or,
+  with `--double`, the sum of two allowed labels of the zone, and its text is made as a match's is.
+  That it's the nearest, and gets into the stray's row, are only tested.
 - Nothing is searched if a condition, as it was parsed, is true of every label or of none, and the
   check for that flags no other condition. Refusing a mixed side, and both messages and their line
   numbers, are only tested.
@@ -153,7 +181,8 @@ Proved:
   group. It's NO FIT just when every search finished with nothing, and INCOMPLETE just when one
   didn't finish.
 - The report that's printed is the one for those searches, it ends with that verdict, and the exit
-  code agrees. The rest of its text is only tested.
+  code agrees. The searches, the verdict and its exit code don't depend on `--near`. The rest of the
+  report's text is only tested.
 
 Only tested, mostly on drawn patterns. Those come from 12 crystals in all seven systems, three of
 them with rules that lower their symmetry. Their scales are in many units and have errors of up to
@@ -165,6 +194,8 @@ them with rules that lower their symmetry. Their scales are in many units and ha
   solution that's found without the option is still there, alone or within a larger one.
 - Parents are found whenever there are some within the limit on their spacing, and the right pair is
   shown. Both are compared with trying every pair.
+- `--near` names the label that measuring to every label does, however the pattern is turned. Apart
+  from the columns' widths, it changes nothing in a report but the strays' rows.
 - Solutions come in the order given above, which rotating a pattern doesn't change.
 - Equivalent solutions do share a group, by the crystals' textbook Laue groups.
 - A symmetry keeps which labels are forbidden past index 12 too, on drawn rules about large labels.
@@ -194,3 +225,5 @@ each. The limits don't bound a search's time, and three things make it slow:
   cell can take as long as it would with no absence rules.
 - **With `--double`, rules that only allow a few planes of labels,** as `absent h != 0 and k != 0`
   does, and no space group's do. Parents are then far away, and 10,000 spots take over a minute.
+  With `--near` too, one stray that's 50 steps from any allowed label or double takes half a minute,
+  and a farther one takes much longer.
