@@ -170,6 +170,7 @@ proof fn judged_by_step(equation: Equation) {
   prove every label: Label {
     if solves(label, equation) { divides(step, equation.constant) }
   } by {
+    // The step divides a solution's left side and its index terms, so it divides the constant too.
     label_moves_by_steps(label, equation)
     divides_in_turn(step, equation.n, left_side(equation, label))
   }
