@@ -194,8 +194,8 @@ them with rules that lower their symmetry. Their scales are in many units and ha
   solution that's found without the option is still there, alone or within a larger one.
 - Parents are found whenever there are some within the limit on their spacing, and the right pair is
   shown. Both are compared with trying every pair.
-- `--near` names the label that measuring to every label does, however the pattern is turned. Apart
-  from the columns' widths, it changes nothing in a report but the strays' rows.
+- `--near` names the same label as a brute-force model, however the pattern is turned. Apart from the
+  columns' widths, it changes nothing in a report but the strays' rows.
 - Solutions come in the order given above, which rotating a pattern doesn't change.
 - Equivalent solutions do share a group, by the crystals' textbook Laue groups.
 - A symmetry keeps which labels are forbidden past index 12 too, on drawn rules about large labels.
