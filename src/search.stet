@@ -75,6 +75,8 @@ pub fn can_match(
 data Plan { order: List<Int>, limits: Limits, longest_parent: F64 }
 
 fn Plan.admits(self, candidate: Candidate, zone: Zone, label: Label) -> Bool {
+  claim if result and lies_in(label, zone) { is_lawful(label, zone, candidate.rules, @limits) }
+
   can_match(candidate, zone, label, @limits, @longest_parent)
 }
 
