@@ -152,39 +152,36 @@ Solutions are grouped by the symmetry of the cell and its absence rules, which h
   that: `cell 2.8665 2.8665 2.8665 90 90 90`, with `absent h+k+l = 2n+1`.
 
 ## What's proved, and what's tested
-The proofs cover every run that finishes. They don't show that a run finishes, or that it can't
-panic, or that good input isn't refused. They start from the files as they were parsed, and take the
-search's answers as they come.
+The proofs cover every run that finishes. They don't show that a run finishes, that it can't panic,
+or that good input is accepted. All of the proved rules leave out three jobs, which are only tested:
+- **Reading** your options and files, including the text of the absence rules.
+- **Searching:** that each solution fits the spots, that none is missed, and that a search says so if
+  it stops early. Below, "solutions" are those that the search found.
+- **Writing the report,** apart from the verdict that begins its last line. So the tables, and the
+  candidate and zone that the last line names, are only tested.
 
 Proved:
 - Each label that's matched lies in its solution's zone. Without `--double`, none is forbidden by its
   candidate's rules. With it, any that's forbidden is the sum of two allowed labels in that zone.
-  Reading the rules from their text, that a zone isn't [0 0 0] and that a label isn't (0 0 0), are
-  only tested.
-- The text that's made for a match is its label if that's allowed, and otherwise two allowed labels
-  of the zone that add up to it. Writing out their indices, and putting that text in the right place
-  in the report, are only tested.
-- The label that's found for a stray lies in its solution's zone, and isn't (0 0 0). It's allowed or,
-  with `--double`, the sum of two allowed labels of the zone, and its text is made as a match's is.
-  That it's the nearest, and gets into the stray's row, are only tested.
-- Nothing is searched if a condition, as it was parsed, is true of every label or of none, and the
-  check for that flags no other condition. Refusing a mixed side, and both messages and their line
-  numbers, are only tested.
-- Each candidate in the file is searched, with the pattern, the limits and any `--double` that you
-  gave. Its groups have every solution that the search returned and no others, and a search that was
-  cut short is never taken as finished.
-- Two solutions only share a group if symmetries turn them into the same zone and labels, spot for
-  spot. A symmetry keeps which labels are forbidden, for indices up to 12, and passes a check that
-  it keeps the cell's lengths and angles. The floating-point geometry in that check is only tested.
-- The verdict is only SETTLED if every search finished, just one candidate has solutions, they're
-  all equivalent, and none labels a spot twice. It's always SETTLED if, besides that, they're in one
-  group. It's NO FIT just when every search finished with nothing, and INCOMPLETE just when one
-  didn't finish.
-- The report that's printed is the one for those searches, it ends with that verdict, and the exit
-  code agrees. The searches, the verdict and its exit code don't depend on `--near`. The rest of the
-  report's text is only tested.
+  That a zone isn't [0 0 0], and that a matched label isn't (0 0 0), are only tested.
+- The label that `--near` finds for a stray keeps the same rule, and isn't (0 0 0). That it's the
+  nearest is only tested.
+- When either kind of label is made into text, an allowed one stands for itself. A forbidden one is
+  replaced by two allowed labels of the zone that add up to it.
+- Nothing is searched if a condition is true of every label or of none, and the check for that flags
+  no other condition. Refusing a side that mixes terms, as in `h+1 = 2n+1`, is only tested.
+- Every candidate is searched, with your pattern and options. Its groups have all of its solutions
+  and no others.
+- Two solutions only share a group if they're equivalent: symmetries turn them into the same zone and
+  labels, spot for spot. A symmetry keeps which labels are forbidden, for indices up to 12, and
+  passes a check that it keeps the cell's lengths and angles. That check's geometry is only tested.
+- The verdict is INCOMPLETE just when a search says that it stopped early. Otherwise, it's NO FIT
+  just when there are no solutions. It's only SETTLED if just one candidate has solutions, they're
+  all equivalent, and none gives a spot two labels. If they're also in one group, it's always SETTLED.
+- The report's last line begins with that verdict, and the exit code agrees.
+- The searches, the verdict and its exit code don't depend on `--near`.
 
-Only tested, mostly on drawn patterns. Those come from 12 crystals in all seven systems, three of
+Only tested, mostly on random patterns. Those come from 12 crystals in all seven systems, three of
 them with rules that lower their symmetry. Their scales are in many units and have errors of up to
 25%, with distortion of up to 12%, and spot errors from tiny to wide enough for several labels.
 - The search finds every solution that fits, and no others. **So that an ambiguous pattern is never
@@ -198,14 +195,14 @@ them with rules that lower their symmetry. Their scales are in many units and ha
   columns' widths, it changes nothing in a report but the strays' rows.
 - Solutions come in the order given above, which rotating a pattern doesn't change.
 - Equivalent solutions do share a group, by the crystals' textbook Laue groups.
-- A symmetry keeps which labels are forbidden past index 12 too, on drawn rules about large labels.
+- A symmetry keeps which labels are forbidden past index 12 too, on random rules about large labels.
 - A pattern is refused just when it could be one row of spots, and a search stops just when it
   passes a limit.
 - Rotating a pattern or reordering its spots leaves the matches, the groups, the verdict, that
   refusal and both limits the same.
 - A rule means what it says, or is refused for its grammar, its numbers or one of the two kinds of
   condition above. The parser is compared with a plain reader on every rule of up to five tokens
-  from a small set, and on long drawn ones. What a message says to write is accepted, and means the
+  from a small set, and on long random ones. What a message says to write is accepted, and means the
   same. Reading the rest of the files is tested too.
 - A report shows its solutions' labels, parents, zones, spacings and angles, and counts their double
   spots and strays. Reports are read back, with and without `--all` and `--double`.
