@@ -1,0 +1,42 @@
+#!/bin/sh
+# Times the built program, $PROGRAM, on patterns with many strays. It runs in an empty folder.
+set -eu
+
+examples=$(dirname "$0")/../examples
+
+# Takes a limit in seconds of CPU time, the start of the last line, and the program's arguments.
+expect_within() {
+  seconds=$1 expected=$2
+  shift 2
+  code=0
+  (ulimit -t "$seconds"; "$PROGRAM" "$@" > out) || code=$?
+  [ "$code" -le 1 ] || { echo "$*: no verdict within $seconds seconds (exit code $code)"; exit 1; }
+  case $(tail -n 1 out) in
+    "$expected"*) ;;
+    *) echo "$*: expected '$expected', but got '$(tail -n 1 out)'"; exit 1 ;;
+  esac
+}
+
+# Prints grains of silicon along [0 1 1]. It takes their number, the greatest h² + k² + l², and the
+# Gaussian noise in pixels.
+silicon() {
+  awk -v grains="$1" -v limit="$2" -v noise="$3" '
+  function r() { s = s * 16807 % 2147483647; return s / 2147483647 }
+  BEGIN {
+    print "scale 400 +- 2%"; print "spot-error 1.5"; u = 400 / 5.431; s = 12345
+    for (g = 0; g < grains; g++) for (h = -40; h <= 40; h++) for (k = -40; k <= 40; k++) {
+      q = h * h + 2 * k * k
+      if (q == 0 || q > limit || (h + k) % 2 || (h + 40) % 4 == 2) continue
+      x = u * h; y = u * k * sqrt(2); t = 0.4 * g
+      d = noise * sqrt(-2 * log(r())); a = 6.2832 * r()
+      printf "spot %.1f %.1f\n", x * cos(t) - y * sin(t) + d * cos(a), x * sin(t) + y * cos(t) + d * sin(a)
+    }
+  }'
+}
+
+# One grain of 408 spots, of which 46 are past their error.
+silicon 1 480 0.7 > noisy
+expect_within 10 'NO FIT:' noisy "$examples/lattices.txt"
+expect_within 10 'AMBIGUOUS: 271 solutions fit, for Silicon.' noisy "$examples/lattices.txt" --strays 100
+[ "$(wc -l < out)" -eq 112205 ] || { echo "expected 112,205 lines, but got $(wc -l < out)"; exit 1; }
+expect_within 10 'AMBIGUOUS: 271 solutions fit, for Silicon.' noisy "$examples/lattices.txt" --strays 100 --double
