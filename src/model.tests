@@ -2,13 +2,15 @@
 // known. The model has its own geometry and absence rules, and calls nothing of the program's.
 import math { pi, tau }
 import random
+import tasks
+import ./candidates { Candidate }
 import ./crystals { Crystal, is_in, zone_through }
 import ./groups { Group }
 import ./indices { Label, Zone }
 import ./samples { pattern_of }
 import ./search { OneRow }
 import ./solution { Match, Solution }
-import ./trials { Camera, Trial, plant, renumbered }
+import ./trials { Camera, Trial, blank_trial, plant, renumbered }
 
 // A spot beside a reflection, whose vector has that length, and has to turn by `rotation` to face
 // it.
@@ -302,6 +304,37 @@ test "the solution that a pattern came from is found although most spots are str
   expect_sound(trial, found)
   expect covers(found, planted)
   expect_same_when_moved(trial, found, edit rng)
+}
+
+const low_zones = [Zone(0, 0, 1), Zone(0, 1, 1), Zone(1, 1, 1)]
+
+test "where spots are past their errors, the search agrees with the plain model" (
+  crystal: Crystal,
+  seed: u64,
+) {
+  set_time_limit(240s)
+  var rng = random.new(seed), trial = blank_trial(crystal)
+  _ = trial.add_grain(edit rng, low_zones[rng.below(3)], 7, 0.9)
+  trial.max_strays = rng.between(1, 3)
+  found = solutions_of(trial) else return
+  expect_sound(trial, found)
+  expect_complete(trial, found)
+}
+
+fn solve_within(limit: Duration, trial: Trial, candidate: Candidate) -> List<Solution> {
+  tasks.isolated(limits: tasks.Limits { cpu: :total(limit) }, () => {
+    search.solve(trial.pattern(), candidate, trial.limits())
+  })
+}
+
+test "a noisy grain of any crystal is found quickly, with many strays allowed" {
+  set_time_limit(120s)
+  crystal = each(Crystal.all)
+  var rng = random.new(u64(Int(crystal))), trial = blank_trial(crystal)
+  trial.allows_doubles = rng.chance(0.5)
+  planted = trial.add_grain(edit rng, low_zones[rng.below(3)], 300, 0.5)
+  trial.max_strays += 60
+  expect covers(solve_within(5s, trial, crystal.candidate()), planted)
 }
 
 // Compares a search with doubles to the model, to a moved pattern's, and to one without them.

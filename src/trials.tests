@@ -187,6 +187,42 @@ pub fn plant(
   (Trial { crystal, calibration, spots, center, allows_doubles }, Solution { zone, matches })
 }
 
+// A pattern with no spots yet, in pixels.
+pub fn blank_trial(crystal: Crystal) -> Trial {
+  calibration = Calibration { scale: 400, scale_error: 8, spot_error: 1.5, distortion: 0 }
+  Trial { crystal, calibration, spots: [] }
+}
+
+// Adds the innermost spots of a grain, which is turned at random. Each has Gaussian noise, whose
+// deviation is the share `noise` of its error, and one that ends up past its error is allowed to be
+// a stray. Returns the others' matches.
+pub fn Trial.add_grain(
+  edit self,
+  edit rng: random.Rng,
+  zone: Zone,
+  spot_count: Size,
+  noise: F64,
+) -> Solution {
+  var labels = List<Label>(), longest = 1.0
+  while labels.size < spot_count {
+    labels = @crystal.labels_between(0, longest).filter(label => is_in(label, zone))
+    longest *= 1.5
+  }
+
+  labels.sort_by(label => @crystal.dot(label, label))
+  rotation = tau * rng.float()
+  var matches = List<Match>()
+  for label in labels[..spot_count] {
+    (length, angle) = @crystal.polar(label, labels[0], zone)
+    exact = Place { distance: @calibration.scale * length, angle: angle + rotation }
+    share = noise * (-2 * (1 - rng.float()).ln()).sqrt()
+    if share < 1 { matches.push(Match { spot: @spots.size, label }) } else { @max_strays += 1 }
+    @spots.push(@calibration.displace(exact, share, tau * rng.float()))
+  }
+
+  Solution { zone, matches }
+}
+
 // Adds spots at random places, after the others, and allows that many strays. They look like
 // reflections whose vectors are up to `longest`.
 pub fn Trial.add_strays(edit self, edit rng: random.Rng, count: Size, longest: F64) {
