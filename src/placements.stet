@@ -35,6 +35,8 @@ fn Disc.holds(self, point: Vec2<F64>) -> Bool { @gap(point) <= rounding * point.
 
 pub fn Disc.meets(self, other: Disc) -> Bool { @gap(other.center) <= other.radius }
 
+pub fn Disc.covers(self, other: Disc) -> Bool { @gap(other.center) <= -other.radius }
+
 fn Disc.meets_ring(self, scale: Scale) -> Bool {
   scale.least - @radius <= @center.length() <= scale.greatest + @radius
 }
@@ -137,7 +139,7 @@ fn Search.explore(edit self, center: Vec2<F64>, half_side: F64, possible: [Int])
   }
 }
 
-// Finds each set of choices that fit together, include the one whose disc is `bounds`, and label at
+// Finds each set of choices that fit together, include one whose disc `bounds` covers, and label at
 // least `spots_needed` spots, leaving out the sets that another choice could join. `choices` has to
 // be in order of spot. Each set is a list of indexes into it, in rising order.
 pub fn largest_fits(
@@ -148,5 +150,7 @@ pub fn largest_fits(
 ) -> List<List<Int>> {
   var search = Search { choices, bounds, scale, spots_needed, found: [] }
   search.explore(bounds.center, bounds.radius, List.filled_by(choices.size, index => index))
-  take search.found
+
+  // Any other set may reach past the bounds, where another choice could join it.
+  search.found.filter(set => set.any(index => bounds.covers(choices[index].disc)))
 }

@@ -42,6 +42,12 @@ test "two labels for one spot count as one spot" {
   expect largest_fits(choices, disc(100, 0, 1), wide, 2) == [[0, 1, 2]]
 }
 
+test "bounds give the sets of every disc that they cover, and no others" {
+  discs = [disc(98, 0, 1), disc(99, 0, 1), disc(101, 2, 1), disc(105, 0, 2), disc(107, 0, 1)]
+  choices = List.filled_by(discs.size, spot => Choice { spot, disc: discs[spot] })
+  expect largest_fits(choices, disc(100, 0, 4), wide, 1).sorted() == [[0, 1], [2]]
+}
+
 test "no point on a fine grid is in a set of discs that was missed" (seed: u64) {
   var rng = random.new(seed), discs: List<Disc> = [disc(100, 0, 2)]
   for _ in 0..rng.between(2, 14) {

@@ -9,6 +9,7 @@ import ./candidates { Candidate }
 import ./doubles { Parents, are_parents }
 import ./indices { Label, Zone, lies_in }
 import ./lattice { Reflection }
+import ./mesh { Mesh }
 import ./net { Net }
 import ./pattern { Pattern, Scale, Spot }
 import ./placements { Choice, Disc }
@@ -111,15 +112,18 @@ fn pick(matches: [Match], indexes: [Int]) -> List<Match> {
   indexes.map(at => matches[at]).sorted()
 }
 
-// The solutions in one zone that have the match whose disc is `bounds`.
+// The solutions in one zone that have a match whose disc `bounds` covers. It's none if too few
+// spots have any label there, which is quick to see.
 fn solutions_within(
   pattern: Pattern,
   plan: Plan,
   candidate: Candidate,
   net: Net,
   bounds: Disc,
-) -> List<Solution> {
-  claim every solution in result { has_lawful_labels(solution, candidate.rules, plan.limits) }
+) -> List<Solution>? {
+  claim if result is some(found) {
+    every solution in found { has_lawful_labels(solution, candidate.rules, plan.limits) }
+  }
 
   var matches = List<Match>(), choices = List<Choice>(), strays = 0
   for index in plan.order {
@@ -130,7 +134,7 @@ fn solutions_within(
     spot = pattern.spots[index]
     reflections = reflections_for(spot, pattern.scale, plan, candidate, net, bounds)
     if reflections.is_empty() { strays += 1 }
-    if strays > plan.limits.max_strays { return [] }
+    if strays > plan.limits.max_strays { return none }
 
     for reflection in reflections {
       matches.push(Match { spot: index, label: reflection.label })
@@ -147,6 +151,46 @@ fn solutions_within(
   solutions
 }
 
+// `found` has every solution that has a match whose disc is covered by one in `searched`.
+data Progress { found: Set<Solution>, searched: Map<Zone, List<Disc>> }
+
+// A disc this many times as wide covers each disc that meets the original, and is no larger.
+const widening = 3.0
+
+// Adds the solutions in which the anchor has that label, unless they've all been found.
+fn Progress.search_around(
+  edit self,
+  pattern: Pattern,
+  plan: Plan,
+  candidate: Candidate,
+  zone: Zone,
+  anchor: Spot,
+  label: Label,
+) {
+  claim every solution in @found {
+    (old @found).has(solution) or has_lawful_labels(solution, candidate.rules, plan.limits)
+  }
+
+  // Discs can only be compared if the zone's net has the same axes each time.
+  lattice = candidate.lattice
+  net = Net(lattice, zone, lattice.vector(Mesh(lattice, zone).steps[0]))
+  var bounds = Disc.matching(anchor, net.point(lattice.vector(label)))
+  if @searched.get(zone) is some(searched) {
+    if searched.any(earlier => earlier.covers(bounds)) { return }
+
+    // Each anchor of a noisy grain leads to nearly the same place. Later ones are farther out and
+    // have smaller discs, so one wide search does for them all.
+    if plan.limits.max_strays > 0 and searched.any(earlier => earlier.meets(bounds)) {
+      bounds.radius *= widening
+    }
+  }
+
+  solutions = solutions_within(pattern, plan, candidate, net, bounds) else return
+  @searched.get_or_insert(zone, []).push(bounds)
+  for solution in solutions { @found.add(solution) }
+  if @found.size > plan.limits.max_labelings { fail Unfinished.too_many_labelings }
+}
+
 // The least and the greatest cosine that the true angle between two spots can have.
 fn cosine_range(first: Spot, second: Spot) -> (F64, F64) {
   angle = first.position.cross(second.position).abs().atan2(first.position.dot(second.position))
@@ -159,15 +203,15 @@ data Anchor { spot: Spot, rays: [Ray] }
 
 // Adds the solutions in which the two anchors have labels that are among theirs, and not parallel.
 fn try_pairs(
-  edit found: Set<Solution>,
+  edit progress: Progress,
   pattern: Pattern,
   plan: Plan,
   candidate: Candidate,
   first: Anchor,
   second: Anchor,
 ) {
-  claim every solution in found {
-    (old found).has(solution) or has_lawful_labels(solution, candidate.rules, plan.limits)
+  claim every solution in progress.found {
+    (old progress.found).has(solution) or has_lawful_labels(solution, candidate.rules, plan.limits)
   }
 
   (least_cosine, greatest_cosine) = cosine_range(first.spot, second.spot)
@@ -185,11 +229,7 @@ fn try_pairs(
         if not plan.admits(candidate, zone, one.reflection.label) { continue }
         if not plan.admits(candidate, zone, other.reflection.label) { continue }
 
-        for solution in solutions_within(pattern, plan, candidate, net, bounds) {
-          found.add(solution)
-        }
-
-        if found.size > plan.limits.max_labelings { fail Unfinished.too_many_labelings }
+        progress.search_around(pattern, plan, candidate, zone, second.spot, other.reflection.label)
       }
     }
   }
@@ -201,15 +241,15 @@ const batch_size = 64
 
 // Adds the solutions in which the two anchors have labels that aren't parallel.
 fn add_solutions(
-  edit found: Set<Solution>,
+  edit progress: Progress,
   pattern: Pattern,
   plan: Plan,
   candidate: Candidate,
   first: Spot,
   second: Spot,
 ) {
-  claim every solution in found {
-    (old found).has(solution) or has_lawful_labels(solution, candidate.rules, plan.limits)
+  claim every solution in progress.found {
+    (old progress.found).has(solution) or has_lawful_labels(solution, candidate.rules, plan.limits)
   }
 
   // Any label could be a double in some zone.
@@ -223,7 +263,7 @@ fn add_solutions(
       for second_layer in 0..second_shell.layer_count() {
         rays = second_shell.layer(second_layer)
         (one, other) = (Anchor { spot: first, rays: batch }, Anchor { spot: second, rays })
-        try_pairs(edit found, pattern, plan, candidate, one, other)
+        try_pairs(edit progress, pattern, plan, candidate, one, other)
       }
     }
   }
@@ -303,10 +343,10 @@ pub fn solve(pattern: Pattern, candidate: Candidate, limits: Limits = Limits {})
     .sorted_by(index => (spots[index].distance(), spots[index].position.x, spots[index].position.y))
 
   plan = Plan { order, limits, longest_parent: doubles.longest_parent(pattern) }
-  var found = Set<Solution>()
+  var progress = Progress { found: Set(), searched: Map() }
   for (first, second) in anchor_pairs(spots, plan) {
-    add_solutions(edit found, pattern, plan, candidate, first, second)
+    add_solutions(edit progress, pattern, plan, candidate, first, second)
   }
 
-  found.keys()
+  progress.found.keys()
 }
