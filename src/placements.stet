@@ -4,6 +4,7 @@
 // The placements that bring a given reflection within a spot's error form a disc, and those that
 // the calibration allows form a ring around 0. So several matches fit together just when their
 // discs have a point of the ring in common.
+import bitset { BitSet }
 import vectors { Vec2, vec2 }
 import ./pattern { Scale, Spot }
 
@@ -54,51 +55,56 @@ fn crossings(first: Disc, second: Disc) -> [Vec2<F64>; 2]? {
   [middle + aside, middle - aside]
 }
 
-// Both lists are in rising order.
-fn includes(whole: [Int], part: [Int]) -> Bool {
-  var at = 0
-  for item in part {
-    while at < whole.size and whole[at] < item { at += 1 }
-    if whole.get(at) != item { return false }
-  }
-
-  true
-}
-
-// Each list of Ints here is a set of indexes into `choices`, in rising order.
+// Each BitSet here holds indexes into `choices`.
 type Search {
   choices: [Choice],
   bounds: Disc,
   scale: Scale,
   spots_needed: Int,
-  found: List<List<Int>>,
+  found: List<BitSet>,
+}
+
+// The choices whose discs meet an area, and those of them whose circles cross it. The rest hold all
+// of it, so they needn't be tested there.
+data Nearby { all: BitSet, crossing: List<Size> }
+
+fn Search.spot_count(self, set: BitSet) -> Int {
+  var spots = 0, last = -1
+  for index in set.iter() {
+    if @choices[index].spot != last { spots += 1 }
+    last = @choices[index].spot
+  }
+
+  spots
 }
 
 // Whether the set labels enough spots, and isn't part of one that's been found.
-fn Search.is_wanted(self, set: [Int]) -> Bool {
-  var spots = 0
-  for at, index in set {
-    if at == 0 or @choices[index].spot != @choices[set[at - 1]].spot { spots += 1 }
-  }
-
-  // The latest finds are the nearest, so they're the likeliest to include it.
-  spots >= @spots_needed and @found.find_last_where(known => includes(known, set)) is none
+fn Search.is_wanted(self, set: BitSet) -> Bool {
+  // The quickest test comes first. The latest finds are the nearest, so they're the likeliest to
+  // include the set.
+  set.count() >= @spots_needed
+    and @found.find_last_where(known => known.has_all(set)) is none
+    and @spot_count(set) >= @spots_needed
 }
 
-fn Search.try_point(edit self, point: Vec2<F64>, nearby: [Int]) {
+fn Search.try_point(edit self, point: Vec2<F64>, nearby: Nearby) {
   is_allowed = Disc { center: point, radius: rounding * point.length() }.meets_ring(@scale)
   if not is_allowed or not @bounds.holds(point) { return }
 
-  set = nearby.filter(index => @choices[index].disc.holds(point))
+  var set = copy nearby.all
+  for index in nearby.crossing {
+    if not @choices[index].disc.holds(point) { set.remove(index) }
+  }
+
   if @is_wanted(set) {
-    @found.retain(known => not includes(set, known))
+    @found.retain(known => not set.has_all(known))
     @found.push(set)
   }
 }
 
 // What some discs and the ring have in common is either a whole disc, or has a corner where two
 // circles cross. So trying each corner, and one point of each circle, finds every set that fits.
-fn Search.try_corners(edit self, area: Disc, circles: [Disc], nearby: [Int]) {
+fn Search.try_corners(edit self, area: Disc, circles: [Disc], nearby: Nearby) {
   ring = [@scale.least, @scale.greatest].map(radius => Disc { center: Vec2.zero(), radius })
   others = circles + ring
   for at, circle in circles {
@@ -114,15 +120,23 @@ fn Search.try_corners(edit self, area: Disc, circles: [Disc], nearby: [Int]) {
 }
 
 // Searches a square. Splitting it leaves few corners to try, and rules out most of it early.
-fn Search.explore(edit self, center: Vec2<F64>, half_side: F64, possible: [Int]) {
+fn Search.explore(edit self, center: Vec2<F64>, half_side: F64, possible: Nearby) {
   area = Disc { center, radius: 1.5 * half_side }  // It covers the square, with room to spare.
   if not area.meets(@bounds) or not area.meets_ring(@scale) { return }
 
-  nearby = possible.filter(index => @choices[index].disc.meets(area))
-  if not @is_wanted(nearby) { return }
+  var nearby = Nearby { all: possible.all, crossing: [] }
+  for index in possible.crossing {
+    gap = @choices[index].disc.gap(center)
+    if gap > area.radius {
+      nearby.all.remove(index)
+    } else if gap >= -area.radius {
+      nearby.crossing.push(index)
+    }
+  }
 
-  circles =
-    nearby.map(index => @choices[index].disc).filter(disc => disc.gap(center) >= -area.radius)
+  if not @is_wanted(nearby.all) { return }
+
+  circles = nearby.crossing.map(index => @choices[index].disc)
   if circles.size <= few_circles or circles.all(disc => half_side < small_share * disc.radius) {
     return @try_corners(area, circles, nearby)
   }
@@ -147,10 +161,14 @@ pub fn largest_fits(
   bounds: Disc,
   scale: Scale,
   spots_needed: Int,
-) -> List<List<Int>> {
+) -> List<List<Size>> {
   var search = Search { choices, bounds, scale, spots_needed, found: [] }
-  search.explore(bounds.center, bounds.radius, List.filled_by(choices.size, index => index))
+  indexes = List.filled_by(choices.size, index => Size(index))
+  nearby = Nearby { all: BitSet.of(indexes), crossing: indexes }
+  search.explore(bounds.center, bounds.radius, nearby)
 
   // Any other set may reach past the bounds, where another choice could join it.
-  search.found.filter(set => set.any(index => bounds.covers(choices[index].disc)))
+  search.found
+    .map(set => set.list())
+    .filter(set => set.any(index => bounds.covers(choices[index].disc)))
 }

@@ -5,7 +5,7 @@ const wide = Scale { least: 1, greatest: 1000 }
 fn disc(x: F64, y: F64, radius: F64) -> Disc { Disc { center: vec2(x, y), radius } }
 
 // Each disc is for a spot of its own, and the first is the bounds.
-fn fits(discs: [Disc], scale: Scale, spots_needed: Int) -> List<List<Int>> {
+fn fits(discs: [Disc], scale: Scale, spots_needed: Int) -> List<List<Size>> {
   choices = List.filled_by(discs.size, spot => Choice { spot, disc: discs[spot] })
   largest_fits(choices, discs[0], scale, spots_needed).sorted()
 }

@@ -106,7 +106,7 @@ fn reflections_for(
   })
 }
 
-fn pick(matches: [Match], indexes: [Int]) -> List<Match> {
+fn pick(matches: [Match], indexes: [Size]) -> List<Match> {
   claim every each in result { matches.has(each) }
 
   indexes.map(at => matches[at]).sorted()
