@@ -40,3 +40,19 @@ expect_within 10 'NO FIT:' noisy "$examples/lattices.txt"
 expect_within 10 'AMBIGUOUS: 271 solutions fit, for Silicon.' noisy "$examples/lattices.txt" --strays 100
 [ "$(wc -l < out)" -eq 112205 ] || { echo "expected 112,205 lines, but got $(wc -l < out)"; exit 1; }
 expect_within 10 'AMBIGUOUS: 271 solutions fit, for Silicon.' noisy "$examples/lattices.txt" --strays 100 --double
+
+# Two grains of 192 spots each, or of 66, when a candidate has a large cell.
+silicon 2 240 0 > grains
+silicon 2 80 0 > small
+printf '%s\n' 'lattice ZSM-5' 'cell 20.07 19.92 13.42 90 90 90' \
+  'absent h = 0 and k+l = 2n+1' 'absent l = 0 and h = 2n+1' > zeolite
+cat "$examples/lattices.txt" zeolite > six
+expect_within 10 'NO FIT:' grains six
+expect_within 30 'AMBIGUOUS: 2 solutions fit, for Silicon.' grains six --strays 192
+expect_within 30 'AMBIGUOUS: 2 solutions fit, for Silicon.' grains six --strays 192 --double
+expect_within 5 'NO FIT:' small zeolite --strays 66
+
+# With these, nearly every spot is an anchor, and the last have few teammates to choose from.
+expect_within 30 'AMBIGUOUS: 2 solutions fit, for Silicon.' grains six --strays 250
+printf '%s\n' 'lattice Cube' 'cell 24.3 24.3 24.3 90 90 90' 'absent h+k = 2n+1' 'absent h+l = 2n+1' > cube
+expect_within 30 'NO FIT:' grains cube --strays 190 --double
