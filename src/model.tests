@@ -7,7 +7,7 @@ import ./candidates { Candidate }
 import ./crystals { Crystal, is_in, zone_through }
 import ./groups { Group }
 import ./indices { Label, Zone }
-import ./samples { pattern_of }
+import ./samples { candidate_of, pattern_of }
 import ./search { OneRow }
 import ./solution { Match, Solution }
 import ./trials { Camera, Trial, blank_trial, plant, renumbered }
@@ -335,6 +335,28 @@ test "a noisy grain of any crystal is found quickly, with many strays allowed" {
   planted = trial.add_grain(edit rng, low_zones[rng.below(3)], 300, 0.5)
   trial.max_strays += 60
   expect covers(solve_within(5s, trial, crystal.candidate()), planted)
+}
+
+// The crystal with edges that many times as long.
+fn enlarged(crystal: Crystal, factor: F64) -> Candidate {
+  numbers = crystal.cell[..3].map(edge => edge * factor) + crystal.cell[3..]
+  candidate_of(numbers.map(number => "{number}").join(" "), crystal.rules)
+}
+
+test "two grains are found quickly in a large cell of any crystal" {
+  set_time_limit(240s)
+  crystal = each(Crystal.all)
+  var rng = random.new(u64(Int(crystal))), trial = blank_trial(crystal)
+  trial.allows_doubles = rng.chance(0.5)
+  grains = List.filled_by(2, _ => trial.add_grain(edit rng, low_zones[rng.below(3)], 40, 0.2))
+  trial.max_strays += 40
+
+  // With five times the edges, each label is five times as large, and is still allowed.
+  found = solve_within(5s, trial, enlarged(crystal, 5))
+  for grain in grains {
+    matches = grain.matches.map(each => Match { ..each, label: each.label.times(5) })
+    expect covers(found, Solution { ..grain, matches })
+  }
 }
 
 // Compares a search with doubles to the model, to a moved pattern's, and to one without them.
