@@ -23,6 +23,11 @@ pub fn Spot.distance(self) -> F64 { @position.length() }
 // How far the spot's true direction may be from its measured one, in radians.
 pub fn Spot.angle_error(self) -> F64 { (@error / @distance()).asin() }
 
+// The shortest and the longest reciprocal vector that could have made the spot.
+pub fn Spot.length_range(self, scale: Scale) -> (F64, F64) {
+  ((@distance() - @error) / scale.greatest, (@distance() + @error) / scale.least)
+}
+
 pub fn Scale.middle(self) -> F64 { (@least + @greatest) / 2 }
 
 // The most spots that one line through the center can pass within the error of.

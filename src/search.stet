@@ -3,17 +3,17 @@
 // Two spots that aren't in line with the center are the anchors. Each pair of labels that suits
 // their distances and angle gives a zone, and roughly where its net lies. That leaves a few choices
 // of label for each spot, and the placements module works out which of them fit together.
-import math
 import ./absences { Rule, forbids, is_absent }
+import ./anchors { Pair }
 import ./candidates { Candidate }
 import ./doubles { Parents, are_parents }
+import ./guesses { Guess }
 import ./indices { Label, Zone, lies_in }
 import ./lattice { Reflection }
 import ./mesh { Mesh }
 import ./net { Net }
 import ./pattern { Pattern, Scale, Spot }
 import ./placements { Choice, Disc }
-import ./shell { Ray, Shell }
 import ./solution { Match, Solution }
 
 // The label lies in the zone. It isn't forbidden, unless doubles were asked for and it's one.
@@ -50,11 +50,6 @@ pub type Unfinished = index_too_large(reach: F64) | too_many_labelings
 
 fn disc_of(net: Net, spot: Spot, reflection: Reflection) -> Disc {
   Disc.matching(spot, net.point(reflection.vector))
-}
-
-// The shortest and the longest reciprocal vector that could have made the spot.
-fn length_range(spot: Spot, scale: Scale) -> (F64, F64) {
-  ((spot.distance() - spot.error) / scale.greatest, (spot.distance() + spot.error) / scale.least)
 }
 
 // Whether a spot may match this label of the zone.
@@ -97,7 +92,7 @@ fn reflections_for(
   // Undo the placement at the disc's center, and allow for how far the others move a reflection.
   middle = bounds.center
   least = max(scale.least, middle.length() - bounds.radius)
-  (shortest, longest) = length_range(spot, Scale { ..scale, least })
+  (shortest, longest) = spot.length_range(Scale { ..scale, least })
   radius = (spot.error + bounds.radius * longest) / middle.length()
   candidate.lattice.near(net.zone, net.vector_at(spot.position, middle), radius).filter(each => {
     each.vector.length() >= shortest
@@ -157,24 +152,27 @@ data Progress { found: Set<Solution>, searched: Map<Zone, List<Disc>> }
 // A disc this many times as wide covers each disc that meets the original, and is no larger.
 const widening = 3.0
 
-// Adds the solutions in which the anchor has that label, unless they've all been found.
-fn Progress.search_around(
+// Adds the solutions that the guess leads to, unless they've all been found.
+fn Progress.follow(
   edit self,
   pattern: Pattern,
   plan: Plan,
   candidate: Candidate,
-  zone: Zone,
-  anchor: Spot,
-  label: Label,
+  pair: Pair,
+  guess: Guess,
 ) {
   claim every solution in @found {
     (old @found).has(solution) or has_lawful_labels(solution, candidate.rules, plan.limits)
   }
 
+  // Whether a forbidden label is a double depends on the zone, so only now can that be told.
+  zone = guess.zone
+  if not [guess.first, guess.second].all(label => plan.admits(candidate, zone, label)) { return }
+
   // Discs can only be compared if the zone's net has the same axes each time.
   lattice = candidate.lattice
   net = Net(lattice, zone, lattice.vector(Mesh(lattice, zone).steps[0]))
-  var bounds = Disc.matching(anchor, net.point(lattice.vector(label)))
+  var bounds = Disc.matching(pair.second, net.point(lattice.vector(guess.second)))
   if @searched.get(zone) is some(searched) {
     if searched.any(earlier => earlier.covers(bounds)) { return }
 
@@ -191,132 +189,6 @@ fn Progress.search_around(
   if @found.size > plan.limits.max_labelings { fail Unfinished.too_many_labelings }
 }
 
-// The least and the greatest cosine that the true angle between two spots can have.
-fn cosine_range(first: Spot, second: Spot) -> (F64, F64) {
-  angle = first.position.cross(second.position).abs().atan2(first.position.dot(second.position))
-  error = first.angle_error() + second.angle_error()
-  (min(angle + error, math.pi).cos(), max(angle - error, 0.0).cos())
-}
-
-// A spot, with some of the reflections that could have made it.
-data Anchor { spot: Spot, rays: [Ray] }
-
-// Adds the solutions in which the two anchors have labels that are among theirs, and not parallel.
-fn try_pairs(
-  edit progress: Progress,
-  pattern: Pattern,
-  plan: Plan,
-  candidate: Candidate,
-  first: Anchor,
-  second: Anchor,
-) {
-  claim every solution in progress.found {
-    (old progress.found).has(solution) or has_lawful_labels(solution, candidate.rules, plan.limits)
-  }
-
-  (least_cosine, greatest_cosine) = cosine_range(first.spot, second.spot)
-  for one in first.rays {
-    for other in second.rays {
-      if not (least_cosine <= one.direction.dot(other.direction) <= greatest_cosine) { continue }
-
-      axis = indices.zone_of(one.reflection.label, other.reflection.label) else continue
-      for zone in [axis, axis.opposite()] {
-        net = Net(candidate.lattice, zone, one.reflection.vector)
-        bounds = disc_of(net, second.spot, other.reflection)
-        if not bounds.meets(disc_of(net, first.spot, one.reflection)) { continue }
-
-        // Whether a forbidden label is a double depends on the zone, so the shells can't tell.
-        if not plan.admits(candidate, zone, one.reflection.label) { continue }
-        if not plan.admits(candidate, zone, other.reflection.label) { continue }
-
-        progress.search_around(pattern, plan, candidate, zone, second.spot, other.reflection.label)
-      }
-    }
-  }
-}
-
-// This many of the first anchor's reflections share each pass over the second's, which makes up
-// for working out the layers that aren't kept.
-const batch_size = 64
-
-// Adds the solutions in which the two anchors have labels that aren't parallel.
-fn add_solutions(
-  edit progress: Progress,
-  pattern: Pattern,
-  plan: Plan,
-  candidate: Candidate,
-  first: Spot,
-  second: Spot,
-) {
-  claim every solution in progress.found {
-    (old progress.found).has(solution) or has_lawful_labels(solution, candidate.rules, plan.limits)
-  }
-
-  // Any label could be a double in some zone.
-  source = if plan.limits.allows_doubles { Candidate { ..candidate, rules: [] } } else { candidate }
-
-  // The first shell is only read once, so none of it is kept.
-  first_shell = Shell(source, length_range(first, pattern.scale), room: 0)
-  second_shell = Shell(source, length_range(second, pattern.scale))
-  for first_layer in 0..first_shell.layer_count() {
-    for batch in first_shell.layer(first_layer).chunks(batch_size) {
-      for second_layer in 0..second_shell.layer_count() {
-        rays = second_shell.layer(second_layer)
-        (one, other) = (Anchor { spot: first, rays: batch }, Anchor { spot: second, rays })
-        try_pairs(edit progress, pattern, plan, candidate, one, other)
-      }
-    }
-  }
-}
-
-// Whether no line through the center passes within the error of both spots.
-fn are_out_of_line(first: Spot, second: Spot) -> Bool {
-  angle =
-    first.position.cross(second.position).abs().atan2(first.position.dot(second.position).abs())
-  angle > first.angle_error() + second.angle_error()
-}
-
-// Sorts spots into teams of up to `team_size`, in which no two are in line, and pairs each spot
-// with its teammates. To spoil a team, all but one of its spots have to be strays. So it stops once
-// more than `max_strays` spots have joined another's team, and returns none if too few can.
-fn pairs_in_teams(spots: [Spot], team_size: Int, max_strays: Size) -> List<(Spot, Spot)>? {
-  var pairs = List<(Spot, Spot)>(), teams = List<List<Spot>>(), joined = 0
-  for spot in spots {
-    at = teams.find_where(team => {
-      team.size < team_size and team.all(earlier => are_out_of_line(earlier, spot))
-    }) else {
-      teams.push([spot])
-      continue
-    }
-
-    for earlier in teams[at] { pairs.push((earlier, spot)) }
-    teams[at].push(spot)
-    joined += 1
-    if joined > max_strays { return pairs }
-  }
-
-  none
-}
-
-// Lists pairs of spots, so that every solution gives some pair labels that aren't parallel. It
-// prefers spots that come early in the plan's order.
-fn anchor_pairs(spots: [Spot], plan: Plan) -> List<(Spot, Spot)> {
-  ordered = plan.order.map(index => spots[index])
-
-  // Smaller teams make fewer pairs, but larger ones outlast more strays.
-  for team_size in 2..ordered.size {
-    if pairs_in_teams(ordered, team_size, plan.limits.max_strays) is some(enough) { return enough }
-  }
-
-  // Too many of the spots could be in line, so try every pair.
-  var pairs = List<(Spot, Spot)>()
-  for at, second in ordered {
-    for first in ordered[..at] { pairs.push((first, second)) }
-  }
-
-  pairs
-}
-
 // Apart from strays, the spots could be one row of reflections, which every zone that has that row
 // would fit.
 pub data OneRow {}
@@ -330,7 +202,7 @@ pub fn solve(pattern: Pattern, candidate: Candidate, limits: Limits = Limits {})
 
   if pattern.longest_row() >= pattern.spots.size - limits.max_strays { fail OneRow {} }
 
-  longest = pattern.spots.map(spot => length_range(spot, pattern.scale).1).max()
+  longest = pattern.spots.map(spot => spot.length_range(pattern.scale).1).max()
     else panic("there are at least two spots")
   reach = candidate.lattice.index_reach(longest)
   if reach > F64(limits.max_index) { fail Unfinished.index_too_large(reach) }
@@ -343,10 +215,14 @@ pub fn solve(pattern: Pattern, candidate: Candidate, limits: Limits = Limits {})
     .sorted_by(index => (spots[index].distance(), spots[index].position.x, spots[index].position.y))
 
   plan = Plan { order, limits, longest_parent: doubles.longest_parent(pattern) }
+  pairs = anchors.choose(order.map(index => spots[index]), limits.max_strays)
+
+  // Any label could be a double in some zone.
+  source = if limits.allows_doubles { Candidate { ..candidate, rules: [] } } else { candidate }
   var progress = Progress { found: Set(), searched: Map() }
-  for (first, second) in anchor_pairs(spots, plan) {
-    add_solutions(edit progress, pattern, plan, candidate, first, second)
-  }
+  guesses.each_guess(pairs, pattern.scale, source, (pair, guess) => {
+    progress.follow(pattern, plan, candidate, pair, guess)
+  })
 
   progress.found.keys()
 }

@@ -1,4 +1,3 @@
-import random
 import tasks
 import ./indices { Label }
 import ./samples { candidate_of, diamond_absences, face_centered, pattern_of, turned }
@@ -175,44 +174,4 @@ test "exact spots fit with the least error allowed, in any unit and however they
   found = solve(pattern_of("{200 * unit} +- 0", 1e-12, spots), candidate_of(cube))
   expect has_solution(found, Zone(0, 0, 1), [Label(1, 0, 0), Label(7, 1, 0), Label(-2, 3, 0)])
   expect found.size == 24
-}
-
-// Draws rows of up to three spots, in any order. No two rows could be on one line.
-fn drawn_rows(edit rng: random.Rng, row_count: Int) -> Pattern {
-  var spots = List<(F64, F64)>()
-  for degrees in rng.sample(List.filled_by(180, at => u16(at)), row_count) {
-    row = List.filled_by(rng.between(1, 3), _ => (50 + 500 * rng.float(), 0.0))
-    spots.append(turned(row, degrees))
-  }
-
-  rng.shuffle(edit spots)
-  pattern_of("200 +- 2", 0.1, spots)
-}
-
-fn anchors_of(measured: Pattern, max_strays: Size) -> List<(Spot, Spot)> {
-  order = List.filled_by(measured.spots.size, index => index)
-  anchor_pairs(measured.spots, Plan { order, limits: Limits { max_strays }, longest_parent: 0 })
-}
-
-test "whichever spots are the strays, two anchors are left that aren't in line" (seed: u64) {
-  var rng = random.new(seed)
-  measured = drawn_rows(edit rng, rng.between(2, 4))
-  spots = measured.spots
-  strays = rng.below(spots.size - measured.longest_row())
-  pairs = anchors_of(measured, strays).filter(((a, b)) => a.position.cross(b.position).abs() > 1)
-
-  var subsets: List<List<Spot>> = [[]]
-  for spot in spots { subsets.append(subsets.map(start => start + [spot])) }
-  for labeled in subsets.filter(subset => subset.size == spots.size - strays) {
-    expect pairs.any(((a, b)) => labeled.has(a) and labeled.has(b))
-  }
-}
-
-// Each pair of anchors costs a whole search.
-test "each stray costs few pairs of anchors, until little more than a row is left" (seed: u64) {
-  var rng = random.new(seed)
-  measured = drawn_rows(edit rng, rng.between(2, 60))
-  off_row = measured.spots.size - measured.longest_row()
-  strays = rng.below(off_row)
-  expect anchors_of(measured, strays).size <= (strays + 1) * (off_row / (off_row - strays))
 }

@@ -1,0 +1,39 @@
+import random
+import ./pattern { Pattern }
+import ./samples { pattern_of, turned }
+
+// Draws rows of up to three spots, in any order. No two rows could be on one line.
+fn drawn_rows(edit rng: random.Rng, row_count: Int) -> Pattern {
+  var spots = List<(F64, F64)>()
+  for degrees in rng.sample(List.filled_by(180, at => u16(at)), row_count) {
+    row = List.filled_by(rng.between(1, 3), _ => (50 + 500 * rng.float(), 0.0))
+    spots.append(turned(row, degrees))
+  }
+
+  rng.shuffle(edit spots)
+  pattern_of("200 +- 2", 0.1, spots)
+}
+
+test "whichever spots are the strays, two anchors are left that aren't in line" (seed: u64) {
+  var rng = random.new(seed)
+  measured = drawn_rows(edit rng, rng.between(2, 4))
+  spots = measured.spots
+  strays = rng.below(spots.size - measured.longest_row())
+  pairs = choose(measured.spots, strays)
+    .filter(pair => pair.first.position.cross(pair.second.position).abs() > 1)
+
+  var subsets: List<List<Spot>> = [[]]
+  for spot in spots { subsets.append(subsets.map(start => start + [spot])) }
+  for labeled in subsets.filter(subset => subset.size == spots.size - strays) {
+    expect pairs.any(pair => labeled.has(pair.first) and labeled.has(pair.second))
+  }
+}
+
+// Each pair of anchors costs a whole search.
+test "each stray costs few pairs of anchors, until little more than a row is left" (seed: u64) {
+  var rng = random.new(seed)
+  measured = drawn_rows(edit rng, rng.between(2, 60))
+  off_row = measured.spots.size - measured.longest_row()
+  strays = rng.below(off_row)
+  expect choose(measured.spots, strays).size <= (strays + 1) * (off_row / (off_row - strays))
+}

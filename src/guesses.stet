@@ -1,0 +1,83 @@
+// Finds the labels that the anchors could have. A guess may be wrong, but none that's right is left
+// out.
+import math
+import vectors { vec2 }
+import ./anchors { Pair }
+import ./candidates { Candidate }
+import ./indices { Label, Zone }
+import ./lattice { Lattice }
+import ./pattern { Scale, Spot }
+import ./placements { Disc }
+import ./shell { Ray, Shell }
+
+// A pair's labels, which aren't parallel, and their zone.
+pub data Guess { zone: Zone, first: Label, second: Label }
+
+// Tries the two labels as they're seen from each side of their plane.
+fn try_labels<E>(
+  pair: Pair,
+  lattice: Lattice,
+  first: Ray,
+  second: Label,
+  visit: fn(Guess) fails E,
+) {
+  // This is where a net that's laid along the first label has the second. Most labels get no
+  // farther, so it's best not to work out their zone yet.
+  vector = lattice.vector(second)
+  (along, aside) = (first.direction.dot(vector), first.direction.cross(vector).length())
+  first_disc = Disc.matching(pair.first, vec2(first.reflection.vector.length(), 0))
+  for is_mirrored in [false, true] {
+    bounds = Disc.matching(pair.second, vec2(along, if is_mirrored { -aside } else { aside }))
+    if not bounds.meets(first_disc) { continue }
+
+    axis = indices.zone_of(first.reflection.label, second) else return
+    zone = if is_mirrored { axis.opposite() } else { axis }
+    visit(Guess { zone, first: first.reflection.label, second })
+  }
+}
+
+// The least and the greatest cosine that the true angle between two spots can have.
+fn cosine_range(first: Spot, second: Spot) -> (F64, F64) {
+  angle = first.position.cross(second.position).abs().atan2(first.position.dot(second.position))
+  error = first.angle_error() + second.angle_error()
+  (min(angle + error, math.pi).cos(), max(angle - error, 0.0).cos())
+}
+
+// This many of the first anchor's reflections share each pass over the second's, which makes up
+// for working out the layers that aren't kept.
+const batch_size = 64
+
+fn try_pair<E>(pair: Pair, scale: Scale, candidate: Candidate, visit: fn(Guess) fails E) {
+  (least_cosine, greatest_cosine) = cosine_range(pair.first, pair.second)
+
+  // The first shell is only read once, so none of it is kept.
+  first_shell = Shell(candidate, pair.first.length_range(scale), room: 0)
+  second_shell = Shell(candidate, pair.second.length_range(scale))
+  for first_layer in 0..first_shell.layer_count() {
+    for batch in first_shell.layer(first_layer).chunks(batch_size) {
+      for second_layer in 0..second_shell.layer_count() {
+        rays = second_shell.layer(second_layer)
+        for one in batch {
+          for other in rays {
+            cosine = one.direction.dot(other.direction)
+            if (cosine < least_cosine) | (cosine > greatest_cosine) { continue }
+
+            try_labels(pair, candidate.lattice, one, other.reflection.label, visit)
+          }
+        }
+      }
+    }
+  }
+}
+
+// Visits each pair's guesses in turn. Their labels are all allowed by the candidate's rules.
+pub fn each_guess<E>(
+  pairs: [Pair],
+  scale: Scale,
+  candidate: Candidate,
+  visit: fn(Pair, Guess) fails E,
+) {
+  for pair in pairs {
+    try_pair(pair, scale, candidate, guess => visit(pair, guess))
+  }
+}
