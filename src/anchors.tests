@@ -37,3 +37,13 @@ test "each stray costs few pairs of anchors, until little more than a row is lef
   strays = rng.below(off_row)
   expect choose(measured.spots, strays).size <= (strays + 1) * (off_row / (off_row - strays))
 }
+
+test "an outer anchor has a teammate close by, even if nearly every spot is an anchor" (seed: u64) {
+  var rng = random.new(seed)
+  places =
+    List.filled_by(300, _ => turned([(10 + 990 * rng.float().sqrt(), 0)], u16(rng.below(360)))[0])
+  spots = pattern_of("200 +- 2", 0.1, places).spots.sorted_by(spot => spot.distance())
+  for pair in choose(spots, each(145, 195)).filter(pair => pair.first.distance() > 800) {
+    expect (pair.second.position - pair.first.position).length() < 600
+  }
+}

@@ -2,6 +2,7 @@
 // out.
 import math
 import vectors { vec2 }
+import ./absences { is_absent }
 import ./anchors { Pair }
 import ./candidates { Candidate }
 import ./indices { Label, Zone }
@@ -48,21 +49,29 @@ fn cosine_range(first: Spot, second: Spot) -> (F64, F64) {
 const batch_size = 64
 
 fn try_pair<E>(pair: Pair, scale: Scale, candidate: Candidate, visit: fn(Guess) fails E) {
-  (least_cosine, greatest_cosine) = cosine_range(pair.first, pair.second)
+  // A step between two allowed labels needn't be allowed itself.
+  step = anchors.short_step(pair.first, pair.second)
+  source = if step is none { candidate } else { Candidate { ..candidate, rules: [] } }
+  partner = step else pair.second
+  (least_cosine, greatest_cosine) = cosine_range(pair.first, partner)
 
   // The first shell is only read once, so none of it is kept.
   first_shell = Shell(candidate, pair.first.length_range(scale), room: 0)
-  second_shell = Shell(candidate, pair.second.length_range(scale))
+  second_shell = Shell(source, partner.length_range(scale))
   for first_layer in 0..first_shell.layer_count() {
     for batch in first_shell.layer(first_layer).chunks(batch_size) {
       for second_layer in 0..second_shell.layer_count() {
         rays = second_shell.layer(second_layer)
         for one in batch {
+          start = if step is none { Label(0, 0, 0) } else { one.reflection.label }
           for other in rays {
             cosine = one.direction.dot(other.direction)
             if (cosine < least_cosine) | (cosine > greatest_cosine) { continue }
 
-            try_labels(pair, candidate.lattice, one, other.reflection.label, visit)
+            label = start.plus(other.reflection.label)
+            if is_absent(candidate.rules, label) { continue }
+
+            try_labels(pair, candidate.lattice, one, label, visit)
           }
         }
       }
