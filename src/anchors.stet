@@ -6,7 +6,17 @@
 // spots have joined another's than may be strays.
 import ./pattern { Spot }
 
-pub data Pair { first: Spot, second: Spot }
+// A pair only has to find the solutions that spoil all earlier teams. Those leave at most
+// `spare_strays` of the other spots unlabeled, which are the ones in `lineup` from `start` on.
+pub type Pair {
+  pub readonly first: Spot,
+  pub readonly second: Spot,
+  pub readonly spare_strays: Int,
+  lineup: Frozen<List<Spot>>,
+  start: Int,
+}
+
+pub fn Pair.other_spots(self) -> [Spot] { @lineup[@start..] }
 
 // The step between two spots, as a spot whose label is the difference of theirs. Few labels suit a
 // short one, so it's a good stand-in for the second spot. It's none if it isn't short.
@@ -52,14 +62,21 @@ fn into_teams(spots: [Spot], team_size: Int) -> List<List<Spot>> {
 }
 
 // Returns none if strays could spoil all of the teams.
-fn pairs_in(teams: [List<Spot>], max_strays: Size) -> List<Pair>? {
-  var pairs = List<Pair>(), joined = 0
+fn pairs_in(teams: [List<Spot>], left_out: [Spot], max_strays: Size) -> List<Pair>? {
+  lineup = Frozen.of(teams.flat_map(team => team) + left_out)
+  var pairs = List<Pair>(), start = 0, joined = 0
   for team in teams {
+    spare_strays = max_strays - joined
     for at in 1..team.size {
-      for first in team[..at] { pairs.push(Pair { first, second: team[at] }) }
+      for first in team[..at] {
+        pairs.push(Pair { first, second: team[at], spare_strays, lineup, start })
+      }
+
       joined += 1
       if joined > max_strays { return pairs }
     }
+
+    start += team.size
   }
 
   none
@@ -73,7 +90,7 @@ pub fn choose(spots: [Spot], max_strays: Size) -> List<Pair> {
     var count = max_strays + 1 + (max_strays + 1).ceil_div(team_size - 1), more = 1
     while count <= spots.size {
       teams = into_teams(spots[..count], team_size)
-      if pairs_in(teams, max_strays) is some(enough) { return enough }
+      if pairs_in(teams, spots[count..], max_strays) is some(enough) { return enough }
       if count == spots.size { break }
 
       (count, more) = (min(count + more, spots.size), 2 * more)
@@ -81,9 +98,12 @@ pub fn choose(spots: [Spot], max_strays: Size) -> List<Pair> {
   }
 
   // Too many of the spots could be in line, so try every pair.
+  lineup = Frozen.of(copy spots)
   var pairs = List<Pair>()
   for at, second in spots {
-    for first in spots[..at] { pairs.push(Pair { first, second }) }
+    for first in spots[..at] {
+      pairs.push(Pair { first, second, spare_strays: max_strays, lineup, start: 0 })
+    }
   }
 
   pairs

@@ -14,7 +14,9 @@ fn drawn_rows(edit rng: random.Rng, row_count: Int) -> Pattern {
   pattern_of("200 +- 2", 0.1, spots)
 }
 
-test "whichever spots are the strays, two anchors are left that aren't in line" (seed: u64) {
+test "whichever spots are the strays, two anchors are left that aren't in line, and can spare them" (
+  seed: u64,
+) {
   var rng = random.new(seed)
   measured = drawn_rows(edit rng, rng.between(2, 4))
   spots = measured.spots
@@ -25,7 +27,11 @@ test "whichever spots are the strays, two anchors are left that aren't in line" 
   var subsets: List<List<Spot>> = [[]]
   for spot in spots { subsets.append(subsets.map(start => start + [spot])) }
   for labeled in subsets.filter(subset => subset.size == spots.size - strays) {
-    expect pairs.any(pair => labeled.has(pair.first) and labeled.has(pair.second))
+    expect pairs.any(pair => {
+      labeled.has(pair.first)
+        and labeled.has(pair.second)
+        and pair.other_spots().count(spot => not labeled.has(spot)) <= pair.spare_strays
+    })
   }
 }
 

@@ -1,5 +1,6 @@
-// Finds the labels that the anchors could have. A guess may be wrong, but none that's right is left
-// out.
+// Finds the labels that the anchors could have. Millions of a large cell's suit the anchors alone,
+// so each guess gets a quick trial on the other spots. One that passes may still be wrong, but each
+// solution has a right one that passes.
 import math
 import vectors { vec2 }
 import ./absences { is_absent }
@@ -7,6 +8,8 @@ import ./anchors { Pair }
 import ./candidates { Candidate }
 import ./indices { Label, Zone }
 import ./lattice { Lattice }
+import ./mesh { Mesh }
+import ./net { Net }
 import ./pattern { Scale, Spot }
 import ./placements { Disc }
 import ./shell { Ray, Shell }
@@ -14,9 +17,31 @@ import ./shell { Ray, Shell }
 // A pair's labels, which aren't parallel, and their zone.
 pub data Guess { zone: Zone, first: Label, second: Label }
 
+// Whether enough of the pair's other spots could each be at a label of the zone, allowed or not,
+// under some placement within `bounds`.
+fn has_support(pair: Pair, scale: Scale, net: Net, mesh: Mesh, bounds: Disc) -> Bool {
+  // Undo the placement at the disc's center, and allow for how far the others move a reflection.
+  middle = bounds.center
+  across = mesh.steps_in(net.vector_at(vec2(1, 0), middle))
+  up = mesh.steps_in(net.vector_at(vec2(0, 1), middle))
+  reach = mesh.most_steps_in(1 / middle.length())
+  drift = bounds.radius / max(scale.least, middle.length() - bounds.radius)
+  var strays = 0
+  for spot in pair.other_spots() {
+    steps = across * spot.position.x + up * spot.position.y
+    off = (steps - steps.map(count => (count + 0.5).floor())).abs()
+    slack = reach * (spot.error + drift * (spot.distance() + spot.error))
+    strays += Int((off.x > slack.x) | (off.y > slack.y))
+    if strays > pair.spare_strays { return false }
+  }
+
+  true
+}
+
 // Tries the two labels as they're seen from each side of their plane.
 fn try_labels<E>(
   pair: Pair,
+  scale: Scale,
   lattice: Lattice,
   first: Ray,
   second: Label,
@@ -33,7 +58,10 @@ fn try_labels<E>(
 
     axis = indices.zone_of(first.reflection.label, second) else return
     zone = if is_mirrored { axis.opposite() } else { axis }
-    visit(Guess { zone, first: first.reflection.label, second })
+    net = Net(lattice, zone, first.reflection.vector)
+    if has_support(pair, scale, net, Mesh(lattice, zone), bounds) {
+      visit(Guess { zone, first: first.reflection.label, second })
+    }
   }
 }
 
@@ -71,7 +99,7 @@ fn try_pair<E>(pair: Pair, scale: Scale, candidate: Candidate, visit: fn(Guess) 
             label = start.plus(other.reflection.label)
             if is_absent(candidate.rules, label) { continue }
 
-            try_labels(pair, candidate.lattice, one, label, visit)
+            try_labels(pair, scale, candidate.lattice, one, label, visit)
           }
         }
       }

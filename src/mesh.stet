@@ -1,6 +1,6 @@
 // Two short steps, whose whole multiples add up to just the labels of one zone. Walking by them
 // passes no other label, so it suits a region that's too wide for `Lattice.near`.
-import vectors { Vec3 }
+import vectors { Vec2, Vec3, vec2 }
 import ./indices { Label, Zone }
 import ./lattice { Lattice, best_multiple, index_range }
 
@@ -42,6 +42,16 @@ pub fn Mesh.new(lattice: Lattice, zone: Zone) -> Mesh {
 
 pub fn Mesh.label(self, firsts: Int, seconds: Int) -> Label {
   @steps[0].times(firsts).plus(@steps[1].times(seconds))
+}
+
+// How many of each step make up a vector in the zone's plane. Both are whole just for a label's.
+pub fn Mesh.steps_in(self, vector: Vec3<F64>) -> Vec2<F64> {
+  vec2(@axes[0].dot(vector), @axes[1].dot(vector))
+}
+
+// The most of each step that a vector of this length can have.
+pub fn Mesh.most_steps_in(self, length: F64) -> Vec2<F64> {
+  vec2(@axes[0].length(), @axes[1].length()) * length
 }
 
 // Visits each of the zone's labels whose vector is within `radius` of `center`, and some around

@@ -1,8 +1,8 @@
 // Finds every solution for one candidate.
 //
-// Two spots that aren't in line with the center are the anchors. Each pair of labels that suits
-// their distances and angle gives a zone, and roughly where its net lies. That leaves a few choices
-// of label for each spot, and the placements module works out which of them fit together.
+// Two spots that aren't in line with the center are the anchors. Each guess at their labels gives a
+// zone, and roughly where its net lies. That leaves a few choices of label for each spot, and the
+// placements module works out which of them fit together.
 import ./absences { Rule, forbids, is_absent }
 import ./anchors { Pair }
 import ./candidates { Candidate }
@@ -178,7 +178,8 @@ fn Progress.follow(
 
     // Each anchor of a noisy grain leads to nearly the same place. Later ones are farther out and
     // have smaller discs, so one wide search does for them all.
-    if plan.limits.max_strays > 0 and searched.any(earlier => earlier.meets(bounds)) {
+    is_later_team = pair.spare_strays < plan.limits.max_strays
+    if is_later_team and searched.any(earlier => earlier.meets(bounds)) {
       bounds.radius *= widening
     }
   }
