@@ -13,9 +13,24 @@ import ./net { Net }
 import ./pattern { Scale, Spot }
 import ./placements { Disc }
 import ./shell { Ray, Shell }
+import ./symmetry { Operation }
 
 // A pair's labels, which aren't parallel, and their zone.
 pub data Guess { zone: Zone, first: Label, second: Label }
+
+fn Guess.moved(self, operation: Operation) -> Guess {
+  Guess {
+    zone: operation.zone(@zone),
+    first: operation.label(@first),
+    second: operation.label(@second),
+  }
+}
+
+// A cell's symmetry may be off by a billionth or so. Guesses are made from spots with a little more
+// error than that, so that one can't fail where an equivalent one is right.
+pub fn loosened(spot: Spot) -> Spot {
+  Spot { ..spot, error: spot.error + 1e-7 * (spot.distance() - spot.error) }
+}
 
 // Whether enough of the pair's other spots could each be at a label of the zone, allowed or not,
 // under some placement within `bounds`.
@@ -76,7 +91,14 @@ fn cosine_range(first: Spot, second: Spot) -> (F64, F64) {
 // for working out the layers that aren't kept.
 const batch_size = 64
 
-fn try_pair<E>(pair: Pair, scale: Scale, candidate: Candidate, visit: fn(Guess) fails E) {
+// `operations` is a group of the candidate's symmetries.
+fn try_pair<E>(
+  pair: Pair,
+  scale: Scale,
+  candidate: Candidate,
+  operations: [Operation],
+  visit: fn(Guess) fails E,
+) {
   // A step between two allowed labels needn't be allowed itself.
   step = anchors.short_step(pair.first, pair.second)
   source = if step is none { candidate } else { Candidate { ..candidate, rules: [] } }
@@ -87,7 +109,13 @@ fn try_pair<E>(pair: Pair, scale: Scale, candidate: Candidate, visit: fn(Guess) 
   first_shell = Shell(candidate, pair.first.length_range(scale), room: 0)
   second_shell = Shell(source, partner.length_range(scale))
   for first_layer in 0..first_shell.layer_count() {
-    for batch in first_shell.layer(first_layer).chunks(batch_size) {
+    // Equivalent guesses are right or wrong together, so one first label is tried for them all.
+    // It's the least, since those come early, and too many labelings may end the search.
+    leaders = first_shell.layer(first_layer).filter(ray => {
+      operations.all(operation => operation.label(ray.reflection.label) >= ray.reflection.label)
+    })
+
+    for batch in leaders.chunks(batch_size) {
       for second_layer in 0..second_shell.layer_count() {
         rays = second_shell.layer(second_layer)
         for one in batch {
@@ -99,7 +127,9 @@ fn try_pair<E>(pair: Pair, scale: Scale, candidate: Candidate, visit: fn(Guess) 
             label = start.plus(other.reflection.label)
             if is_absent(candidate.rules, label) { continue }
 
-            try_labels(pair, scale, candidate.lattice, one, label, visit)
+            try_labels(pair, scale, candidate.lattice, one, label, guess => {
+              for operation in operations { visit(guess.moved(operation)) }
+            })
           }
         }
       }
@@ -107,14 +137,27 @@ fn try_pair<E>(pair: Pair, scale: Scale, candidate: Candidate, visit: fn(Guess) 
   }
 }
 
-// Visits each pair's guesses in turn. Their labels are all allowed by the candidate's rules.
+// Finding a crystal's symmetry takes about as long as trying this many labels for an anchor, which
+// would add up over thousands of small cells. This only affects speed.
+const labels_worth_symmetry = 10_000.0
+
+// Visits each pair's guesses in turn, some more than once. Their labels are all allowed by the
+// candidate's rules.
 pub fn each_guess<E>(
   pairs: [Pair],
   scale: Scale,
   candidate: Candidate,
   visit: fn(Pair, Guess) fails E,
 ) {
+  lattice = candidate.lattice
+  labels = pairs.sum(pair => lattice.index_reach(pair.first.length_range(scale).1).powi(3))
+  operations: List<Operation> = if labels < labels_worth_symmetry {
+    [symmetry.identity]
+  } else {
+    symmetry.of_rules(lattice, candidate.rules)
+  }
+
   for pair in pairs {
-    try_pair(pair, scale, candidate, guess => visit(pair, guess))
+    try_pair(pair, scale, candidate, operations, guess => visit(pair, guess))
   }
 }

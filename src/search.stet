@@ -216,7 +216,7 @@ pub fn solve(pattern: Pattern, candidate: Candidate, limits: Limits = Limits {})
     .sorted_by(index => (spots[index].distance(), spots[index].position.x, spots[index].position.y))
 
   plan = Plan { order, limits, longest_parent: doubles.longest_parent(pattern) }
-  pairs = anchors.choose(order.map(index => spots[index]), limits.max_strays)
+  pairs = anchors.choose(order.map(index => guesses.loosened(spots[index])), limits.max_strays)
 
   // Any label could be a double in some zone.
   source = if limits.allows_doubles { Candidate { ..candidate, rules: [] } } else { candidate }

@@ -175,3 +175,10 @@ test "exact spots fit with the least error allowed, in any unit and however they
   expect has_solution(found, Zone(0, 0, 1), [Label(1, 0, 0), Label(7, 1, 0), Label(-2, 3, 0)])
   expect found.size == 24
 }
+
+test "a cell that's only a cube within rounding loses no solution to its symmetry" {
+  // Each spot is within its billionth of one axis's label, and not of the other's.
+  spots = [(200 * 23 / 88.00000004 * (1 - 0.8e-9), 0.0), (0.0, 200 * 23 / 88.0 * (1 + 0.8e-9))]
+  found = solve(pattern_of("200 +- 0", 1e-12, spots), candidate_of("88 88 88.00000004 90 90 90"))
+  expect has_solution(found, Zone(0, 1, 0), [Label(0, 0, 23), Label(23, 0, 0)])
+}

@@ -7,7 +7,7 @@ import ./lattice { Lattice, best_multiple }
 // A linear map of labels, given by where it takes (1 0 0), (0 1 0) and (0 0 1).
 pub data Operation { images: [Label; 3] }
 
-const identity = Operation { images: [Label(1, 0, 0), Label(0, 1, 0), Label(0, 0, 1)] }
+pub const identity = Operation { images: [Label(1, 0, 0), Label(0, 1, 0), Label(0, 0, 1)] }
 
 // Lengths and angles count as equal if they differ only by rounding.
 const rounding = 1e-9
@@ -301,4 +301,9 @@ pub fn of_crystal(lattice: Lattice, rules: [Rule], labels: [Label]) -> List<Oper
 
   likely = keeping_rules(of_lattice(lattice), rules, labels_up_to(longest_period) + labels)
   closed_part(likely.filter(operation => operation.keeps_rules_everywhere(rules)))
+}
+
+// The same operations, but much sooner, since it only has the comparison to go by.
+pub fn of_rules(lattice: Lattice, rules: [Rule]) -> List<Operation> {
+  closed_part(of_lattice(lattice).filter(operation => operation.keeps_rules_everywhere(rules)))
 }

@@ -1,0 +1,48 @@
+import random
+import ./crystals { Crystal }
+import ./search
+import ./solution { Match, Solution }
+import ./trials { Camera, plant }
+
+// The plain model is too slow for cells that are large enough to be searched by their symmetry. So
+// this uses it on small ones, whose solutions come from a search without it.
+test "with a crystal's symmetry, each solution still has a right guess" (
+  crystal: Crystal,
+  camera: Camera,
+  seed: u64,
+) {
+  var rng = random.new(seed)
+  (clean, _) = plant(crystal, camera, edit rng, rng.between(2, 8), 1.1)
+  var trial = clean
+  trial.add_strays(edit rng, rng.between(0, 3), 1.1)
+  found = trial.solve() catch search.OneRow {} { return }
+
+  (measured, candidate) = (trial.pattern(), crystal.candidate())
+  operations = symmetry.of_rules(candidate.lattice, candidate.rules)
+  var guessed = Set<(Zone, Match, Match)>()
+  for pair in anchors.choose(measured.spots, trial.max_strays) {
+    [first, second] = [pair.first, pair.second].map(
+      spot => measured.spots.find(spot) else panic("anchors are spots")
+    ) else panic("there are two")
+    try_pair(pair, measured.scale, candidate, operations, guess => {
+      expect crystal.allows(guess.first) and crystal.allows(guess.second)
+      guessed.add(
+        (
+          guess.zone,
+          Match { spot: first, label: guess.first },
+          Match { spot: second, label: guess.second },
+        )
+      )
+    })
+  }
+
+  for Solution { zone, matches } in found {
+    expect matches.any(one => matches.any(other => guessed.has((zone, one, other))))
+  }
+}
+
+test "the search goes by the same symmetry as the groups do" {
+  candidate = each(Crystal.all).candidate()
+  expect symmetry.of_rules(candidate.lattice, candidate.rules)
+    == symmetry.of_crystal(candidate.lattice, candidate.rules, [])
+}
