@@ -111,7 +111,7 @@ test "groups with the same zone and labels go by their spots, however they're tu
         This is one of 24 labelings that are equivalent by symmetry, along:
           [0 0 1] [0 1 0] [1 0 0] [-1 0 0] [0 -1 0] [0 0 -1]
 
-    AMBIGUOUS: 2 solutions fit, for Cubic.
+    AMBIGUOUS: 2 solutions fit, for Cubic. They are one orientation, along zone axis [0 0 1], and differ only in their strays. Check spot-error.
 
     """
 
@@ -661,6 +661,89 @@ test "a stray beside silicon's (2 0 0) is never shown with that label" with scen
       .contains("  3  stray near (1 1 -1)   2.855      3.136        52.3            0.0\n")
     expect run_command("--near --strays 1 --double p l").stdout
       .contains("  3  stray near (1 1 -1)+(1 -1 1)   2.855      2.715        52.3           54.7\n")
+  })
+}
+
+test "solutions that only differ in their strays are called one orientation" with scenarios {
+  expected = """
+    Aluminum: no solution
+
+    Gold: no solution
+
+    Ferrite: no solution
+
+    Silicon: 2 solutions
+
+      1. Along zone axis [0 1 1], with 1 stray spot
+        spot  label      d seen  d lattice  angle seen  angle lattice
+           1  (1 1 -1)    3.134      3.136         0.0            0.0
+           2  (1 -1 1)    3.134      3.136       109.5          109.5
+           3  (-1 1 -1)   3.134      3.136        70.5           70.5
+           4  (0 2 -2)    1.906      1.920        35.3           35.3
+           5  stray       1.935                  144.7
+        This is one of 24 labelings that are equivalent by symmetry, along:
+          [0 1 1] [1 0 1] [1 1 0] [-1 0 1] [-1 1 0] [0 -1 1]
+          [0 1 -1] [1 -1 0] [1 0 -1] [-1 -1 0] [-1 0 -1] [0 -1 -1]
+
+      2. Along zone axis [0 1 1], with 1 stray spot
+        spot  label      d seen  d lattice  angle seen  angle lattice
+           1  (1 1 -1)    3.134      3.136         0.0            0.0
+           2  (1 -1 1)    3.134      3.136       109.5          109.5
+           3  (-1 1 -1)   3.134      3.136        70.5           70.5
+           4  stray       1.906                   35.3
+           5  (0 -2 2)    1.935      1.920       144.7          144.7
+        This is one of 24 labelings that are equivalent by symmetry, along:
+          [0 1 1] [1 0 1] [1 1 0] [-1 0 1] [-1 1 0] [0 -1 1]
+          [0 1 -1] [1 -1 0] [1 0 -1] [-1 -1 0] [-1 0 -1] [0 -1 -1]
+
+    Magnesium: no solution
+
+    AMBIGUOUS: 2 solutions fit, for Silicon. They are one orientation, along zone axis [0 1 1], and differ only in their strays. Check spot-error.
+
+    """
+
+  with_tool(() => {
+    write_file("p", pattern_file("400 +- 2%", 1.5, [
+      (73.7, 104.2),
+      (73.7, -104.2),
+      (-73.7, 104.2),
+      (0.0, 209.9),
+      (0.0, -206.7),
+    ]))
+    expect run_command("--strays 1 p l") == CommandResult { stdout: expected }
+  })
+}
+
+test "twins that only share a row of spots aren't called one orientation" with scenarios {
+  with_tool(() => {
+    write_file("p", pattern_file("400 +- 2%", 1.5, [
+      (73.7, 104.2),
+      (-73.7, -104.2),
+      (73.7, -104.2),
+      (0.0, 208.3),
+      (-122.8, 34.7),
+      (196.4, 69.4),
+    ]))
+    write_file("l", silicon)
+    expect ending("--strays 2 p l") == "0 AMBIGUOUS: 2 solutions fit, for Silicon."
+  })
+}
+
+test "two candidates' solutions aren't called one orientation, though each one's would be"
+    with scenarios {
+  with_tool(() => {
+    write_file("p", pattern_file("400 +- 2%", 1.5, [
+      (98.4, 139.2),
+      (98.4, -139.2),
+      (-98.4, 139.2),
+      (0.0, 280.1),
+      (0.0, -276.7),
+    ]))
+    write_file("l", aluminum + gold_cell + face_centered)
+    expect ending("--strays 1 p l") == "0 AMBIGUOUS: 4 solutions fit, for Aluminum, Gold."
+
+    write_file("l", aluminum)
+    expect ending("--strays 1 p l").contains(" for Aluminum. They are one orientation, ")
   })
 }
 
