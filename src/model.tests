@@ -10,7 +10,7 @@ import ./indices { Label, Zone }
 import ./samples { candidate_of, pattern_of }
 import ./search { OneRow }
 import ./solution { Match, Solution }
-import ./trials { Camera, Trial, blank_trial, plant, renumbered }
+import ./trials { Camera, Trial, blank_trial, low_zones, plant, renumbered }
 
 // A spot beside a reflection, whose vector has that length, and has to turn by `rotation` to face
 // it.
@@ -305,8 +305,6 @@ test "the solution that a pattern came from is found although most spots are str
   expect covers(found, planted)
   expect_same_when_moved(trial, found, edit rng)
 }
-
-const low_zones = [Zone(0, 0, 1), Zone(0, 1, 1), Zone(1, 1, 1)]
 
 test "where spots are past their errors, the search agrees with the plain model" (
   crystal: Crystal,

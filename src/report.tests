@@ -1,11 +1,11 @@
 // Reads reports on drawn patterns back, and compares them with what the search found.
 import math { tau }
 import random
-import ./crystals { Crystal, is_in }
+import ./crystals { Crystal, is_in, zone_through }
 import ./indices { Label, Zone }
 import ./search
 import ./solution { Match }
-import ./trials { Camera, Trial, plant }
+import ./trials { Camera, Place, Trial, blank_trial, low_zones, plant }
 
 fn three_numbers(written: Str) -> (Int, Int, Int) {
   [x, y, z] = written.words().map(word => word.to_int() else panic("{word} isn't an index"))
@@ -130,10 +130,35 @@ fn read_group(trial: Trial, full: Str, brief: Str) -> Group {
   members
 }
 
+// Whether the labelings have one zone, give no spot two labels, and all label two spots whose
+// labels aren't parallel.
+fn are_alike(picked: [Solution]) -> Bool {
+  matches = Set.of(picked.flat_map(each => each.matches)).keys()
+  common =
+    matches.filter(one => picked.all(each => each.matches.any(other => other.spot == one.spot)))
+  picked.all(each => each.zone == picked[0].zone)
+    and Set.of(matches.map(each => each.spot)).size == matches.size
+    and common.any(
+      one => common.any(other => zone_through(one.label, other.label) != Zone(0, 0, 0))
+    )
+}
+
+// Tries every way to pick a member of each group that's left. More picks can't mend unlike ones.
+fn can_pick(left: [Group], picked: [Solution] = []) -> Bool {
+  group = left.first() else return true
+  group.any(member => are_alike(picked + [member]) and can_pick(left[1..], picked + [member]))
+}
+
+fn ambiguous_ending(found: [Group]) -> Text {
+  ending = "AMBIGUOUS: {found.size.with_noun("solution")} fit, for Sample."
+  if not can_pick(found) { return ending }
+
+  "{ending} They are one orientation, along zone axis {found[0][0].zone}, "
+    + "and differ only in their strays. Check spot-error."
+}
+
 fn expected_ending(trial: Trial, printed: [Group], first_heading: Str) -> Text {
-  if printed.size > 1 {
-    return "AMBIGUOUS: {printed.size.with_noun("solution")} fit, for Sample."
-  }
+  if printed.size > 1 { return ambiguous_ending(printed) }
 
   only = printed[0][0]
   if only.matches.size + stray_count(trial, only) > trial.spots.size {
@@ -196,6 +221,53 @@ test "a report with doubles also shows their simplest parents, and counts and so
 ) {
   set_time_limit(120s)
   expect_faithful_report(crystal, camera, seed, allows_doubles: true)
+}
+
+// The report's last line and its groups, or none if the pattern is refused.
+fn ending_of(trial: Trial) -> (Text, List<Group>)? {
+  finding = findings.examine(
+    trial.pattern(),
+    trial.crystal.candidate(),
+    trial.limits(),
+  ) catch search.OneRow {} {
+    return none
+  }
+
+  :finished(found) = finding.outcome else panic("it's within the limits")
+  (conclusion(trial.pattern(), [finding]), found)
+}
+
+test "solutions are called one orientation just when the model says, however the pattern is moved" (
+  allows_doubles: Bool,
+  seed: u64,
+) {
+  set_time_limit(120s)
+  crystal = each(Crystal.all)
+  var rng = random.stream(seed, Int(crystal))
+  var trial = Trial { ..blank_trial(crystal), allows_doubles }
+  trial.calibration.spot_error = [1.5, 6.0, 15.0][rng.below(3)]
+  _ = trial.add_grain(edit rng, low_zones[rng.below(3)], rng.between(5, 10), 0.7)
+  trial.max_strays = rng.between(1, 3)
+  (ending, found) = ending_of(trial) else return
+  if found.size > 1 { expect ending == ambiguous_ending(found) }
+  if found.size <= 1 { expect not ending.contains("orientation") }
+
+  expect ending_of(trial.moved(edit rng).0).map(((line, _)) => line) == ending
+}
+
+test "a grain and a turned copy of it are never called one orientation" (
+  crystal: Crystal,
+  seed: u64,
+) {
+  var rng = random.new(seed), trial = blank_trial(crystal)
+  _ = trial.add_grain(edit rng, low_zones[rng.below(3)], rng.between(8, 14), 0.3)
+
+  // No symmetry turns a zone by less than 60 degrees.
+  turn = (5 + 50 * rng.float()).to_radians()
+  trial.max_strays += trial.spots.size
+  trial.spots.append(trial.spots.map(spot => Place { ..spot, angle: spot.angle + turn }))
+  (ending, found) = ending_of(trial) else return
+  expect ending == "AMBIGUOUS: {found.size.with_noun("solution")} fit, for Sample."
 }
 
 // Checks a stray's row with --near against the model, and against its row without.

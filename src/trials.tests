@@ -187,6 +187,8 @@ pub fn plant(
   (Trial { crystal, calibration, spots, center, allows_doubles }, Solution { zone, matches })
 }
 
+pub const low_zones = [Zone(0, 0, 1), Zone(0, 1, 1), Zone(1, 1, 1)]
+
 // A pattern with no spots yet, in pixels.
 pub fn blank_trial(crystal: Crystal) -> Trial {
   calibration = Calibration { scale: 400, scale_error: 8, spot_error: 1.5, distortion: 0 }
