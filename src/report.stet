@@ -6,6 +6,7 @@ import ./doubles { Parents, are_parents }
 import ./findings { Finding, Verdict }
 import ./groups { Group }
 import ./indices { Label, Zone }
+import ./orientation
 import ./overlay { Overlay }
 import ./pattern { Pattern }
 import ./search { Limits, Unfinished }
@@ -163,6 +164,15 @@ spec fn announces(line: [u8], verdict: Verdict) -> Bool {
   }
 }
 
+// What's added when several solutions fit, if they're all one candidate's, and one orientation.
+fn orientation_note(fitting: [Finding]) -> Text {
+  [Finding { outcome: :finished(found), .. }] = fitting else return ""
+  if orientation.pick_alike(found) is none { return "" }
+
+  " They are one orientation, along zone axis {found[0][0].zone}, and differ only in their strays."
+    + " Check spot-error."
+}
+
 fn conclusion(pattern: Pattern, all_findings: [Finding]) -> Text {
   claim announces(result, findings.verdict(all_findings))
 
@@ -177,7 +187,8 @@ fn conclusion(pattern: Pattern, all_findings: [Finding]) -> Text {
     }
     :ambiguous if count == 1 =>
       "AMBIGUOUS: only {names} fits, but a spot has more than one possible label."
-    :ambiguous => "AMBIGUOUS: {count.with_noun("solution")} fit, for {names}."
+    :ambiguous =>
+      "AMBIGUOUS: {count.with_noun("solution")} fit, for {names}.{orientation_note(fitting)}"
     :incomplete => {
       left = all_findings.filter(finding => finding.outcome is :unfinished(_))
       "INCOMPLETE: the search wasn't finished for {left.map(each => each.candidate.name).join(", ")}."
