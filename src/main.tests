@@ -664,6 +664,71 @@ test "a stray beside silicon's (2 0 0) is never shown with that label" with scen
   })
 }
 
+const example_silicon = "lattice Silicon\ncell 5.431 5.431 5.431 90 90 90\n{diamond_absences}\n"
+
+test "a stray is on a forbidden reflection just when that's within its error" with scenarios {
+  expected = """
+    Silicon: 1 solution
+
+      1. Along zone axis [0 1 1], with 2 stray spots
+        spot  label                            d seen  d lattice  angle seen  angle lattice
+           1  (1 1 -1)                          3.134      3.136         0.0            0.0
+           2  (1 -1 1)                          3.134      3.136       109.5          109.5
+           3  (0 2 -2)                          1.920      1.920        35.3           35.3
+           4  (-1 1 -1)                         3.134      3.136        70.5           70.5
+           5  stray on a forbidden reflection   2.694                   54.7
+           6  stray near (-3 1 -1)              2.681      1.638       125.2          100.0
+        This is one of 24 labelings that are equivalent by symmetry, along:
+          [0 1 1] [1 0 1] [1 1 0] [-1 0 1] [-1 1 0] [0 -1 1]
+          [0 1 -1] [1 -1 0] [1 0 -1] [-1 -1 0] [-1 0 -1] [0 -1 -1]
+
+    SETTLED: only Silicon fits, along zone axis [0 1 1], with 2 stray spots.
+
+    """
+
+  with_tool(() => {
+    write_file("p", pattern_file("400 +- 2%", 1.5, [
+      (73.7, 104.2),
+      (73.7, -104.2),
+      (0.0, 208.3),
+      (-73.7, 104.2),
+      (148.5, 0.0),
+      (-149.2, 0.3),
+    ]))
+    write_file("l", example_silicon)
+    expect run_command("--near --strays 2 p l") == CommandResult { stdout: expected }
+  })
+}
+
+test "with --double, a stray can be on a forbidden reflection that has no parents" with scenarios {
+  expected = """
+    Silicon: 1 solution
+
+      1. Along zone axis [0 0 1], with 1 stray spot
+        spot  label                            d seen  d lattice  angle seen  angle lattice
+           1  (2 2 0)                           1.920      1.920         0.0            0.0
+           2  (2 -2 0)                          1.920      1.920        90.0           90.0
+           3  (4 0 0)                           1.358      1.358        45.0           45.0
+           4  stray on a forbidden reflection   2.716                   45.0
+        This is one of 24 labelings that are equivalent by symmetry, along:
+          [0 0 1] [0 1 0] [1 0 0] [-1 0 0] [0 -1 0] [0 0 -1]
+
+    SETTLED: only Silicon fits, along zone axis [0 0 1], with 1 stray spot.
+
+    """
+
+  with_tool(() => {
+    write_file("p", pattern_file("400 +- 2%", 1.5, [
+      (147.3, 147.3),
+      (147.3, -147.3),
+      (294.6, 0.0),
+      (0.0, 147.3),
+    ]))
+    write_file("l", example_silicon)
+    expect run_command("--near --double --strays 1 p l") == CommandResult { stdout: expected }
+  })
+}
+
 test "solutions that only differ in their strays are called one orientation" with scenarios {
   expected = """
     Aluminum: no solution
