@@ -272,9 +272,15 @@ test "a grain and a turned copy of it are never called one orientation" (
 
 // Checks a stray's row with --near against the model, and against its row without.
 fn expect_near_row(trial: Trial, solution: Solution, cells: [Str], plain_cells: [Str]) {
+  spot = trial.spots[(cells[0].to_int() else panic("a stray's row has its number")) - 1]
+  if trial.is_on_forbidden(spot, solution) {
+    expect cells
+      == [plain_cells[0], "stray on a forbidden reflection", plain_cells[2], plain_cells[3]]
+    return
+  }
+
   expect cells.size == 6 and [cells[0], "stray", cells[2], cells[4]] == plain_cells
 
-  spot = trial.spots[(cells[0].to_int() else panic("a stray's row has its number")) - 1]
   written = cells[1].strip_prefix("stray near ") else panic("{cells[1]} names no label")
   label = read_match(trial, solution.zone, written)
   expect is_in(label, solution.zone) and label == trial.label_near(spot, solution)
@@ -305,13 +311,15 @@ test "--near only changes the strays' rows, and its labels stay when the pattern
   camera: Camera,
   allows_doubles: Bool,
   shows_all: Bool,
+  has_forbidden_spot: Bool,
   seed: u64,
 ) {
   set_time_limit(120s)
   var rng = random.new(seed)
-  (clean, _) = plant(crystal, camera, edit rng, rng.between(3, 8), 0.6, allows_doubles)
+  (clean, planted) = plant(crystal, camera, edit rng, rng.between(3, 8), 0.6, allows_doubles)
   var trial = clean
   trial.add_strays(edit rng, rng.between(1, 2), 0.6)
+  if has_forbidden_spot { trial.add_forbidden_spot(edit rng, planted, 0.6) }
   trial = trial.moved(edit rng).0
   limits = trial.limits()
   finding = findings.examine(trial.pattern(), crystal.candidate(), limits) catch search.OneRow {} {
@@ -335,5 +343,7 @@ test "--near only changes the strays' rows, and its labels stay when the pattern
   turn = tau * rng.float()
   for edit spot in trial.spots { spot.angle += turn }
   turned = findings.examine(trial.pattern(), crystal.candidate(), limits)
-  expect labels_in(text(trial.pattern(), [turned], limits, detail)) == labels_in(near)
+  near_turned = text(trial.pattern(), [turned], limits, detail)
+  expect labels_in(near_turned) == labels_in(near)
+  expect near_turned.count("forbidden") == near.count("forbidden")
 }

@@ -112,28 +112,51 @@ pub fn Trial.place_of(self, label: Label, solution: Solution) -> Place {
   Place { distance: length * sines.hypot(cosines) / squares, angle: angle + sines.atan2(cosines) }
 }
 
-// The label that --near names for a spot. It measures to every label of the zone that could be as
-// near as the solution's first.
-pub fn Trial.label_near(self, spot: Place, solution: Solution) -> Label {
+// Each label of the zone that could be as near to the spot as the solution's first, or within the
+// spot's error, with its distance. The nearest come first.
+fn Trial.labels_around(self, spot: Place, solution: Solution) -> List<(F64, Label)> {
   origin = solution.matches[0].label
   longest = @crystal.dot(origin, origin).sqrt()
     * (1.01 + 2 * spot.distance / @place_of(origin, solution).distance)
-  by_distance = @crystal.points_between(0, longest)
+  @crystal.points_between(0, longest)
     .filter(label => is_in(label, solution.zone))
     .map(label => (@place_of(label, solution).shifted(-spot.distance, spot.angle).distance, label))
     .sorted_by(((distance, _)) => distance)
+}
 
+fn Trial.can_match(self, label: Label, zone: Zone) -> Bool {
+  @crystal.allows(label) or (@allows_doubles and @parents(label, zone) is not none)
+}
+
+// The label that --near names for a spot.
+pub fn Trial.label_near(self, spot: Place, solution: Solution) -> Label {
   var tied = List<(F64, Label)>()
-  for (distance, label) in by_distance {
+  for (distance, label) in @labels_around(spot, solution) {
     if tied.first() is some((least, _)) and distance - least > spot.distance / 1e9 { break }
 
-    if @crystal.allows(label) or (@allows_doubles and @parents(label, solution.zone) is not none) {
-      tied.push((distance, label))
-    }
+    if @can_match(label, solution.zone) { tied.push((distance, label)) }
   }
 
   tied.map(((_, label)) => label).max_by(label => (label.h, label.k, label.l))
     else panic("the solution's first label is among them")
+}
+
+pub fn Trial.is_on_forbidden(self, spot: Place, solution: Solution) -> Bool {
+  error = @calibration.error_at(spot.distance) + spot.distance / 1e9
+  @labels_around(spot, solution)
+    .any(((distance, label)) => distance <= error and not @can_match(label, solution.zone))
+}
+
+// Adds a spot by one of the solution's zone's forbidden labels, if there's one up to `longest`, and
+// allows one more stray. It's within its error of the label about half of the time.
+pub fn Trial.add_forbidden_spot(edit self, edit rng: random.Rng, solution: Solution, longest: F64) {
+  shortest = 4 * @calibration.spot_error / @calibration.least()
+  forbidden = @crystal.points_between(shortest, longest)
+    .filter(label => is_in(label, solution.zone) and not @crystal.allows(label))
+
+  label = rng.choice(forbidden) else return
+  @spots.push(@calibration.displace(@place_of(label, solution), 2 * rng.float(), tau * rng.float()))
+  @max_strays += 1
 }
 
 // Whether a drawn pattern may have a spot there. Besides doubles, that includes a few forbidden
