@@ -1,16 +1,16 @@
 # Notes
 
 ## Open question
-- Should `--near` ever name a forbidden label? Its ticket asks for the zone's nearest label and
-  doesn't mention absences, but rule 1 says that no spot is shown with a forbidden one. The rule is
-  kept, so `--near` passes over such a label for the nearest that a spot could match. With `--double`
-  that includes doubles, which are shown by their parents. The cost is that a stray right on a
-  forbidden label, such as silicon's (2 0 0) without `--double`, is said to be near a farther one.
+- Are two grains that are turned by less than the inner spots' error one orientation? They meet the
+  three conditions in README.md, since they share their inner spots and each labels only its own
+  outer ones. So the last line calls them one, though different orientations never should be. The
+  conditions are taken to say what "one orientation" means.
 
 ## Rules that must always hold
 1. No spot is shown with a label that its candidate's absence rules forbid. A spot only matches one
    with `--double`, as a double, whose parents are allowed, lie in the solution's zone and add up to
-   it. The same goes for the label that a stray is said to be near.
+   it. The same goes for the label that a stray is said to be near. A stray that's on a forbidden
+   reflection is shown with no label.
 2. Every solution that fits within the calibration error is reported, with or without `--double`.
 3. Every reported solution does fit, and its labels all lie in its zone.
 4. Solutions share a group just when they're equivalent by symmetry, and grouping loses none.
@@ -24,7 +24,9 @@
 9. Rotating the pattern doesn't change the solutions' numbers.
 10. `--near` changes no solution, no solution's number, no verdict and no exit code.
 11. The label that `--near` names lies in its solution's zone, and rotating the pattern doesn't
-    change it.
+    change it, or whether a stray is on a forbidden reflection.
+12. Different orientations are never called one. Rotating the pattern or reordering its spots doesn't
+    change whether solutions are called one orientation.
 
 ## Other rules
 - A solution fits if one scale within the bounds and one rotation bring each label's reflection

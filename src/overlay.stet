@@ -1,11 +1,11 @@
-// Lays a solution's zone over the pattern, to find the label that a stray is nearest to.
+// Lays a solution's zone over the pattern, to find what a stray is on or nearest to.
 import vectors { Vec2, vec2 }
 import ./candidates { Candidate }
 import ./doubles
 import ./indices { Label }
 import ./mesh { Mesh }
 import ./net { Net }
-import ./pattern { Pattern, rounding_margin }
+import ./pattern { Pattern, Spot, rounding_margin }
 import ./search { Limits, is_lawful }
 import ./solution { Solution }
 
@@ -72,6 +72,19 @@ fn Overlay.can_name(self, label: Label) -> Bool {
   label != Label(0, 0, 0)
     and @net.zone.has(label)
     and search.can_match(@candidate, @net.zone, label, @limits, @longest_parent)
+}
+
+// Whether a label that no spot could match, other than (0 0 0), is within the spot's error.
+pub fn Overlay.is_on_forbidden(self, spot: Spot) -> Bool {
+  center = @net.vector_at(spot.position, @placement)
+  radius = spot.error / @placement.length()
+  var is_found = false
+  @mesh.each_near(center, radius, label => {
+    is_within = (@candidate.lattice.vector(label) - center).length() <= radius
+    is_found = is_found or (is_within and label != Label(0, 0, 0) and not @can_name(label))
+  })
+
+  is_found
 }
 
 // Of the labels that are nearest to this position on the pattern, it returns the greatest.

@@ -6,22 +6,52 @@ import ./samples { candidate_of, face_centered, pattern_of, turned }
 import ./solution { Match }
 import ./trials { Camera, Place, Trial, plant }
 
-// The label that's named for a stray on a cube's net along [0 0 1], whose steps are 100 long. It
-// has to be the same however the pattern is turned.
+// Two spots on a cube's net along [0 0 1], whose steps are 100 long.
+const cube_solution = Solution {
+  zone: Zone(0, 0, 1),
+  matches: [Match { spot: 0, label: Label(2, 0, 0) }, Match { spot: 1, label: Label(0, 2, 0) }],
+}
+
+// The label that's named for a stray on that net. It has to be the same however the pattern is
+// turned.
 fn named(stray: (F64, F64), rules: Str = "", limits: Limits = Limits {}) -> Label {
   candidate = candidate_of("4 4 4 90 90 90", rules)
-  solution = Solution {
-    zone: Zone(0, 0, 1),
-    matches: [Match { spot: 0, label: Label(2, 0, 0) }, Match { spot: 1, label: Label(0, 2, 0) }],
-  }
-
   labels = List.filled_by(360, degrees => {
     measured = pattern_of("400 +- 1%", 1e-12, turned([(200, 0), (0, 200), stray], u16(degrees)))
-    Overlay(measured, candidate, solution, limits).nearest(measured.spots[2].position)
+    Overlay(measured, candidate, cube_solution, limits).nearest(measured.spots[2].position)
   })
 
   expect Set.of(labels).size == 1
   labels[0]
+}
+
+// Whether a stray with that error is on a forbidden label of the net, however it's turned.
+fn is_on(stray: (F64, F64), error: F64, rules: Str, limits: Limits = Limits {}) -> Bool {
+  candidate = candidate_of("4 4 4 90 90 90", rules)
+  answers = List.filled_by(360, degrees => {
+    measured = pattern_of("400 +- 1%", error, turned([(200, 0), (0, 200), stray], u16(degrees)))
+    Overlay(measured, candidate, cube_solution, limits).is_on_forbidden(measured.spots[2])
+  })
+
+  expect Set.of(answers).size == 1
+  answers[0]
+}
+
+test "a stray that's exactly its error from a forbidden label is on it" {
+  expect is_on((103, 104), 5, face_centered) and is_on((105, 0), 5, face_centered)
+  expect not is_on((103, 104.0001), 5, face_centered)
+  expect not is_on((203, 4), 5, face_centered)
+}
+
+test "a stray is on a forbidden label even if an allowed one is nearer" {
+  expect is_on((160, 0), 65, face_centered)
+}
+
+test "a stray isn't on a forbidden label if that's a double that was asked for" {
+  with_doubles = Limits { allows_doubles: true }
+  screw_axis = "absent k = 0 and l = 0 and h = 2n+1"
+  expect is_on((300, 1), 2, screw_axis) and not is_on((300, 1), 2, screw_axis, with_doubles)
+  expect is_on((300, 1), 2, face_centered, with_doubles)
 }
 
 test "a tie goes to the greatest label" {

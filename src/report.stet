@@ -13,7 +13,7 @@ import ./search { Limits, Unfinished }
 import ./solution { Solution }
 
 // `shows_all` lists the labels of every equivalent solution, in place of just their zones.
-// `shows_near` names the nearest label in each stray's row.
+// `shows_near` has each stray's row name the nearest label, or say that it's on a forbidden one.
 pub data Detail { shows_all: Bool = false, shows_near: Bool = false }
 
 const zones_per_line = 6
@@ -64,7 +64,15 @@ fn spot_table(
     angle = degrees(first_spot.cross(spot.position), first_spot.dot(spot.position))
     var labels = solution.matches.filter(each => each.spot == index).map(each => each.label)
     is_stray = labels.is_empty()
-    if is_stray and laid is some(placed) { labels.push(placed.nearest(spot.position)) }
+    if is_stray and laid is some(placed) {
+      if placed.is_on_forbidden(spot) {
+        rows.push(["{index + 1}", "stray on a forbidden reflection", spacing, "", angle])
+        continue
+      }
+
+      labels.push(placed.nearest(spot.position))
+    }
+
     if labels.is_empty() { rows.push(["{index + 1}", "stray", spacing, "", angle]) }
 
     for at, label in labels {
