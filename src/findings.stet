@@ -125,6 +125,15 @@ pub spec fn is_borne_out(
     }
 }
 
+// What one finding says of its candidate's search.
+proof fn reflects_search(finding: Finding, candidate: Candidate, pattern: Pattern, limits: Limits) {
+  require identical(finding.candidate, candidate), finding.follows_search(pattern, limits)
+  claim (finding.outcome is :unfinished(_))
+    == (search.solve(pattern, candidate, limits) fails Unfinished(_))
+  claim fits_nothing(finding) == is_ruled_out(candidate, pattern, limits)
+  claim if fits_one_way(finding) { has_one_answer(candidate, pattern, limits) }
+}
+
 pub fn examine_all(pattern: Pattern, lattices: [Candidate], limits: Limits) -> List<Finding> {
   claim if succeeds {
     result.size == lattices.size and every at, finding in result {
@@ -136,5 +145,15 @@ pub fn examine_all(pattern: Pattern, lattices: [Candidate], limits: Limits) -> L
   // equivalent.
   claim if succeeds { is_borne_out(verdict(result), pattern, lattices, limits) }
 
-  lattices.map(candidate => examine(pattern, candidate, limits))
+  found = lattices.map(candidate => examine(pattern, candidate, limits))
+  prove every at in 0..found.size {
+    (found[at].outcome is :unfinished(_))
+        == (search.solve(pattern, lattices[at], limits) fails Unfinished(_))
+      and fits_nothing(found[at]) == is_ruled_out(lattices[at], pattern, limits)
+      and if fits_one_way(found[at]) { has_one_answer(lattices[at], pattern, limits) }
+  } by {
+    reflects_search(found[at], lattices[at], pattern, limits)
+  }
+
+  found
 }

@@ -222,6 +222,10 @@ pub fn solve(pattern: Pattern, candidate: Candidate, limits: Limits = Limits {})
   source = if limits.allows_doubles { Candidate { ..candidate, rules: [] } } else { candidate }
   var progress = Progress { found: Set(), searched: Map() }
   guesses.each_guess(pairs, pattern.scale, source, (pair, guess) => {
+    invariant every solution in progress.found {
+      has_lawful_labels(solution, candidate.rules, limits)
+    }
+
     progress.follow(pattern, plan, candidate, pair, guess)
   })
 
