@@ -34,6 +34,12 @@ angles are in degrees from the first labeled spot.
 
 Input that can't be used, or a report that can't be written, gives a message and exit code 2.
 
+**SETTLED only compares the candidates that you listed, and missing reflections never count against
+one.** So a larger cell can stand in for a material that you left out. With spinel as the only
+candidate, aluminum's pattern along [0 0 1] is SETTLED as spinel, though spinel's innermost
+reflections have no spots. List every material that it could be, and check that the reflections you'd
+expect are there.
+
 | Option | Effect |
 |-|-|
 | `--strays N` | Lets a solution leave up to N spots unlabeled. The default is 0 |

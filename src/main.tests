@@ -812,6 +812,25 @@ test "two candidates' solutions aren't called one orientation, though each one's
   })
 }
 
+test "reflections with no spots don't count against the only candidate" with scenarios {
+  var spots = List<(F64, F64)>()
+  for h in -5..=5 {
+    for k in -5..=5 {
+      if 0 < h * h + k * k <= 25 { spots.push((197.55 * F64(h), 197.55 * F64(k))) }
+    }
+  }
+
+  glides = "absent h = 0 and k+l != 4n\nabsent k = 0 and h+l != 4n\nabsent l = 0 and h+k != 4n"
+  with_tool(() => {
+    write_file("p", pattern_file("400 +- 2%", 1.5, spots))
+    write_file("l", "lattice Spinel\ncell 8.083 8.083 8.083 90 90 90\n{face_centered}\n{glides}")
+    expect ending("p l") == "0 SETTLED: only Spinel fits, along zone axis [0 0 1]."
+
+    write_file("l", aluminum)
+    expect ending("p l") == "0 SETTLED: only Aluminum fits, along zone axis [0 0 1]."
+  })
+}
+
 test "bad input is named, with its line" with scenarios {
   with_tool(() => {
     expect ending("x l") == "2 spotindex: \"x\": no such file or folder"
