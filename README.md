@@ -43,7 +43,7 @@ expect are there.
 | Option | Effect |
 |-|-|
 | `--strays N` | Lets a solution leave up to N spots unlabeled. The default is 0 |
-| `--near` | Names the label that each stray is nearest to |
+| `--near` | Names the label that each stray is nearest to, or says that it's on a forbidden one |
 | `--double` | Lets double diffraction explain spots. **Without it, the right candidate can be ruled out** |
 | `--all` | Lists the labels of every equivalent labeling, and not just their zones |
 | `--max-index N` | Skips a candidate if the outermost spot could need an index above N (100) |
@@ -83,6 +83,22 @@ A **double** is a forbidden label, other than (0 0 0), that's the sum of two **p
 A spot matches a double just as it does an allowed reflection, and the solution counts toward the
 verdict like any other. A **double spot** is one whose matches are all doubles.
 
+## One orientation, many solutions
+If `spot-error` is too small for your noise, `--strays` gives a solution for each set of spots that
+can fit together, and one grain can have hundreds. The last line then says so:
+
+    AMBIGUOUS: 271 solutions fit, for Silicon. They are one orientation, along zone axis [0 1 1], and differ only in their strays. Check spot-error.
+
+The zone is solution 1's. That's added just when the verdict is AMBIGUOUS, only one candidate fits, it
+has two or more solutions, and one of each solution's equivalent labelings can be picked so that:
+- all that are picked have the same zone,
+- no spot gets two different labels, within one or between them, and
+- there are two spots, with labels that aren't parallel, that all of them label.
+
+A double counts as its sum. Twins that only share a row of spots aren't one orientation, but two
+grains that are so close that they share their inner spots can be. The tables needn't show the
+labelings that were picked, so a spot may be (h k l) in one and (-h -k -l) in the next.
+
 ## What a stray is near
 A stray may be one of the crystal's own spots that was picked badly, or may come from something else.
 With `--near` as well as `--strays`, its row in each table names the nearest label of that solution's
@@ -97,8 +113,13 @@ zone, other than (0 0 0), and gives that label's spacing and angle.
 - Nearest means by distance on the pattern. The labels are placed by the scale and rotation that give
   the least sum of squared distances between the table's matches and their spots, `or` rows included.
   That scale is used even if it's outside your bounds.
-- **A forbidden label is never named,** even if the stray is right on it. You get the nearest that's
-  allowed. With `--double`, doubles count too, as in `stray near (1 1 -1)+(1 -1 1)`.
+- **A forbidden label is never named.** If one is within the stray's own error, the row says
+  `stray on a forbidden reflection`, with no `d lattice` or `angle lattice`, even if an allowed label
+  is nearer. That error includes distortion. With `--double`, a double doesn't count as forbidden
+  here, and is named like any other, as in `stray near (1 1 -1)+(1 -1 1)`.
+- **A stray that's just outside that error gets the nearest allowed label,** which may be far away.
+  With `spot-error 1.5`, a stray 2 pixels from silicon's (2 0 0) is said to be near a {1 1 1} or a
+  {3 1 1}, so one of the crystal's own spots can still look foreign.
 - Distances count as equal within a billionth of the stray's distance from the center. Of the nearest
   labels, the greatest is named, comparing h, then k, then l.
 - The label may be any distance away, past `--max-index`, or one that another spot has. So compare
@@ -172,6 +193,9 @@ Proved:
   That a zone isn't [0 0 0], and that a matched label isn't (0 0 0), are only tested.
 - The label that `--near` finds for a stray keeps the same rule, and isn't (0 0 0). That it's the
   nearest is only tested.
+- Labelings that are picked as one orientation meet the three conditions above, and there's one from
+  each of the candidate's groups. That they're found whenever there are some, and that the last line
+  goes by them, are only tested.
 - When either kind of label is made into text, an allowed one stands for itself. A forbidden one is
   replaced by two allowed labels of the zone that add up to it.
 - Nothing is searched if a condition is true of every label or of none, and the check for that flags
@@ -192,13 +216,18 @@ them with rules that lower their symmetry. Their scales are in many units and ha
 25%, with distortion of up to 12%, and spot errors from tiny to wide enough for several labels.
 - The search finds every solution that fits, and no others. **So that an ambiguous pattern is never
   called settled rests on this as well as on the proofs.** It's compared with a brute-force model on
-  up to seven spots and three strays, and finds the known answer of patterns with up to 30 spots.
+  up to seven spots and three strays, and finds the known answer of patterns with up to 30 spots, of
+  noisy grains with 300, and of two grains in a large cell. A large cell's search leans on its
+  symmetry, which is tested on small cells to lose no solution.
 - The same goes with `--double`, where the comparison is on up to five spots and a stray. Each
   solution that's found without the option is still there, alone or within a larger one.
 - Parents are found whenever there are some within the limit on their spacing, and the right pair is
   shown. Both are compared with trying every pair.
-- `--near` names the same label as a brute-force model, however the pattern is turned. Apart from the
-  columns' widths, it changes nothing in a report but the strays' rows.
+- `--near` names the same label as a brute-force model, and puts the same strays on forbidden
+  reflections, however the pattern is turned. Apart from the columns' widths, it changes nothing in a
+  report but the strays' rows.
+- Solutions are called one orientation just when a brute-force model says, however the pattern is
+  turned or reordered. A grain and a copy that's turned by 5 to 55 degrees never are.
 - Solutions come in the order given above, which rotating a pattern doesn't change.
 - Equivalent solutions do share a group, by the crystals' textbook Laue groups.
 - A symmetry keeps which labels are forbidden past index 12 too, on random rules about large labels.
@@ -217,16 +246,34 @@ Checked as it runs: an index that's out of range, or a whole number that overflo
 program with exit code 101 and no verdict. So does a double whose parents can't be found again for
 the report.
 
-A pattern of 3,000 spots takes under a second, even with `--double`, as do two grains of 200 spots
-each. The limits don't bound a search's time, and three things make it slow:
+## How long it takes
+These times are for one core, with a scale error of 2%. Those in the table are about the same with
+`--double`.
+
+| Pattern | `--strays` | Time |
+|-|-|-|
+| One grain of 3,000 spots, all within their errors | 5 | under a second |
+| One grain of 408 spots, of which 46 are past their errors | 100 | under 2 s |
+| Two grains of silicon with 192 spots each, against the example's lattices | 192 | under a second |
+| The same, with ZSM-5's cell of 20 × 20 × 13 angstroms as well | 192 | under 2 s |
+| The same, against a triclinic cell of that size | 192 | 4 s |
+
+The limits don't bound a search's time or memory, and these are still slow:
+- **Thousands of solutions, each with many spots.** Every labeling is kept in memory. With a tenth of
+  the spots past their errors, 1,000 spots take 10 s and 2.6 GB, and 1,500 take 40 s and 8 GB. Raise
+  `spot-error` to suit the noise.
+- **Many strays against a large cell, when the numbers grow.** The two grains against ZSM-5 take 10 s
+  with 408 spots each, 20 s with 0.5% distortion, and 50 s with `--strays 340`. A cell with twice the
+  edges takes a minute. Allow no more strays than you need, and leave out the outer spots.
 - **Errors about as large as the gaps between a candidate's reflections.** Nearly anything fits, and
   `--max-labelings` is only checked after each orientation of a zone has been searched in full. Three
-  spots can take a minute. With 1,800 spots, a 24 angstrom cube and 2% distortion, a search took six
-  minutes and 5 GB. Leave out the outer spots, whose errors are largest.
-- **No spots near the center.** If the innermost have indices around 50, it takes ten seconds or so,
-  and with indices in the hundreds, it may never finish in practice. With `--double`, a centered
-  cell can take as long as it would with no absence rules.
+  spots can take several seconds. With a 24 angstrom cube and 2% distortion, 1,400 spots take half a
+  minute, and a search of 1,800 was stopped after nine minutes. It can also take gigabytes. Leave out
+  the outer spots, whose errors are largest.
+- **No spots near the center.** If the innermost have indices around 50, it takes half a second for a
+  cube and ten seconds for a triclinic cell. With indices in the hundreds, it may never finish in
+  practice. With `--double`, a centered cell can take as long as it would with no absence rules.
 - **With `--double`, rules that only allow a few planes of labels,** as `absent h != 0 and k != 0`
-  does, and no space group's do. Parents are then far away, and 10,000 spots take over a minute.
-  With `--near` too, one stray that's 50 steps from any allowed label or double takes half a minute,
-  and a farther one takes much longer.
+  does, and no space group's do. Parents are then far away, and 10,000 spots take half a minute or
+  more. With `--near` too, so does one stray that's 50 steps from any allowed label or double, and a
+  farther one takes much longer.
