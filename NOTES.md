@@ -42,7 +42,6 @@
   the stated scale, as `d seen` does, and not by the scale at which a solution fits.
 - A pattern is refused if, apart from the strays that are allowed, its spots could lie on one line
   through the center, since endless zones would fit. So is a spot within its error of the center.
-- A reflection that's allowed but isn't among the spots doesn't count against a solution.
 - A pattern can be settled with strays, and then the last line says how many.
 - A candidate that passes a limit lists no solutions, since a partial list would depend on how the
   pattern is turned. The other candidates are still reported.

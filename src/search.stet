@@ -208,8 +208,8 @@ pub fn solve(pattern: Pattern, candidate: Candidate, limits: Limits = Limits {})
   reach = candidate.lattice.index_reach(longest)
   if reach > F64(limits.max_index) { fail Unfinished.index_too_large(reach) }
 
-  // Inner spots make the best anchors, since few labels suit them. Sorting also keeps the order of
-  // the file's lines from affecting any rounding.
+  // Anchors are chosen from the center outward. Sorting also keeps the order of the file's lines
+  // from affecting any rounding.
   spots = pattern.spots
   order = List
     .filled_by(spots.size, index => index)
