@@ -174,9 +174,10 @@ written, so check your rules against their source.
 Solutions are grouped by the symmetry of the cell and its absence rules, which has two pitfalls:
 - **The atoms can have less symmetry than that,** as quartz's do. One group, even in a pattern that's
   SETTLED, can then hold orientations that only the spots' brightness could tell apart.
-- **The cell's symmetry has to be exact.** A rounded angle, such as 109.4712 in iron's primitive
-  cell, can split one solution in two, and make the pattern AMBIGUOUS. The conventional cell avoids
-  that: `cell 2.8665 2.8665 2.8665 90 90 90`, with `absent h+k+l = 2n+1`.
+- **The cell's symmetry has to be exact,** so edges of 4 and 4.001 aren't equivalent. A rounded angle,
+  such as 109.4712 in iron's primitive cell, can split one solution in two, and make the pattern
+  AMBIGUOUS. The conventional cell avoids that: `cell 2.8665 2.8665 2.8665 90 90 90`, with
+  `absent h+k+l = 2n+1`.
 
 ## What's proved, and what's tested
 The proofs cover every run that finishes. They don't show that a run finishes, that it can't panic,
@@ -258,7 +259,7 @@ These times are for one core, with a scale error of 2%. Those in the table are a
 | The same, with ZSM-5's cell of 20 × 20 × 13 angstroms as well | 192 | under 2 s |
 | The same, against a triclinic cell of that size | 192 | 4 s |
 
-The limits don't bound a search's time or memory, and these are still slow:
+The limits don't bound a search's time, its memory or its report's size, and these are still slow:
 - **Thousands of solutions, each with many spots.** Every labeling is kept in memory. With a tenth of
   the spots past their errors, 1,000 spots take 10 s and 2.6 GB, and 1,500 take 40 s and 8 GB. Raise
   `spot-error` to suit the noise.
