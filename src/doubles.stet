@@ -3,8 +3,9 @@
 import ./absences { Rule, forbids, is_absent }
 import ./candidates { Candidate }
 import ./indices { Label, Zone, lies_in }
+import ./margins { limit_margin }
 import ./mesh { Mesh }
-import ./pattern { Pattern, rounding_margin }
+import ./pattern { Pattern }
 
 pub data Parents { first: Label, second: Label }
 
@@ -24,7 +25,7 @@ pub spec fn are_parents(parents: Parents, sum: Label, zone: Zone, rules: [Rule])
 // that's seen. The margin keeps rounding from deciding on one that's exactly a third.
 pub fn longest_parent(pattern: Pattern) -> F64 {
   outermost = pattern.spots.map(spot => spot.distance()).max() else panic("there are spots")
-  3 * outermost / pattern.scale.middle() * (1 + rounding_margin)
+  3 * outermost / pattern.scale.middle() * (1 + limit_margin)
 }
 
 fn index_total(label: Label) -> Int { label.h.abs() + label.k.abs() + label.l.abs() }
@@ -36,8 +37,9 @@ fn Parents.comes_before(self, other: Parents) -> Bool {
   (@total(), other.first) < (other.total(), @first)
 }
 
-// Any space group's rules repeat within 12 steps. This only affects speed.
-const longest_period = 60
+// A rule that takes more steps than this to repeat isn't used to cut a search short. No space
+// group's takes over 12, and this only affects speed.
+const longest_repeat = 60
 
 // The least multiple of `start` such that the rule repeats after that many of either step. It's
 // none if the rule is about certain rows of the zone, or takes too long to repeat.
@@ -50,20 +52,20 @@ fn period_with(start: Int, rule: Rule, zone_mesh: Mesh) -> Int? {
     if equation.n == 0 { return none }
 
     period *= equation.n.abs() / equation.n.gcd(rise * period)
-    if period > longest_period { return none }
+    if period > longest_repeat { return none }
   }
 
   period
 }
 
 // A search for the parents of `sum`, whose vectors are at most `longest`.
-type Search { candidate: read Candidate, zone: Zone, mesh: Mesh, sum: Label, longest: F64 }
+type ParentSearch { candidate: read Candidate, zone: Zone, mesh: Mesh, sum: Label, longest: F64 }
 
-fn Search.new(candidate: Candidate, zone: Zone, sum: Label, longest: F64) -> Search {
-  Search { candidate, zone, mesh: Mesh(candidate.lattice, zone), sum, longest }
+fn ParentSearch.new(candidate: Candidate, zone: Zone, sum: Label, longest: F64) -> ParentSearch {
+  ParentSearch { candidate, zone, mesh: Mesh(candidate.lattice, zone), sum, longest }
 }
 
-fn Search.can_be_parent(self, label: Label) -> Bool {
+fn ParentSearch.can_be_parent(self, label: Label) -> Bool {
   @zone.has(label)
     and @candidate.lattice.vector(label).length() <= @longest
     and not is_absent(@candidate.rules, label)
@@ -71,7 +73,7 @@ fn Search.can_be_parent(self, label: Label) -> Bool {
 
 // Two parents are equally far from half their sum. This tries, in both orders, every pair that's
 // within `radius` of there.
-fn Search.best_within(self, radius: F64) -> Parents? {
+fn ParentSearch.best_within(self, radius: F64) -> Parents? {
   claim if result is some(parents) { are_parents(parents, @sum, @zone, @candidate.rules) }
 
   var best: Parents? = none
@@ -86,7 +88,7 @@ fn Search.best_within(self, radius: F64) -> Parents? {
 
 // Whether the rules that repeat across the zone leave no pair, however far out. One repeat shows
 // that, which spares a search of the whole zone for each label that centering forbids.
-fn Search.is_hopeless(self) -> Bool {
+fn ParentSearch.is_hopeless(self) -> Bool {
   var repeating = List<read Rule>(), period = 1
   for rule in @candidate.rules {
     period = period_with(period, rule, @mesh) else continue
@@ -107,7 +109,7 @@ fn Search.is_hopeless(self) -> Bool {
 }
 
 // Most doubles have a pair close to half their sum, so it works outward from there.
-fn Search.any_pair(self) -> Parents? {
+fn ParentSearch.any_pair(self) -> Parents? {
   claim if result is some(parents) { are_parents(parents, @sum, @zone, @candidate.rules) }
 
   if @is_hopeless() { return none }
@@ -127,16 +129,16 @@ pub fn has_parents(candidate: Candidate, zone: Zone, sum: Label, longest: F64) -
     any parents: Parents { are_parents(parents, sum, zone, candidate.rules) }
   }
 
-  Search(candidate, zone, sum, longest).any_pair() is not none
+  ParentSearch(candidate, zone, sum, longest).any_pair() is not none
 }
 
 // The pair that a report shows for the forbidden label `sum`, or none if it isn't a double.
 pub fn simplest_parents(candidate: Candidate, zone: Zone, sum: Label, longest: F64) -> Parents? {
   claim if result is some(parents) { are_parents(parents, sum, zone, candidate.rules) }
 
-  search = Search(candidate, zone, sum, longest)
+  search = ParentSearch(candidate, zone, sum, longest)
   known = try search.any_pair()
 
   // A better pair has no greater total, which limits how far apart its two vectors can be.
-  search.best_within(candidate.lattice.length_reach(known.total()) / 2 * (1 + rounding_margin))
+  search.best_within(candidate.lattice.length_reach(known.total()) / 2 * (1 + limit_margin))
 }

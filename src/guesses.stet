@@ -8,6 +8,7 @@ import ./anchors { Pair }
 import ./candidates { Candidate }
 import ./indices { Label, Zone }
 import ./lattice { Lattice }
+import ./margins { guess_margin }
 import ./mesh { Mesh }
 import ./net { Net }
 import ./pattern { Scale, Spot }
@@ -29,7 +30,7 @@ fn Guess.moved(self, operation: Operation) -> Guess {
 // A cell's symmetry may be off by a billionth or so. Guesses are made from spots with a little more
 // error than that, so that one can't fail where an equivalent one is right.
 pub fn loosened(spot: Spot) -> Spot {
-  Spot { ..spot, error: spot.error + 1e-7 * (spot.distance() - spot.error) }
+  Spot { ..spot, error: spot.error + guess_margin * (spot.distance() - spot.error) }
 }
 
 // Whether enough of the pair's other spots could each be at a label of the zone, allowed or not,

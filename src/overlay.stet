@@ -3,9 +3,10 @@ import vectors { Vec2, vec2 }
 import ./candidates { Candidate }
 import ./doubles
 import ./indices { Label }
+import ./margins { limit_margin }
 import ./mesh { Mesh }
 import ./net { Net }
-import ./pattern { Pattern, Spot, rounding_margin }
+import ./pattern { Pattern, Spot }
 import ./search { Limits, is_lawful }
 import ./solution { Solution }
 
@@ -93,7 +94,7 @@ pub fn Overlay.nearest(self, position: Vec2<F64>) -> Label {
 
   lattice = @candidate.lattice
   center = @net.vector_at(position, @placement)
-  tie = rounding_margin * center.length()
+  tie = limit_margin * center.length()
 
   // It works outward, and can't get past the solution's own labels.
   var radius = lattice.vector(@mesh.steps[0]).length()

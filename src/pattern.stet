@@ -1,6 +1,7 @@
 // A measured diffraction pattern with its calibration, and the file that holds it.
 import vectors { Vec2, vec2 }
 import ./lines { Line, Mistake }
+import ./margins { limit_margin, touch_margin }
 
 // `position` is from the center, and the spot's true place is at most `error` from it.
 pub data Spot { position: Vec2<F64>, error: F64 }
@@ -13,10 +14,6 @@ pub data Pattern { spots: List<Spot>, scale: Scale }
 // These ranges suit any unit, and keep squares and quotients well inside what an F64 holds.
 type Coordinate = F64 where -1e12 <= it <= 1e12
 type Positive = F64 where 1e-12 <= it <= 1e12
-
-// Each error is widened by this share of the spot's distance. Otherwise rounding would decide
-// whether a spot that's exactly at its limit fits, and a rotation could change that.
-pub const rounding_margin = 1e-9
 
 pub fn Spot.distance(self) -> F64 { @position.length() }
 
@@ -36,7 +33,9 @@ pub fn Pattern.longest_row(self) -> Int {
   counts = @spots.map(touched => {
     angle = touched.position.y.atan2(touched.position.x) + touched.angle_error()
     line = vec2(angle.cos(), angle.sin())
-    @spots.count(spot => line.cross(spot.position).abs() <= spot.error + spot.distance() * 1e-12)
+    @spots.count(
+      spot => line.cross(spot.position).abs() <= spot.error + spot.distance() * touch_margin
+    )
   })
 
   counts.max() else 0
@@ -116,7 +115,7 @@ pub fn parse(text: Str) -> Pattern {
   var spots = List<Spot>()
   for line in all_lines.filter(line => line.keyword == "spot") {
     position = read_point(line) - center
-    error = spot_error + position.length() * (distortion + rounding_margin)
+    error = spot_error + position.length() * (distortion + limit_margin)
     if position.length() <= error {
       fail line.mistake("this spot is within its error of the center, so leave it out")
     }

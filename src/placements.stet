@@ -6,15 +6,13 @@
 // discs have a point of the ring in common.
 import bitset { BitSet }
 import vectors { Vec2, vec2 }
+import ./margins { touch_margin }
 import ./pattern { Scale, Spot }
 
 pub data Disc { center: Vec2<F64>, radius: F64 }
 
 // The disc of one possible label for the spot at that index.
 pub data Choice { spot: Int, disc: Disc }
-
-// A point that's computed on a circle can fall outside it by this share of its length.
-const rounding = 1e-12
 
 // A square is split until this few circles cross it, or it's this small beside all that do.
 const few_circles = 4
@@ -32,7 +30,7 @@ pub fn Disc.matching(spot: Spot, reflection: Vec2<F64>) -> Disc {
 // How far the point is outside the disc. It's negative for a point inside.
 fn Disc.gap(self, point: Vec2<F64>) -> F64 { (point - @center).length() - @radius }
 
-fn Disc.holds(self, point: Vec2<F64>) -> Bool { @gap(point) <= rounding * point.length() }
+fn Disc.holds(self, point: Vec2<F64>) -> Bool { @gap(point) <= touch_margin * point.length() }
 
 pub fn Disc.meets(self, other: Disc) -> Bool { @gap(other.center) <= other.radius }
 
@@ -55,8 +53,8 @@ fn crossings(first: Disc, second: Disc) -> [Vec2<F64>; 2]? {
   [middle + aside, middle - aside]
 }
 
-// Each BitSet here holds indexes into `choices`.
-type Search {
+// A search for the choices that fit together. Each BitSet here holds indexes into `choices`.
+type FitSearch {
   choices: [Choice],
   bounds: Disc,
   scale: Scale,
@@ -68,7 +66,7 @@ type Search {
 // of it, so they needn't be tested there.
 data Nearby { all: BitSet, crossing: List<Size> }
 
-fn Search.spot_count(self, set: BitSet) -> Int {
+fn FitSearch.spot_count(self, set: BitSet) -> Int {
   var spots = 0, last = -1
   for index in set.iter() {
     if @choices[index].spot != last { spots += 1 }
@@ -79,7 +77,7 @@ fn Search.spot_count(self, set: BitSet) -> Int {
 }
 
 // Whether the set labels enough spots, and isn't part of one that's been found.
-fn Search.is_wanted(self, set: BitSet) -> Bool {
+fn FitSearch.is_wanted(self, set: BitSet) -> Bool {
   // The quickest test comes first. The latest finds are the nearest, so they're the likeliest to
   // include the set.
   set.count() >= @spots_needed
@@ -87,8 +85,8 @@ fn Search.is_wanted(self, set: BitSet) -> Bool {
     and @spot_count(set) >= @spots_needed
 }
 
-fn Search.try_point(edit self, point: Vec2<F64>, nearby: Nearby) {
-  is_allowed = Disc { center: point, radius: rounding * point.length() }.meets_ring(@scale)
+fn FitSearch.try_point(edit self, point: Vec2<F64>, nearby: Nearby) {
+  is_allowed = Disc { center: point, radius: touch_margin * point.length() }.meets_ring(@scale)
   if not is_allowed or not @bounds.holds(point) { return }
 
   var set = copy nearby.all
@@ -104,7 +102,7 @@ fn Search.try_point(edit self, point: Vec2<F64>, nearby: Nearby) {
 
 // What some discs and the ring have in common is either a whole disc, or has a corner where two
 // circles cross. So trying each corner, and one point of each circle, finds every set that fits.
-fn Search.try_corners(edit self, area: Disc, circles: [Disc], nearby: Nearby) {
+fn FitSearch.try_corners(edit self, area: Disc, circles: [Disc], nearby: Nearby) {
   ring = [@scale.least, @scale.greatest].map(radius => Disc { center: Vec2.zero(), radius })
   others = circles + ring
   for at, circle in circles {
@@ -120,7 +118,7 @@ fn Search.try_corners(edit self, area: Disc, circles: [Disc], nearby: Nearby) {
 }
 
 // Searches a square. Splitting it leaves few corners to try, and rules out most of it early.
-fn Search.explore(edit self, center: Vec2<F64>, half_side: F64, possible: Nearby) {
+fn FitSearch.explore(edit self, center: Vec2<F64>, half_side: F64, possible: Nearby) {
   area = Disc { center, radius: 1.5 * half_side }  // It covers the square, with room to spare.
   if not area.meets(@bounds) or not area.meets_ring(@scale) { return }
 
@@ -162,7 +160,7 @@ pub fn largest_fits(
   scale: Scale,
   spots_needed: Int,
 ) -> List<List<Size>> {
-  var search = Search { choices, bounds, scale, spots_needed, found: [] }
+  var search = FitSearch { choices, bounds, scale, spots_needed, found: [] }
   indexes = List.filled_by(choices.size, index => Size(index))
   nearby = Nearby { all: BitSet.of(indexes), crossing: indexes }
   search.explore(bounds.center, bounds.radius, nearby)

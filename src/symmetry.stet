@@ -3,17 +3,16 @@ import ./absences { Factor, Rule, forbids, is_absent }
 import ./comparison
 import ./indices { Label, Zone, cross }
 import ./lattice { Lattice, best_multiple }
+import ./margins { cell_margin }
 
 // A linear map of labels, given by where it takes (1 0 0), (0 1 0) and (0 0 1).
 pub data Operation { images: [Label; 3] }
 
 pub const identity = Operation { images: [Label(1, 0, 0), Label(0, 1, 0), Label(0, 0, 1)] }
 
-// Lengths and angles count as equal if they differ only by rounding.
-const rounding = 1e-9
-
-// Every space group's absences repeat within this many steps along each axis.
-const longest_period = 12
+// A symmetry is proved to keep the rules for indices up to this. Every space group's absences
+// repeat within that many steps along each axis.
+const largest_proved_index = 12
 
 pub spec fn Operation.takes(self, label: Label, image: Label) -> Bool {
   [a, b, c] = @images
@@ -76,10 +75,10 @@ spec fn is_within(label: Label, limit: Int) -> Bool {
   -limit <= label.h <= limit and -limit <= label.k <= limit and -limit <= label.l <= limit
 }
 
-// It keeps the cell's lengths and angles, and which labels are forbidden, for indices up to 12.
+// It keeps the cell's lengths and angles, and which small labels are forbidden.
 pub spec fn Operation.is_symmetry(self, lattice: Lattice, rules: [Rule]) -> Bool {
   @keeps_cell(lattice) and every label: Label {
-    if is_within(label, 12) { @keeps_rules_for(rules, label) }
+    if is_within(label, largest_proved_index) { @keeps_rules_for(rules, label) }
   }
 }
 
@@ -174,7 +173,7 @@ fn shorter_first(lattice: Lattice, basis: Operation) -> Label? {
   k = best_multiple(vector, lattice.vector(third))
   [(j, 0), (0, k), (1, 1), (1, -1), (-1, 1), (-1, -1)]
     .map(((seconds, thirds)) => sheared_first(basis, seconds, thirds))
-    .first_where(label => lattice.vector(label).length() < vector.length() * (1 - rounding))
+    .first_where(label => lattice.vector(label).length() < vector.length() * (1 - cell_margin))
 }
 
 // Finds the three shortest labels that all others are whole sums of (a Minkowski reduced basis).
@@ -195,7 +194,7 @@ fn reduced_basis(lattice: Lattice) -> Operation {
 fn have_same_product(lattice: Lattice, before: (Label, Label), after: (Label, Label)) -> Bool {
   (first, second) = (lattice.vector(before.0), lattice.vector(before.1))
   moved = lattice.vector(after.0).dot(lattice.vector(after.1))
-  (first.dot(second) - moved).abs() <= rounding * first.length() * second.length()
+  (first.dot(second) - moved).abs() <= cell_margin * first.length() * second.length()
 }
 
 // Undoing the basis and then applying `moved` takes the basis to `moved`.
@@ -299,7 +298,7 @@ pub fn of_crystal(lattice: Lattice, rules: [Rule], labels: [Label]) -> List<Oper
     every label in labels { operation.keeps_rules_for(rules, label) }
   }
 
-  likely = keeping_rules(of_lattice(lattice), rules, labels_up_to(longest_period) + labels)
+  likely = keeping_rules(of_lattice(lattice), rules, labels_up_to(largest_proved_index) + labels)
   closed_part(likely.filter(operation => operation.keeps_rules_everywhere(rules)))
 }
 

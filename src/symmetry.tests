@@ -7,6 +7,10 @@ import ./samples { candidate_of, face_centered, pyrite_glides }
 const cube = "4 4 4 90 90 90"
 const hexagonal = "3 3 5 90 90 120"
 
+// README.md promises this number. Lowering it would weaken the claims without breaking their
+// proofs.
+expect largest_proved_index == 12
+
 fn operation_count(cell: Str, rules: Str) -> Int {
   candidate = candidate_of(cell, rules)
   of_crystal(candidate.lattice, candidate.rules, []).size
