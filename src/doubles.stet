@@ -4,7 +4,7 @@ import ./absences { Rule, forbids, is_absent }
 import ./candidates { Candidate }
 import ./indices { Label, Zone, lies_in }
 import ./margins { limit_margin }
-import ./mesh { Mesh }
+import ./net { Net }
 import ./pattern { Pattern }
 
 pub data Parents { first: Label, second: Label }
@@ -43,11 +43,11 @@ const longest_repeat = 60
 
 // The least multiple of `start` such that the rule repeats after that many of either step. It's
 // none if the rule is about certain rows of the zone, or takes too long to repeat.
-fn period_with(start: Int, rule: Rule, zone_mesh: Mesh) -> Int? {
+fn period_with(start: Int, rule: Rule, net: Net) -> Int? {
   var period = start
   for condition in rule.conditions {
     equation = condition.equation
-    rise = equation.rise(zone_mesh.steps[0]).gcd(equation.rise(zone_mesh.steps[1]))
+    rise = equation.rise(net.steps[0]).gcd(equation.rise(net.steps[1]))
     if rise == 0 { continue }
     if equation.n == 0 { return none }
 
@@ -59,25 +59,25 @@ fn period_with(start: Int, rule: Rule, zone_mesh: Mesh) -> Int? {
 }
 
 // A search for the parents of `sum`, whose vectors are at most `longest`.
-type ParentSearch { candidate: read Candidate, zone: Zone, mesh: Mesh, sum: Label, longest: F64 }
+type ParentSearch { candidate: read Candidate, net: Net, sum: Label, longest: F64 }
 
 fn ParentSearch.new(candidate: Candidate, zone: Zone, sum: Label, longest: F64) -> ParentSearch {
-  ParentSearch { candidate, zone, mesh: Mesh(candidate.lattice, zone), sum, longest }
+  ParentSearch { candidate, net: Net(candidate.lattice, zone), sum, longest }
 }
 
 fn ParentSearch.can_be_parent(self, label: Label) -> Bool {
-  @zone.has(label)
+  not is_absent(@candidate.rules, label)
+    and @net.zone.has(label)
     and @candidate.lattice.vector(label).length() <= @longest
-    and not is_absent(@candidate.rules, label)
 }
 
 // Two parents are equally far from half their sum. This tries, in both orders, every pair that's
 // within `radius` of there.
 fn ParentSearch.best_within(self, radius: F64) -> Parents? {
-  claim if result is some(parents) { are_parents(parents, @sum, @zone, @candidate.rules) }
+  claim if result is some(parents) { are_parents(parents, @sum, @net.zone, @candidate.rules) }
 
   var best: Parents? = none
-  @mesh.each_near(@candidate.lattice.vector(@sum) / 2, min(radius, @longest), first => {
+  @net.each_within(@net.point(@sum) / 2, min(radius, @longest), first => {
     pair = Parents { first, second: @sum.minus(first) }
     if best is some(known) and not pair.comes_before(known) { return }
     if @can_be_parent(pair.first) and @can_be_parent(pair.second) { best = pair }
@@ -91,13 +91,13 @@ fn ParentSearch.best_within(self, radius: F64) -> Parents? {
 fn ParentSearch.is_hopeless(self) -> Bool {
   var repeating = List<read Rule>(), period = 1
   for rule in @candidate.rules {
-    period = period_with(period, rule, @mesh) else continue
+    period = period_with(period, rule, @net) else continue
     repeating.push(rule)
   }
 
   for row in 0..period {
     for column in 0..period {
-      first = @mesh.label(column, row)
+      first = @net.label(column, row)
       second = @sum.minus(first)
       if not repeating.any(rule => rule.applies_to(first) or rule.applies_to(second)) {
         return false
@@ -110,11 +110,11 @@ fn ParentSearch.is_hopeless(self) -> Bool {
 
 // Most doubles have a pair close to half their sum, so it works outward from there.
 fn ParentSearch.any_pair(self) -> Parents? {
-  claim if result is some(parents) { are_parents(parents, @sum, @zone, @candidate.rules) }
+  claim if result is some(parents) { are_parents(parents, @sum, @net.zone, @candidate.rules) }
 
   if @is_hopeless() { return none }
 
-  var radius = @candidate.lattice.vector(@mesh.steps[0]).length()
+  var radius = @net.step_length
   loop {
     found = @best_within(radius)
     if found is not none or radius >= @longest { return found }

@@ -9,10 +9,9 @@ import ./candidates { Candidate }
 import ./indices { Label, Zone }
 import ./lattice { Lattice }
 import ./margins { guess_margin }
-import ./mesh { Mesh }
 import ./net { Net }
 import ./pattern { Scale, Spot }
-import ./placements { Disc }
+import ./placements { Disc, Undoing }
 import ./shell { Ray, Shell }
 import ./symmetry { Operation }
 
@@ -35,19 +34,11 @@ pub fn loosened(spot: Spot) -> Spot {
 
 // Whether enough of the pair's other spots could each be at a label of the zone, allowed or not,
 // under some placement within `bounds`.
-fn has_support(pair: Pair, scale: Scale, net: Net, mesh: Mesh, bounds: Disc) -> Bool {
-  // Undo the placement at the disc's center, and allow for how far the others move a reflection.
-  middle = bounds.center
-  across = mesh.steps_in(net.vector_at(vec2(1, 0), middle))
-  up = mesh.steps_in(net.vector_at(vec2(0, 1), middle))
-  reach = mesh.most_steps_in(1 / middle.length())
-  drift = bounds.radius / max(scale.least, middle.length() - bounds.radius)
+fn has_support(pair: Pair, scale: Scale, net: Net, bounds: Disc) -> Bool {
+  undoing = Undoing.of_any(bounds, scale)
   var strays = 0
   for spot in pair.other_spots() {
-    steps = across * spot.position.x + up * spot.position.y
-    off = (steps - steps.map(count => (count + 0.5).floor())).abs()
-    slack = reach * (spot.error + drift * (spot.distance() + spot.error))
-    strays += Int((off.x > slack.x) | (off.y > slack.y))
+    strays += Int(not net.may_have_label_within(undoing.point(spot.position), undoing.reach(spot)))
     if strays > pair.spare_strays { return false }
   }
 
@@ -63,20 +54,19 @@ fn try_labels<E>(
   second: Label,
   visit: fn(Guess) fails E,
 ) {
-  // This is where a net that's laid along the first label has the second. Most labels get no
-  // farther, so it's best not to work out their zone yet.
+  // This is where the second label is, if the first is along x. Most labels get no farther, so it's
+  // best not to work out their zone and its net yet.
   vector = lattice.vector(second)
   (along, aside) = (first.direction.dot(vector), first.direction.cross(vector).length())
   first_disc = Disc.matching(pair.first, vec2(first.reflection.vector.length(), 0))
   for is_mirrored in [false, true] {
-    bounds = Disc.matching(pair.second, vec2(along, if is_mirrored { -aside } else { aside }))
-    if not bounds.meets(first_disc) { continue }
+    point = vec2(along, if is_mirrored { -aside } else { aside })
+    if not Disc.matching(pair.second, point).meets(first_disc) { continue }
 
     axis = indices.zone_of(first.reflection.label, second) else return
-    zone = if is_mirrored { axis.opposite() } else { axis }
-    net = Net(lattice, zone, first.reflection.vector)
-    if has_support(pair, scale, net, Mesh(lattice, zone), bounds) {
-      visit(Guess { zone, first: first.reflection.label, second })
+    net = Net(lattice, if is_mirrored { axis.opposite() } else { axis })
+    if has_support(pair, scale, net, Disc.matching(pair.second, net.point(second))) {
+      visit(Guess { zone: net.zone, first: first.reflection.label, second })
     }
   }
 }

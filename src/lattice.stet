@@ -51,6 +51,10 @@ pub fn Lattice.vector(self, label: Label) -> Vec3<F64> {
   combine(@reciprocal_axes, label.h, label.k, label.l)
 }
 
+pub fn Lattice.reflection(self, label: Label) -> Reflection {
+  Reflection { label, vector: @vector(label) }
+}
+
 pub fn Lattice.direction(self, zone: Zone) -> Vec3<F64> { combine(@axes, zone.u, zone.v, zone.w) }
 
 // The distance between neighboring planes, in angstroms.
@@ -74,52 +78,24 @@ pub fn best_multiple(vector: Vec3<F64>, step: Vec3<F64>) -> Int {
     else panic("a cell's shape is bounded")
 }
 
-// The first and last values that one index can have within a ball. An index is the dot product of
-// the reciprocal vector with that axis.
-pub fn index_range(axis: Vec3<F64>, center: Vec3<F64>, radius: F64) -> (Int, Int) {
-  middle = axis.dot(center)
-  reach = axis.length() * radius
-  first = (middle - reach).ceil().to_int() else panic("the ball is too large to search")
-  last = (middle + reach).floor().to_int() else panic("the ball is too large to search")
-  (first, last)
+// The largest that one index can be, in a vector of this length. An index is the dot product of the
+// reciprocal vector with that axis.
+fn last_index(axis: Vec3<F64>, length: F64) -> Int {
+  (axis.length() * length).floor().to_int() else panic("the ball is too large to search")
 }
 
 // The largest h that a vector of this length can have.
-pub fn Lattice.last_h(self, length: F64) -> Int { index_range(@axes[0], Vec3.zero(), length).1 }
+pub fn Lattice.last_h(self, length: F64) -> Int { last_index(@axes[0], length) }
 
 // Lists the reflections with this h whose vectors have a length in the given range.
 pub fn Lattice.shell_layer(self, h: Int, shortest: F64, longest: F64) -> Reflections {
-  (first_k, last_k) = index_range(@axes[1], Vec3.zero(), longest)
-  (first_l, last_l) = index_range(@axes[2], Vec3.zero(), longest)
+  (last_k, last_l) = (last_index(@axes[1], longest), last_index(@axes[2], longest))
   var found = List<Reflection>()
-  for k in first_k..=last_k {
-    for l in first_l..=last_l {
+  for k in -last_k..=last_k {
+    for l in -last_l..=last_l {
       label = Label(h, k, l)
       vector = @vector(label)
       if shortest <= vector.length() <= longest { found.push(Reflection { label, vector }) }
-    }
-  }
-
-  found
-}
-
-// Lists the reflections of one zone whose vectors are within `radius` of `center`.
-pub fn Lattice.near(self, zone: Zone, center: Vec3<F64>, radius: F64) -> List<Reflection> {
-  claim every reflection in result { indices.lies_in(reflection.label, zone) }
-
-  (first_h, last_h) = index_range(@axes[0], center, radius)
-  (first_k, last_k) = index_range(@axes[1], center, radius)
-  (first_l, last_l) = index_range(@axes[2], center, radius)
-  var found = List<Reflection>()
-  for h in first_h..=last_h {
-    for k in first_k..=last_k {
-      for l in first_l..=last_l {
-        label = Label(h, k, l)
-        if not zone.has(label) { continue }
-
-        vector = @vector(label)
-        if (vector - center).length() <= radius { found.push(Reflection { label, vector }) }
-      }
     }
   }
 

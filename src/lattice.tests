@@ -51,14 +51,3 @@ test "a shell has every label of those lengths" {
   expect layers.flat_map(layer => layer).map(reflection => reflection.label)
     == small_labels().filter(label => 0.5 <= lattice.vector(label).length() <= 0.8)
 }
-
-test "a ball has every label of the zone that's in it" {
-  lattice = triclinic()
-  center = vec3(0.3, -0.2, 0.1)
-  zone = each(Zone(0, 0, 1), Zone(1, 1, 0), Zone(1, 2, -1))
-  expected = small_labels()
-    .filter(label => zone.has(label) and (lattice.vector(label) - center).length() <= 0.6)
-
-  expect expected.size > 1
-  expect lattice.near(zone, center, 0.6).map(reflection => reflection.label) == expected
-}

@@ -4,9 +4,9 @@ import ./candidates { Candidate }
 import ./doubles
 import ./indices { Label }
 import ./margins { limit_margin }
-import ./mesh { Mesh }
 import ./net { Net }
 import ./pattern { Pattern, Spot }
+import ./placements { Undoing }
 import ./search { Limits, is_lawful }
 import ./solution { Solution }
 
@@ -14,22 +14,16 @@ pub type Overlay {
   pub readonly candidate: read Candidate,
   pub readonly limits: Limits,
   pub readonly net: Net,
-  mesh: Mesh,
-  placement: Vec2<F64>,
+  undoing: Undoing,
   longest_parent: F64,
 }
 
 // The placement with the least sum of squared distances between the matches and their spots. The
 // calibration's bounds play no part.
-fn best_placement(
-  pattern: Pattern,
-  candidate: Candidate,
-  solution: Solution,
-  net: Net,
-) -> Vec2<F64> {
+fn best_placement(pattern: Pattern, solution: Solution, net: Net) -> Vec2<F64> {
   var total = Vec2.zero<F64>(), weight = 0.0
   for each in solution.matches {
-    point = net.point(candidate.lattice.vector(each.label))
+    point = net.point(each.label)
     position = pattern.spots[each.spot].position
     total += vec2(point.dot(position), point.cross(position))
     weight += point.length_squared()
@@ -49,14 +43,12 @@ pub fn Overlay.new(
     and result.candidate.rules == candidate.rules
     and result.limits == limits
 
-  lattice = candidate.lattice
-  net = Net(lattice, solution.zone, lattice.vector(solution.matches[0].label))
+  net = Net(candidate.lattice, solution.zone)
   Overlay {
     candidate,
     limits,
     net,
-    mesh: Mesh(lattice, solution.zone),
-    placement: best_placement(pattern, candidate, solution, net),
+    undoing: Undoing.of(best_placement(pattern, solution, net)),
     longest_parent: doubles.longest_parent(pattern),
   }
 }
@@ -71,18 +63,14 @@ fn Overlay.can_name(self, label: Label) -> Bool {
   claim if result { @may_show(label) }
 
   label != Label(0, 0, 0)
-    and @net.zone.has(label)
     and search.can_match(@candidate, @net.zone, label, @limits, @longest_parent)
 }
 
 // Whether a label that no spot could match, other than (0 0 0), is within the spot's error.
 pub fn Overlay.is_on_forbidden(self, spot: Spot) -> Bool {
-  center = @net.vector_at(spot.position, @placement)
-  radius = spot.error / @placement.length()
   var is_found = false
-  @mesh.each_near(center, radius, label => {
-    is_within = (@candidate.lattice.vector(label) - center).length() <= radius
-    is_found = is_found or (is_within and label != Label(0, 0, 0) and not @can_name(label))
+  @net.each_within(@undoing.point(spot.position), @undoing.reach(spot), label => {
+    is_found = is_found or (label != Label(0, 0, 0) and not @can_name(label))
   })
 
   is_found
@@ -92,20 +80,19 @@ pub fn Overlay.is_on_forbidden(self, spot: Spot) -> Bool {
 pub fn Overlay.nearest(self, position: Vec2<F64>) -> Label {
   claim @may_show(result)
 
-  lattice = @candidate.lattice
-  center = @net.vector_at(position, @placement)
+  center = @undoing.point(position)
   tie = limit_margin * center.length()
 
   // It works outward, and can't get past the solution's own labels.
-  var radius = lattice.vector(@mesh.steps[0]).length()
+  var radius = @net.step_length
   loop {
     var least = radius, found = List<(Label, F64)>()
 
     // The walk goes a little farther, so that it can't cut off one of a tie.
-    @mesh.each_near(center, 1.1 * radius + tie, label => {
+    @net.each_within(center, 1.1 * radius + tie, label => {
       invariant every each in found { @may_show(each.0) }
 
-      distance = (lattice.vector(label) - center).length()
+      distance = (@net.point(label) - center).length()
       if distance > least + tie or not @can_name(label) { return }
 
       least = min(least, distance)

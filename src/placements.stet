@@ -40,6 +40,34 @@ fn Disc.meets_ring(self, scale: Scale) -> Bool {
   scale.least - @radius <= @center.length() <= scale.greatest + @radius
 }
 
+// Takes spots back to the net, by undoing one placement. `drift` is the farthest that some others
+// would move a reflection, as a share of its spot's distance from the center.
+pub type Undoing { inverse: Vec2<F64>, shrink: F64, drift: F64 }
+
+pub fn Undoing.of(placement: Vec2<F64>) -> Undoing {
+  Undoing {
+    inverse: placement / placement.length_squared(),
+    shrink: 1 / placement.length(),
+    drift: 0,
+  }
+}
+
+// Allows for every placement within `bounds` that the calibration does.
+pub fn Undoing.of_any(bounds: Disc, scale: Scale) -> Undoing {
+  least_scale = max(scale.least, bounds.center.length() - bounds.radius)
+  Undoing { ..Undoing.of(bounds.center), drift: bounds.radius / least_scale }
+}
+
+// The point of the net that's brought to this position on the pattern.
+pub fn Undoing.point(self, position: Vec2<F64>) -> Vec2<F64> {
+  vec2(@inverse.dot(position), @inverse.cross(position))
+}
+
+// A reflection that could have made the spot is at most this far from the spot's point.
+pub fn Undoing.reach(self, spot: Spot) -> F64 {
+  (spot.error + @drift * (spot.distance() + spot.error)) * @shrink
+}
+
 // Where two circles cross. If they don't, it gives the smaller one's nearest point to the other
 // circle, so that rounding can't lose the place where they touch.
 fn crossings(first: Disc, second: Disc) -> [Vec2<F64>; 2]? {

@@ -15,6 +15,23 @@ test "a match's disc holds the scale and the rotation that take the reflection t
   expect Disc.matching(spot, vec2(0.5, 0.0)) == disc(0, 100, 4)
 }
 
+test "a placement can be undone" {
+  // This placement is a scale of 400 and a quarter turn.
+  undoing = Undoing.of(vec2(0.0, 400.0))
+  spot = Spot { position: vec2(-100.0, 200.0), error: 2 }
+  expect (undoing.point(spot.position) - vec2(0.5, 0.25)).length() < 1e-12
+  expect undoing.reach(spot).is_near(0.005, 1e-12)
+}
+
+test "undoing a disc of placements reaches each point that one of them brings to the spot" {
+  undoing = Undoing.of_any(disc(0, 400, 30), wide)
+  spot = Spot { position: vec2(-100.0, 200.0), error: 2 }
+  (turn, heading) = (F64(each(0..12)) / 2, F64(each(0..12)) / 2)
+  placement = vec2(30 * turn.cos(), 400 + 30 * turn.sin())
+  point = Undoing.of(placement).point(spot.position + vec2(heading.cos(), heading.sin()) * 2)
+  expect (point - undoing.point(spot.position)).length() <= undoing.reach(spot)
+}
+
 test "three discs that overlap in pairs needn't fit together" {
   discs = [disc(100, 0, 1), disc(101.9, 0, 1), disc(100.95, 1.6, 1)]
   expect fits(discs, wide, 3).is_empty()

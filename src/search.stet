@@ -9,11 +9,9 @@ import ./candidates { Candidate }
 import ./doubles { Parents, are_parents }
 import ./guesses { Guess }
 import ./indices { Label, Zone, lies_in }
-import ./lattice { Reflection }
-import ./mesh { Mesh }
 import ./net { Net }
 import ./pattern { Pattern, Scale, Spot }
-import ./placements { Choice, Disc }
+import ./placements { Choice, Disc, Undoing }
 import ./solution { Match, Solution }
 
 // The label lies in the zone. It isn't forbidden, unless doubles were asked for and it's one.
@@ -48,10 +46,6 @@ pub data Limits {
 // reached would depend on how the pattern is turned.
 pub type Unfinished = index_too_large(reach: F64) | too_many_labelings
 
-fn disc_of(net: Net, spot: Spot, reflection: Reflection) -> Disc {
-  Disc.matching(spot, net.point(reflection.vector))
-}
-
 // Whether a spot may match this label of the zone.
 pub fn can_match(
   candidate: Candidate,
@@ -60,8 +54,9 @@ pub fn can_match(
   limits: Limits,
   longest_parent: F64,
 ) -> Bool {
-  claim if result and lies_in(label, zone) { is_lawful(label, zone, candidate.rules, limits) }
+  claim if result { is_lawful(label, zone, candidate.rules, limits) }
 
+  if not zone.has(label) { return false }
   if not is_absent(candidate.rules, label) { return true }
 
   limits.allows_doubles and doubles.has_parents(candidate, zone, label, longest_parent)
@@ -71,34 +66,32 @@ pub fn can_match(
 data Plan { order: List<Int>, limits: Limits, longest_parent: F64 }
 
 fn Plan.admits(self, candidate: Candidate, zone: Zone, label: Label) -> Bool {
-  claim if result and lies_in(label, zone) { is_lawful(label, zone, candidate.rules, @limits) }
+  claim if result { is_lawful(label, zone, candidate.rules, @limits) }
 
   can_match(candidate, zone, label, @limits, @longest_parent)
 }
 
-// The reflections that could have made the spot, under some placement within `bounds`.
-fn reflections_for(
+// The labels that could have made the spot, under some placement within `bounds`.
+fn labels_for(
   spot: Spot,
   scale: Scale,
   plan: Plan,
   candidate: Candidate,
   net: Net,
   bounds: Disc,
-) -> List<Reflection> {
-  claim every each in result {
-    is_lawful(each.label, net.zone, candidate.rules, plan.limits)
-  }
+) -> List<Label> {
+  claim every label in result { is_lawful(label, net.zone, candidate.rules, plan.limits) }
 
-  // Undo the placement at the disc's center, and allow for how far the others move a reflection.
-  middle = bounds.center
-  least = max(scale.least, middle.length() - bounds.radius)
-  (shortest, longest) = spot.length_range(Scale { ..scale, least })
-  radius = (spot.error + bounds.radius * longest) / middle.length()
-  candidate.lattice.near(net.zone, net.vector_at(spot.position, middle), radius).filter(each => {
-    each.vector.length() >= shortest
-      and disc_of(net, spot, each).meets(bounds)
-      and plan.admits(candidate, net.zone, each.label)
+  undoing = Undoing.of_any(bounds, scale)
+  (shortest, _) = spot.length_range(scale)
+  var labels = List<Label>()
+  net.each_within(undoing.point(spot.position), undoing.reach(spot), label => {
+    point = net.point(label)
+    is_in_reach = point.length() >= shortest and Disc.matching(spot, point).meets(bounds)
+    if is_in_reach and plan.admits(candidate, net.zone, label) { labels.push(label) }
   })
+
+  labels
 }
 
 fn pick(matches: [Match], indexes: [Size]) -> List<Match> {
@@ -127,13 +120,13 @@ fn solutions_within(
     }
 
     spot = pattern.spots[index]
-    reflections = reflections_for(spot, pattern.scale, plan, candidate, net, bounds)
-    if reflections.is_empty() { strays += 1 }
+    labels = labels_for(spot, pattern.scale, plan, candidate, net, bounds)
+    if labels.is_empty() { strays += 1 }
     if strays > plan.limits.max_strays { return none }
 
-    for reflection in reflections {
-      matches.push(Match { spot: index, label: reflection.label })
-      choices.push(Choice { spot: index, disc: disc_of(net, spot, reflection) })
+    for label in labels {
+      matches.push(Match { spot: index, label })
+      choices.push(Choice { spot: index, disc: Disc.matching(spot, net.point(label)) })
     }
   }
 
@@ -169,10 +162,8 @@ fn Progress.follow(
   zone = guess.zone
   if not [guess.first, guess.second].all(label => plan.admits(candidate, zone, label)) { return }
 
-  // Discs can only be compared if the zone's net has the same axes each time.
-  lattice = candidate.lattice
-  net = Net(lattice, zone, lattice.vector(Mesh(lattice, zone).steps[0]))
-  var bounds = Disc.matching(pair.second, net.point(lattice.vector(guess.second)))
+  net = Net(candidate.lattice, zone)
+  var bounds = Disc.matching(pair.second, net.point(guess.second))
   if @searched.get(zone) is some(searched) {
     if searched.any(earlier => earlier.covers(bounds)) { return }
 
