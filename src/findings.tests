@@ -11,7 +11,7 @@ const small_cube = "3 3 3 90 90 90"
 
 fn verdict_for(cells: [Str]) -> Verdict {
   measured = pattern_of("200 +- 2", 1, [(50, 0), (0, 50)])
-  verdict(cells.map(cell => examine(measured, candidate_of(cell), Limits {})))
+  verdict(cells.map(cell => examine(measured, candidate_of(cell), Settings {})))
 }
 
 test "a pattern is settled once the other candidates are ruled out" {
@@ -26,7 +26,7 @@ test "a second candidate or a second zone makes a pattern ambiguous" {
 
 test "a spot with two possible labels makes a pattern ambiguous" {
   measured = pattern_of("200 +- 0", 26, [(50, 0), (25, 43.3), (-25, 43.3)])
-  finding = examine(measured, candidate_of("4.619 4.619 1 90 90 120"), Limits {})
+  finding = examine(measured, candidate_of("4.619 4.619 1 90 90 120"), Settings {})
   :finished(found) = finding.outcome else panic("it's within the limits")
   expect verdict([Finding { ..finding, outcome: :finished(found[..1]) }]) == :ambiguous
 }
@@ -34,7 +34,7 @@ test "a spot with two possible labels makes a pattern ambiguous" {
 test "a rule that tells a cube's axes apart makes it ambiguous, however far out the rule begins" {
   measured = pattern_of("200 +- 2", 1, [(50, 0), (0, 50)])
   candidate = candidate_of(cube, "absent h = {each("24n+12", "26n+13", "12", "20")}")
-  expect verdict([examine(measured, candidate, Limits {})]) == :ambiguous
+  expect verdict([examine(measured, candidate, Settings {})]) == :ambiguous
 }
 
 test "a candidate that wasn't searched isn't ruled out" {
@@ -50,7 +50,7 @@ fn contents(finding: Finding, order: [Int]) -> Set<List<(Zone, List<Match>)>> {
 }
 
 fn last_line(trial: Trial, found: [Finding]) -> Text {
-  report.text(trial.pattern(), found, trial.limits(), report.Detail {}).lines().last()
+  report.text(trial.pattern(), found, trial.settings(), report.Detail {}).lines().last()
     else panic("it has a conclusion")
 }
 
@@ -58,17 +58,17 @@ fn last_line(trial: Trial, found: [Finding]) -> Text {
 fn verdict_even_when_moved(
   trial: Trial,
   crystals: [Crystal],
-  limits: Limits,
+  settings: Settings,
   edit rng: random.Rng,
 ) -> Verdict? {
   (moved, order) = trial.moved(edit rng)
   lattices = crystals.map(crystal => crystal.candidate())
-  first = lattices.map(each => examine(trial.pattern(), each, limits)) catch search.OneRow {} {
-    expect examine(moved.pattern(), lattices[0], limits) fails search.OneRow {}
+  first = lattices.map(each => examine(trial.pattern(), each, settings)) catch search.OneRow {} {
+    expect examine(moved.pattern(), lattices[0], settings) fails search.OneRow {}
     return none
   }
 
-  second = lattices.map(each => examine(moved.pattern(), each, limits))
+  second = lattices.map(each => examine(moved.pattern(), each, settings))
   for at, finding in first {
     expect contents(second[at], order) == contents(finding, order.sorted())
     if finding.outcome is :unfinished(_) { expect second[at].outcome == finding.outcome }
@@ -86,9 +86,9 @@ test "moving a pattern changes neither its groups nor its verdict" (camera: Came
   var trial = clean
   trial.add_strays(edit rng, rng.between(0, 2), 0.5)
 
-  limits = Limits { max_strays: trial.max_strays }
-  expect verdict_even_when_moved(trial, crystals, limits, edit rng) != :no_fit
-  _ = verdict_even_when_moved(trial, crystals[1..], limits, edit rng)
+  settings = Settings { max_strays: trial.max_strays }
+  expect verdict_even_when_moved(trial, crystals, settings, edit rng) != :no_fit
+  _ = verdict_even_when_moved(trial, crystals[1..], settings, edit rng)
 }
 
 test "a limit stops a search just when it's passed, however the pattern is moved" (
@@ -108,13 +108,13 @@ test "a limit stops a search just when it's passed, however the pattern is moved
   edge = crystal.cell[..3].max() else panic("there are edges")
   max_index = (edge / spacing).to_int() else panic("it's a small number")
 
-  enough = Limits { max_strays: trial.max_strays, max_index, max_labelings: found.size }
+  enough = Settings { max_strays: trial.max_strays, max_index, max_labelings: found.size }
   expect verdict_even_when_moved(trial, [crystal], enough, edit rng) is some(:settled | :ambiguous)
 
-  too_few = Limits { ..enough, max_labelings: found.size - 1 }
+  too_few = Settings { ..enough, max_labelings: found.size - 1 }
   expect verdict_even_when_moved(trial, [crystal], too_few, edit rng) == :incomplete
   if max_index > 1 {
-    too_low = Limits { ..enough, max_index: max_index - 1 }
+    too_low = Settings { ..enough, max_index: max_index - 1 }
     expect verdict_even_when_moved(trial, [crystal], too_low, edit rng) == :incomplete
   }
 }

@@ -43,7 +43,7 @@ test "a triclinic solution is only equivalent to its own half turn" {
 test "fewer double spots come before a simpler zone" {
   candidate = candidate_of("4 4 4 90 90 90", "absent k = 0 and l = 0 and h = 2n+1")
   measured = pattern_of("200 +- 2", 0.5, [(50, 0), (0, 50)])
-  solutions = search.solve(measured, candidate, search.Limits { allows_doubles: true })
+  solutions = search.solve(measured, candidate, search.Settings { allows_doubles: true })
   shown = gather(solutions, candidate).map(group => group[0])
   expect shown.map(each => (each.zone, each.double_spot_count(candidate.rules)))
     == [(Zone(1, 0, 0), 0), (Zone(0, 0, 1), 1), (Zone(0, 0, 1), 1)]

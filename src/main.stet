@@ -10,7 +10,7 @@ import ./findings { Verdict }
 import ./lines { Mistake }
 import ./pattern
 import ./report { Detail }
-import ./search { IndexLimit, Limits }
+import ./search { IndexLimit, Settings }
 
 // Labels the spots in PATTERN, and finds their zone axis, for each candidate in LATTICES. It
 // reports every solution that fits within the calibration error.
@@ -50,8 +50,8 @@ fn load<T: Owned>(file: cli.File, parse: fn(Str) -> T fails Mistake) -> T {
 }
 
 fn run(options: Options) -> Verdict {
-  // All that's searched is the two files, as they were read, within the limits that were asked for.
-  claim before findings.examine_all(measured, lattices, limits) {
+  // All that's searched is the two files, as they were read, with the settings that were asked for.
+  claim before findings.examine_all(measured, lattices, settings) {
     (any io.read_text(path, _) returned text {
       path == options.pattern_file.path()
         and pattern.parse(text) returns parsed
@@ -62,10 +62,10 @@ fn run(options: Options) -> Verdict {
           and candidates.parse(text) returns parsed
           and identical(parsed, lattices)
       })
-      and limits.max_strays == options.strays
-      and limits.allows_doubles == options.double
-      and limits.max_index == options.max_index
-      and limits.max_labelings == options.max_labelings
+      and settings.max_strays == options.strays
+      and settings.allows_doubles == options.double
+      and settings.max_index == options.max_index
+      and settings.max_labelings == options.max_labelings
   }
 
   // Nothing is searched if a condition in any rule is true of every label, or of none.
@@ -77,30 +77,30 @@ fn run(options: Options) -> Verdict {
 
   // The report that's printed and the verdict that's returned are both of what that search found.
   claim if succeeds {
-    any findings.examine_all(measured, lattices, limits) returned found {
-      io.printed() == report.text(measured, found, limits, options.detail())
+    any findings.examine_all(measured, lattices, settings) returned found {
+      io.printed() == report.text(measured, found, settings, options.detail())
         and result == findings.verdict(found)
-        and findings.is_borne_out(result, measured, lattices, limits)
+        and findings.is_borne_out(result, measured, lattices, settings)
     }
   }
 
   measured = load(options.pattern_file, pattern.parse)
   lattices = load(options.lattices_file, candidates.parse)
-  limits = Limits {
+  settings = Settings {
     max_strays: options.strays,
     allows_doubles: options.double,
     max_index: options.max_index,
     max_labelings: options.max_labelings,
   }
 
-  found = findings.examine_all(measured, lattices, limits) catch search.OneRow {} {
+  found = findings.examine_all(measured, lattices, settings) catch search.OneRow {} {
     advice = if options.strays > 0 { ", or allow fewer strays" } else { "" }
     fail Failure {
       message: "a zone axis needs spots that aren't all in one line through the center. Add more{advice}",
     }
   }
 
-  io.write_stdout(report.text(measured, found, limits, options.detail())) catch e {
+  io.write_stdout(report.text(measured, found, settings, options.detail())) catch e {
     fail Failure { message: "the report is incomplete: {e}" }
   }
 

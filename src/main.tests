@@ -859,8 +859,8 @@ test "damaged input neither hangs nor panics" (position: u16, new_byte: u8?) {
   _ = tasks.isolated(limits: tasks.Limits { cpu: :total(20s) }, () => {
     measured = pattern.parse(damaged(example_pattern, position, new_byte)) catch _ { return 0 }
     lattices = candidates.parse(damaged(example_lattices, position, new_byte)) catch _ { return 0 }
-    limits = Limits { max_index: 12, max_labelings: 1000 }
-    found = lattices.map(each => findings.examine(measured, each, limits)) catch _ { return 0 }
-    report.text(measured, found, limits, Detail { shows_all: true, shows_near: true }).size
+    settings = Settings { max_index: 12, max_labelings: 1000 }
+    found = lattices.map(each => findings.examine(measured, each, settings)) catch _ { return 0 }
+    report.text(measured, found, settings, Detail { shows_all: true, shows_near: true }).size
   })
 }

@@ -321,7 +321,7 @@ test "where spots are past their errors, the search agrees with the plain model"
 
 fn solve_within(limit: Duration, trial: Trial, candidate: Candidate) -> List<Solution> {
   tasks.isolated(limits: tasks.Limits { cpu: :total(limit) }, () => {
-    search.solve(trial.pattern(), candidate, trial.limits())
+    search.solve(trial.pattern(), candidate, trial.settings())
   })
 }
 

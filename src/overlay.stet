@@ -7,12 +7,12 @@ import ./margins { limit_margin }
 import ./net { Net }
 import ./pattern { Pattern, Spot }
 import ./placements { Undoing }
-import ./search { Limits, is_lawful }
+import ./search { Settings, is_lawful }
 import ./solution { Solution }
 
 pub type Overlay {
   pub readonly candidate: read Candidate,
-  pub readonly limits: Limits,
+  pub readonly settings: Settings,
   pub readonly net: Net,
   undoing: Undoing,
   longest_parent: F64,
@@ -32,21 +32,21 @@ fn best_placement(pattern: Pattern, solution: Solution, net: Net) -> Vec2<F64> {
   total / weight
 }
 
-// `limits` are those of the search that found the solution.
+// `settings` are those of the search that found the solution.
 pub fn Overlay.new(
   pattern: Pattern,
   candidate: Candidate,
   solution: Solution,
-  limits: Limits,
+  settings: Settings,
 ) -> Overlay {
   claim result.net.zone == solution.zone
     and result.candidate.rules == candidate.rules
-    and result.limits == limits
+    and result.settings == settings
 
   net = Net(candidate.lattice, solution.zone)
   Overlay {
     candidate,
-    limits,
+    settings,
     net,
     undoing: Undoing.of(best_placement(pattern, solution, net)),
     longest_parent: doubles.longest_parent(pattern),
@@ -56,14 +56,14 @@ pub fn Overlay.new(
 // No spot is shown with a forbidden label, so even a stray only gets one that a spot could match.
 spec fn Overlay.may_show(self, label: Label) -> Bool {
   opaque
-  label != Label(0, 0, 0) and is_lawful(label, @net.zone, @candidate.rules, @limits)
+  label != Label(0, 0, 0) and is_lawful(label, @net.zone, @candidate.rules, @settings)
 }
 
 fn Overlay.can_name(self, label: Label) -> Bool {
   claim if result { @may_show(label) }
 
   label != Label(0, 0, 0)
-    and search.can_match(@candidate, @net.zone, label, @limits, @longest_parent)
+    and search.can_match(@candidate, @net.zone, label, @settings, @longest_parent)
 }
 
 // Whether a label that no spot could match, other than (0 0 0), is within the spot's error.

@@ -14,11 +14,11 @@ const cube_solution = Solution {
 
 // The label that's named for a stray on that net. It has to be the same however the pattern is
 // turned.
-fn named(stray: (F64, F64), rules: Str = "", limits: Limits = Limits {}) -> Label {
+fn named(stray: (F64, F64), rules: Str = "", settings: Settings = Settings {}) -> Label {
   candidate = candidate_of("4 4 4 90 90 90", rules)
   labels = List.filled_by(360, degrees => {
     measured = pattern_of("400 +- 1%", 1e-12, turned([(200, 0), (0, 200), stray], u16(degrees)))
-    Overlay(measured, candidate, cube_solution, limits).nearest(measured.spots[2].position)
+    Overlay(measured, candidate, cube_solution, settings).nearest(measured.spots[2].position)
   })
 
   expect Set.of(labels).size == 1
@@ -26,11 +26,11 @@ fn named(stray: (F64, F64), rules: Str = "", limits: Limits = Limits {}) -> Labe
 }
 
 // Whether a stray with that error is on a forbidden label of the net, however it's turned.
-fn is_on(stray: (F64, F64), error: F64, rules: Str, limits: Limits = Limits {}) -> Bool {
+fn is_on(stray: (F64, F64), error: F64, rules: Str, settings: Settings = Settings {}) -> Bool {
   candidate = candidate_of("4 4 4 90 90 90", rules)
   answers = List.filled_by(360, degrees => {
     measured = pattern_of("400 +- 1%", error, turned([(200, 0), (0, 200), stray], u16(degrees)))
-    Overlay(measured, candidate, cube_solution, limits).is_on_forbidden(measured.spots[2])
+    Overlay(measured, candidate, cube_solution, settings).is_on_forbidden(measured.spots[2])
   })
 
   expect Set.of(answers).size == 1
@@ -48,7 +48,7 @@ test "a stray is on a forbidden label even if an allowed one is nearer" {
 }
 
 test "a stray isn't on a forbidden label if that's a double that was asked for" {
-  with_doubles = Limits { allows_doubles: true }
+  with_doubles = Settings { allows_doubles: true }
   screw_axis = "absent k = 0 and l = 0 and h = 2n+1"
   expect is_on((300, 1), 2, screw_axis) and not is_on((300, 1), 2, screw_axis, with_doubles)
   expect is_on((300, 1), 2, face_centered, with_doubles)
@@ -72,7 +72,7 @@ test "(0 0 0) is never named, however close the stray is to it" {
 }
 
 test "a forbidden label is passed over, unless it's a double that was asked for" {
-  with_doubles = Limits { allows_doubles: true }
+  with_doubles = Settings { allows_doubles: true }
   expect named((110, 95), face_centered) == Label(2, 0, 0)
   expect named((110, 95), face_centered, with_doubles) == Label(2, 0, 0)
   expect named((300, 0), face_centered) == Label(4, 0, 0)
@@ -84,7 +84,7 @@ test "a forbidden label is passed over, unless it's a double that was asked for"
 
 test "the label can be far from the stray, or past the largest index that's searched" {
   expect named((3000, 2500), "absent h != 0 and k != 0") == Label(30, 0, 0)
-  expect named((290, 0), limits: Limits { max_index: 2 }) == Label(3, 0, 0)
+  expect named((290, 0), settings: Settings { max_index: 2 }) == Label(3, 0, 0)
 }
 
 test "each of a spot's matches counts toward the scale, which may be out of bounds" {
@@ -98,12 +98,12 @@ test "each of a spot's matches counts toward the scale, which may be out of boun
   }
 
   cube = candidate_of("4 4 4 90 90 90")
-  expect Overlay(measured, cube, solution, Limits {}).nearest(vec2(5300, 0)) == Label(54, 0, 0)
+  expect Overlay(measured, cube, solution, Settings {}).nearest(vec2(5300, 0)) == Label(54, 0, 0)
 }
 
 fn named_in(trial: Trial, solution: Solution) -> List<Label> {
   (measured, candidate) = (trial.pattern(), trial.crystal.candidate())
-  laid = Overlay(measured, candidate, solution, trial.limits())
+  laid = Overlay(measured, candidate, solution, trial.settings())
   measured.spots.map(spot => laid.nearest(spot.position))
 }
 

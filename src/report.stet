@@ -9,7 +9,7 @@ import ./indices { Label, Zone }
 import ./orientation
 import ./overlay { Overlay }
 import ./pattern { Pattern }
-import ./search { Limits, Unfinished }
+import ./search { Settings, Unfinished }
 import ./solution { Solution }
 
 // `shows_all` lists the labels of every equivalent solution, in place of just their zones.
@@ -48,14 +48,14 @@ fn spot_table(
   pattern: Pattern,
   candidate: Candidate,
   solution: Solution,
-  limits: Limits,
+  settings: Settings,
   shows_near: Bool,
 ) -> Text {
   lattice = candidate.lattice
   longest_parent = doubles.longest_parent(pattern)
   first_spot = pattern.spots[solution.matches[0].spot].position
   first_vector = lattice.vector(solution.matches[0].label)
-  laid: Overlay? = if shows_near { Overlay(pattern, candidate, solution, limits) } else { none }
+  laid: Overlay? = if shows_near { Overlay(pattern, candidate, solution, settings) } else { none }
   var rows: List<List<Text>> = [
     ["spot", "label", "d seen", "d lattice", "angle seen", "angle lattice"],
   ]
@@ -134,7 +134,7 @@ fn why_unfinished(reason: Unfinished) -> Text {
   }
 }
 
-fn section(pattern: Pattern, finding: Finding, limits: Limits, detail: Detail) -> Text {
+fn section(pattern: Pattern, finding: Finding, settings: Settings, detail: Detail) -> Text {
   candidate = finding.candidate
   name = candidate.name
   found = match finding.outcome {
@@ -147,7 +147,7 @@ fn section(pattern: Pattern, finding: Finding, limits: Limits, detail: Detail) -
   var text = "{name}: {found.size.with_noun("solution")}\n"
   for index, group in found {
     text.add("\n  {index + 1}. Along {zone_and_counts(pattern, candidate, group[0])}\n")
-    text.add(indented(spot_table(pattern, candidate, group[0], limits, detail.shows_near)))
+    text.add(indented(spot_table(pattern, candidate, group[0], settings, detail.shows_near)))
     if group.size == 1 { continue }
 
     text.add(
@@ -204,10 +204,10 @@ fn conclusion(pattern: Pattern, all_findings: [Finding]) -> Text {
   }
 }
 
-// `limits` are those that the candidates were searched with.
-pub fn text(pattern: Pattern, all_findings: [Finding], limits: Limits, detail: Detail) -> Text {
+// `settings` are those that the candidates were searched with.
+pub fn text(pattern: Pattern, all_findings: [Finding], settings: Settings, detail: Detail) -> Text {
   claim result.ends_with("\n{conclusion(pattern, all_findings)}\n")
 
-  sections = all_findings.map(finding => section(pattern, finding, limits, detail))
+  sections = all_findings.map(finding => section(pattern, finding, settings, detail))
   "{sections.join("\n")}\n{conclusion(pattern, all_findings)}\n"
 }

@@ -176,9 +176,9 @@ fn expect_faithful_report(crystal: Crystal, camera: Camera, seed: u64, allows_do
   (trial, _) = planted.moved(edit rng)
   found = trial.solve() catch search.OneRow {} { return }
 
-  finding = findings.examine(trial.pattern(), crystal.candidate(), trial.limits())
-  full = text(trial.pattern(), [finding], trial.limits(), Detail { shows_all: true })
-  brief = text(trial.pattern(), [finding], trial.limits(), Detail {})
+  finding = findings.examine(trial.pattern(), crystal.candidate(), trial.settings())
+  full = text(trial.pattern(), [finding], trial.settings(), Detail { shows_all: true })
+  brief = text(trial.pattern(), [finding], trial.settings(), Detail {})
   expect labels_in(full + brief).all(label => crystal.allows(label))
 
   // A pattern that's drawn with doubles can have a forbidden spot with no parents.
@@ -228,7 +228,7 @@ fn ending_of(trial: Trial) -> (Text, List<Group>)? {
   finding = findings.examine(
     trial.pattern(),
     trial.crystal.candidate(),
-    trial.limits(),
+    trial.settings(),
   ) catch search.OneRow {} {
     return none
   }
@@ -321,16 +321,20 @@ test "--near only changes the strays' rows, and its labels stay when the pattern
   trial.add_strays(edit rng, rng.between(1, 2), 0.6)
   if has_forbidden_spot { trial.add_forbidden_spot(edit rng, planted, 0.6) }
   trial = trial.moved(edit rng).0
-  limits = trial.limits()
-  finding = findings.examine(trial.pattern(), crystal.candidate(), limits) catch search.OneRow {} {
+  settings = trial.settings()
+  finding = findings.examine(
+    trial.pattern(),
+    crystal.candidate(),
+    settings,
+  ) catch search.OneRow {} {
     return
   }
 
   :finished(found) = finding.outcome else panic("it's within the limits")
 
   detail = Detail { shows_all, shows_near: true }
-  near = text(trial.pattern(), [finding], limits, detail)
-  plain = text(trial.pattern(), [finding], limits, Detail { shows_all })
+  near = text(trial.pattern(), [finding], settings, detail)
+  plain = text(trial.pattern(), [finding], settings, Detail { shows_all })
   expect labels_in(near).all(label => crystal.allows(label))
 
   (parts, plain_parts) = (near.split_text("\n\n").list(), plain.split_text("\n\n").list())
@@ -342,8 +346,8 @@ test "--near only changes the strays' rows, and its labels stay when the pattern
 
   turn = tau * rng.float()
   for edit spot in trial.spots { spot.angle += turn }
-  turned = findings.examine(trial.pattern(), crystal.candidate(), limits)
-  near_turned = text(trial.pattern(), [turned], limits, detail)
+  turned = findings.examine(trial.pattern(), crystal.candidate(), settings)
+  near_turned = text(trial.pattern(), [turned], settings, detail)
   expect labels_in(near_turned) == labels_in(near)
   expect near_turned.count("forbidden") == near.count("forbidden")
 }

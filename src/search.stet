@@ -15,15 +15,15 @@ import ./placements { Choice, Disc, Undoing }
 import ./solution { Match, Solution }
 
 // The label lies in the zone. It isn't forbidden, unless doubles were asked for and it's one.
-pub spec fn is_lawful(label: Label, zone: Zone, rules: [Rule], limits: Limits) -> Bool {
+pub spec fn is_lawful(label: Label, zone: Zone, rules: [Rule], settings: Settings) -> Bool {
   lies_in(label, zone)
     and if forbids(rules, label) {
-      limits.allows_doubles and any parents: Parents { are_parents(parents, label, zone, rules) }
+      settings.allows_doubles and any parents: Parents { are_parents(parents, label, zone, rules) }
     }
 }
 
-pub spec fn has_lawful_labels(solution: Solution, rules: [Rule], limits: Limits) -> Bool {
-  every each in solution.matches { is_lawful(each.label, solution.zone, rules, limits) }
+pub spec fn has_lawful_labels(solution: Solution, rules: [Rule], settings: Settings) -> Bool {
+  every each in solution.matches { is_lawful(each.label, solution.zone, rules, settings) }
 }
 
 // One layer of a shell, with up to 2001 × 2001 reflections, has to fit in memory.
@@ -33,9 +33,9 @@ pub const default_max_index = 100
 pub const default_max_labelings = 100_000
 
 // A solution may leave up to `max_strays` spots unlabeled, and may match doubles if
-// `allows_doubles`. The other two stop a search that would take too long, as when the scale is in
-// the wrong unit.
-pub data Limits {
+// `allows_doubles`. The other two are the limits, which stop a search that would take too long, as
+// when the scale is in the wrong unit.
+pub data Settings {
   max_strays: Size = 0,
   allows_doubles: Bool = false,
   max_index: IndexLimit = default_max_index,
@@ -51,24 +51,24 @@ pub fn can_match(
   candidate: Candidate,
   zone: Zone,
   label: Label,
-  limits: Limits,
+  settings: Settings,
   longest_parent: F64,
 ) -> Bool {
-  claim if result { is_lawful(label, zone, candidate.rules, limits) }
+  claim if result { is_lawful(label, zone, candidate.rules, settings) }
 
   if not zone.has(label) { return false }
   if not is_absent(candidate.rules, label) { return true }
 
-  limits.allows_doubles and doubles.has_parents(candidate, zone, label, longest_parent)
+  settings.allows_doubles and doubles.has_parents(candidate, zone, label, longest_parent)
 }
 
 // `order` lists the spots' indexes.
-data Plan { order: List<Int>, limits: Limits, longest_parent: F64 }
+data Plan { order: List<Int>, settings: Settings, longest_parent: F64 }
 
 fn Plan.admits(self, candidate: Candidate, zone: Zone, label: Label) -> Bool {
-  claim if result { is_lawful(label, zone, candidate.rules, @limits) }
+  claim if result { is_lawful(label, zone, candidate.rules, @settings) }
 
-  can_match(candidate, zone, label, @limits, @longest_parent)
+  can_match(candidate, zone, label, @settings, @longest_parent)
 }
 
 // The labels that could have made the spot, under some placement within `bounds`.
@@ -80,7 +80,7 @@ fn labels_for(
   net: Net,
   bounds: Disc,
 ) -> List<Label> {
-  claim every label in result { is_lawful(label, net.zone, candidate.rules, plan.limits) }
+  claim every label in result { is_lawful(label, net.zone, candidate.rules, plan.settings) }
 
   undoing = Undoing.of_any(bounds, scale)
   (shortest, _) = spot.length_range(scale)
@@ -110,19 +110,19 @@ fn solutions_within(
   bounds: Disc,
 ) -> List<Solution>? {
   claim if result is some(found) {
-    every solution in found { has_lawful_labels(solution, candidate.rules, plan.limits) }
+    every solution in found { has_lawful_labels(solution, candidate.rules, plan.settings) }
   }
 
   var matches = List<Match>(), choices = List<Choice>(), strays = 0
   for index in plan.order {
     invariant every each in matches {
-      is_lawful(each.label, net.zone, candidate.rules, plan.limits)
+      is_lawful(each.label, net.zone, candidate.rules, plan.settings)
     }
 
     spot = pattern.spots[index]
     labels = labels_for(spot, pattern.scale, plan, candidate, net, bounds)
     if labels.is_empty() { strays += 1 }
-    if strays > plan.limits.max_strays { return none }
+    if strays > plan.settings.max_strays { return none }
 
     for label in labels {
       matches.push(Match { spot: index, label })
@@ -130,7 +130,7 @@ fn solutions_within(
     }
   }
 
-  spots_needed = plan.order.size - plan.limits.max_strays
+  spots_needed = plan.order.size - plan.settings.max_strays
   var solutions = List<Solution>()
   for set in placements.largest_fits(choices, bounds, pattern.scale, spots_needed) {
     solutions.push(Solution { zone: net.zone, matches: pick(matches, set) })
@@ -155,7 +155,7 @@ fn Progress.follow(
   guess: Guess,
 ) {
   claim every solution in @found {
-    (old @found).has(solution) or has_lawful_labels(solution, candidate.rules, plan.limits)
+    (old @found).has(solution) or has_lawful_labels(solution, candidate.rules, plan.settings)
   }
 
   // Whether a forbidden label is a double depends on the zone, so only now can that be told.
@@ -169,7 +169,7 @@ fn Progress.follow(
 
     // Each anchor of a noisy grain leads to nearly the same place. Later ones are farther out and
     // have smaller discs, so one wide search does for them all.
-    is_later_team = pair.spare_strays < plan.limits.max_strays
+    is_later_team = pair.spare_strays < plan.settings.max_strays
     if is_later_team and searched.any(earlier => earlier.meets(bounds)) {
       bounds.radius *= widening
     }
@@ -178,26 +178,30 @@ fn Progress.follow(
   solutions = solutions_within(pattern, plan, candidate, net, bounds) else return
   @searched.get_or_insert(zone, []).push(bounds)
   for solution in solutions { @found.add(solution) }
-  if @found.size > plan.limits.max_labelings { fail Unfinished.too_many_labelings }
+  if @found.size > plan.settings.max_labelings { fail Unfinished.too_many_labelings }
 }
 
 // Apart from strays, the spots could be one row of reflections, which every zone that has that row
 // would fit.
 pub data OneRow {}
 
-// Finds the solutions that leave at most `limits.max_strays` spots unlabeled, and that no other
+// Finds the solutions that leave at most `settings.max_strays` spots unlabeled, and that no other
 // match could join.
-pub fn solve(pattern: Pattern, candidate: Candidate, limits: Limits = Limits {}) -> List<Solution> {
+pub fn solve(
+  pattern: Pattern,
+  candidate: Candidate,
+  settings: Settings = Settings {},
+) -> List<Solution> {
   claim if succeeds {
-    every solution in result { has_lawful_labels(solution, candidate.rules, limits) }
+    every solution in result { has_lawful_labels(solution, candidate.rules, settings) }
   }
 
-  if pattern.longest_row() >= pattern.spots.size - limits.max_strays { fail OneRow {} }
+  if pattern.longest_row() >= pattern.spots.size - settings.max_strays { fail OneRow {} }
 
   longest = pattern.spots.map(spot => spot.length_range(pattern.scale).1).max()
     else panic("there are at least two spots")
   reach = candidate.lattice.index_reach(longest)
-  if reach > F64(limits.max_index) { fail Unfinished.index_too_large(reach) }
+  if reach > F64(settings.max_index) { fail Unfinished.index_too_large(reach) }
 
   // Anchors are chosen from the center outward. Sorting also keeps the order of the file's lines
   // from affecting any rounding.
@@ -206,15 +210,15 @@ pub fn solve(pattern: Pattern, candidate: Candidate, limits: Limits = Limits {})
     .filled_by(spots.size, index => index)
     .sorted_by(index => (spots[index].distance(), spots[index].position.x, spots[index].position.y))
 
-  plan = Plan { order, limits, longest_parent: doubles.longest_parent(pattern) }
-  pairs = anchors.choose(order.map(index => guesses.loosened(spots[index])), limits.max_strays)
+  plan = Plan { order, settings, longest_parent: doubles.longest_parent(pattern) }
+  pairs = anchors.choose(order.map(index => guesses.loosened(spots[index])), settings.max_strays)
 
   // Any label could be a double in some zone.
-  source = if limits.allows_doubles { Candidate { ..candidate, rules: [] } } else { candidate }
+  source = if settings.allows_doubles { Candidate { ..candidate, rules: [] } } else { candidate }
   var progress = Progress { found: Set(), searched: Map() }
   guesses.each_guess(pairs, pattern.scale, source, (pair, guess) => {
     invariant every solution in progress.found {
-      has_lawful_labels(solution, candidate.rules, limits)
+      has_lawful_labels(solution, candidate.rules, settings)
     }
 
     progress.follow(pattern, plan, candidate, pair, guess)

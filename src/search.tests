@@ -22,12 +22,15 @@ test "a forbidden label is used neither for an anchor nor for another spot" {
   expect solve(pattern_of("200 +- 2", 1, [(100, 0), (0, 100), (150, 100)]), aluminum).is_empty()
 }
 
-const with_doubles = Limits { allows_doubles: true }
+const with_doubles = Settings { allows_doubles: true }
 
 test "a spot isn't a stray if a double can be added for it" {
   measured = pattern_of("200 +- 2", 1, [(50, 70.7), (50, -70.7), (0, 141.4), (100, 0)])
-  found =
-    solve(measured, candidate_of(cube, diamond_absences), Limits { ..with_doubles, max_strays: 1 })
+  found = solve(measured, candidate_of(cube, diamond_absences), Settings {
+    ..with_doubles,
+    max_strays: 1,
+  })
+
   expect found.map(each => each.matches.size) == [4; 24]
 }
 
@@ -38,14 +41,14 @@ test "a parent with exactly a third of the least spacing counts, however it's tu
   candidate = candidate_of("4 5 1 90 90 90", "absent h != 0 and h != 3 and h != -2")
   (distance, expected) = each((50.0, 2), (49.99999, 0))
   measured = pattern_of("200 +- 2", 1, turned([(distance, 0), (0, 40)], degrees))
-  expect solve(measured, candidate, Limits { ..with_doubles, max_index: 1 }).size == expected
+  expect solve(measured, candidate, Settings { ..with_doubles, max_index: 1 }).size == expected
 }
 
 test "a stray's spacing counts toward the limit on parents" {
   candidate = candidate_of("4 5 1 90 90 90", "absent h != 0 and h != 5 and h != -4")
   (stray, expected) = each((84.0, 2), (83.0, 0))
   measured = pattern_of("200 +- 2", 1, [(50, 0), (0, 40), (50, 40), (-stray, 0)])
-  expect solve(measured, candidate, Limits { ..with_doubles, max_strays: 1 }).size == expected
+  expect solve(measured, candidate, Settings { ..with_doubles, max_strays: 1 }).size == expected
 }
 
 test "spots that each fit at a different scale don't fit together" {
@@ -81,20 +84,22 @@ test "a stray is left unlabeled only if that's allowed, even if it's the innermo
   measured = pattern_of("200 +- 2", 1, [(50, 0), (0, 50), (20, 23), (50, 50)])
   expect solve(measured, candidate_of(cube)).is_empty()
 
-  found = solve(measured, candidate_of(cube), Limits { max_strays: 1 })
+  found = solve(measured, candidate_of(cube), Settings { max_strays: 1 })
   expect found.size == 24
   expect found.all(each => each.matches.map(one => one.spot) == [0, 1, 3])
 }
 
 test "a spot that fits isn't also reported as a stray" {
   measured = pattern_of("200 +- 2", 1, [(50, 0), (0, 50), (50, 50)])
-  found = solve(measured, candidate_of(cube), Limits { max_strays: 1 })
+  found = solve(measured, candidate_of(cube), Settings { max_strays: 1 })
   expect found.filter(each => each.zone == Zone(0, 0, 1)).map(each => each.matches.size) == [3; 4]
 }
 
 test "so many strays that one row could be left are refused" {
   measured = pattern_of("200 +- 2", 1, [(50, 0), (-50, 0), (0, 50)])
-  expect solve(measured, candidate_of(cube), Limits { max_strays: each(1, 3, 99) }) fails OneRow {}
+  expect solve(measured, candidate_of(cube), Settings {
+    max_strays: each(1, 3, 99),
+  }) fails OneRow {}
 }
 
 test "three spots are indexed although each two of them could be in line" {
@@ -115,21 +120,22 @@ test "three spots are indexed although each two of them could be in line" {
 
 test "a search that would pass a limit says so, and gives no solutions" {
   measured = pattern_of("200 +- 2", 1, [(50, 0), (0, 50), (150, 0)])
-  expect solve(measured, candidate_of(cube), Limits { max_index: 3, max_labelings: 24 }).size == 24
-  expect solve(measured, candidate_of(cube), Limits {
+  expect solve(measured, candidate_of(cube), Settings { max_index: 3, max_labelings: 24 }).size
+    == 24
+  expect solve(measured, candidate_of(cube), Settings {
     max_index: 2,
   }) fails Unfinished.index_too_large(_)
 
-  expect solve(measured, candidate_of(cube), Limits {
+  expect solve(measured, candidate_of(cube), Settings {
     max_labelings: 23,
   }) fails Unfinished.too_many_labelings
 }
 
 // Searches a cell until it finds a labeling, with a gigabyte of memory and the largest index limit.
 fn solve_in_a_gigabyte(cell: Str, spots: [(F64, F64)]) -> List<Solution> {
-  limits = Limits { max_index: 1000, max_labelings: 0 }
+  settings = Settings { max_index: 1000, max_labelings: 0 }
   tasks.isolated(limits: tasks.Limits { memory: 1 << 30 }, () => {
-    solve(pattern_of("200 +- 25%", 0.01, spots), candidate_of(cell), limits)
+    solve(pattern_of("200 +- 25%", 0.01, spots), candidate_of(cell), settings)
   })
 }
 
@@ -158,12 +164,12 @@ test "spots that just touch one line are refused, however the pattern is turned"
 test "a spot that could just have an index of 3 passes a limit of 2, however it's turned" (
   degrees: u16,
 ) {
-  limits = Limits { max_index: 2 }
+  settings = Settings { max_index: 2 }
   reaching = pattern_of("200 +- 2", 1, turned([(0, 50), (147.5, 0)], degrees))
-  expect solve(reaching, candidate_of(cube), limits) fails Unfinished.index_too_large(_)
+  expect solve(reaching, candidate_of(cube), settings) fails Unfinished.index_too_large(_)
 
   short = pattern_of("200 +- 2", 1, turned([(0, 50), (147.49999, 0)], degrees))
-  expect solve(short, candidate_of(cube), limits).is_empty()
+  expect solve(short, candidate_of(cube), settings).is_empty()
 }
 
 test "exact spots fit with the least error allowed, in any unit and however they're turned" (

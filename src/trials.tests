@@ -4,7 +4,7 @@ import random
 import ./crystals { Crystal, is_in, zone_through }
 import ./indices { Label, Zone }
 import ./pattern { Pattern }
-import ./search { Limits }
+import ./search { Settings }
 import ./solution { Match, Solution }
 
 // The kinds of calibration. The two errors are shares of the scale, and a drawn pattern's spot
@@ -79,12 +79,12 @@ pub fn Trial.pattern_file(self) -> Text {
 
 pub fn Trial.pattern(self) -> Pattern { pattern.parse(@pattern_file()) }
 
-pub fn Trial.limits(self) -> Limits {
-  Limits { max_strays: @max_strays, allows_doubles: @allows_doubles }
+pub fn Trial.settings(self) -> Settings {
+  Settings { max_strays: @max_strays, allows_doubles: @allows_doubles }
 }
 
 pub fn Trial.solve(self) -> List<Solution> {
-  search.solve(@pattern(), @crystal.candidate(), @limits())
+  search.solve(@pattern(), @crystal.candidate(), @settings())
 }
 
 // A parent's spacing is at least a third of the smallest that's seen.
