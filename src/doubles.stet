@@ -58,12 +58,9 @@ fn period_with(start: Int, rule: Rule, net: Net) -> Int? {
   period
 }
 
-// A search for the parents of `sum`, whose vectors are at most `longest`.
-type ParentSearch { candidate: read Candidate, net: Net, sum: Label, longest: F64 }
-
-fn ParentSearch.new(candidate: Candidate, zone: Zone, sum: Label, longest: F64) -> ParentSearch {
-  ParentSearch { candidate, net: Net(candidate.lattice, zone), sum, longest }
-}
+// A search for the parents of the forbidden label `sum`, among the net's labels whose vectors are
+// at most `longest`.
+pub data ParentSearch { candidate: read Candidate, net: read Net, sum: Label, longest: F64 }
 
 fn ParentSearch.can_be_parent(self, label: Label) -> Bool {
   not is_absent(@candidate.rules, label)
@@ -123,22 +120,21 @@ fn ParentSearch.any_pair(self) -> Parents? {
   }
 }
 
-// Whether the forbidden label `sum` is a double of the zone.
-pub fn has_parents(candidate: Candidate, zone: Zone, sum: Label, longest: F64) -> Bool {
+// Whether the sum is a double of the zone.
+pub fn ParentSearch.finds_any(self) -> Bool {
   claim if result {
-    any parents: Parents { are_parents(parents, sum, zone, candidate.rules) }
+    any parents: Parents { are_parents(parents, @sum, @net.zone, @candidate.rules) }
   }
 
-  ParentSearch(candidate, zone, sum, longest).any_pair() is not none
+  @any_pair() is not none
 }
 
-// The pair that a report shows for the forbidden label `sum`, or none if it isn't a double.
-pub fn simplest_parents(candidate: Candidate, zone: Zone, sum: Label, longest: F64) -> Parents? {
-  claim if result is some(parents) { are_parents(parents, sum, zone, candidate.rules) }
+// The pair that a report shows for the sum, or none if it isn't a double.
+pub fn ParentSearch.simplest(self) -> Parents? {
+  claim if result is some(parents) { are_parents(parents, @sum, @net.zone, @candidate.rules) }
 
-  search = ParentSearch(candidate, zone, sum, longest)
-  known = try search.any_pair()
+  known = try @any_pair()
 
   // A better pair has no greater total, which limits how far apart its two vectors can be.
-  search.best_within(candidate.lattice.length_reach(known.total()) / 2 * (1 + limit_margin))
+  @best_within(@candidate.lattice.length_reach(known.total()) / 2 * (1 + limit_margin))
 }

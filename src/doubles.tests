@@ -6,7 +6,9 @@ const cube = "4 4 4 90 90 90"
 
 // The pair that's shown for a label of a cube, whose parents may be `reach` steps from the center.
 fn shown(rules: Str, zone: Zone, sum: Label, reach: F64) -> Text {
-  parents = simplest_parents(candidate_of(cube, rules), zone, sum, reach / 4) else return "none"
+  candidate = candidate_of(cube, rules)
+  net = Net(candidate.lattice, zone)
+  parents = ParentSearch { candidate, net, sum, longest: reach / 4 }.simplest() else return "none"
   "{parents.first}+{parents.second}"
 }
 
@@ -41,13 +43,14 @@ test "each forbidden label of a zone has the parents that the plain model gives 
   [one, other] = rng.sample(crystal.labels_between(0, 0.6), 2) else panic("it was asked for two")
   zone = indices.zone_of(one, other) else return
   (candidate, longest) = (crystal.candidate(), 0.2 + 1.5 * rng.float())
+  net = Net(candidate.lattice, zone)
   for sum in crystal.points_between(0, 1.1) {
     if crystal.allows(sum) or not zone.has(sum) { continue }
 
     expected = crystal.parents(sum, zone, longest)
-    expect has_parents(candidate, zone, sum, longest) == (expected is not none)
-    expect simplest_parents(candidate, zone, sum, longest).map(pair => (pair.first, pair.second))
-      == expected
+    search = ParentSearch { candidate, net, sum, longest }
+    expect search.finds_any() == (expected is not none)
+    expect search.simplest().map(pair => (pair.first, pair.second)) == expected
   }
 }
 
@@ -72,8 +75,9 @@ test "under any rules, a label has parents just when trying every pair finds som
   longest = 0.5 + 1.5 * rng.float()
   points = crystal.points_between(0, longest).filter(label => zone.has(label))
   allowed = Set.of(points.filter(label => not is_absent(rules, label)))
+  net = Net(candidate.lattice, zone)
   for sum in points.filter(label => is_absent(rules, label)) {
-    expect has_parents(candidate, zone, sum, longest)
+    expect ParentSearch { candidate, net, sum, longest }.finds_any()
       == allowed.any(first => allowed.has(sum.minus(first)))
   }
 }

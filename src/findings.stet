@@ -30,7 +30,9 @@ pub fn examine(pattern: Pattern, candidate: Candidate, settings: Settings) -> Fi
   // Each label lies in its solution's zone, and is allowed, or is a double that was asked for.
   claim if succeeds and result.outcome is :finished(found) {
     every group in found {
-      every member in group { has_lawful_labels(member, candidate.rules, settings) }
+      every member in group {
+        has_lawful_labels(member, candidate.rules, settings.allows_doubles)
+      }
     }
   }
 

@@ -560,6 +560,18 @@ test "--near goes by the scale that fits, and not the stated one" with scenarios
   })
 }
 
+test "--near can name a label past the largest index that's searched" with scenarios {
+  with_tool(() => {
+    write_file("l", "lattice Cubic\ncell 4 4 4 90 90 90\n")
+    for degrees in 0..360 by 15 {
+      spots = turned([(200, 0), (0, 200), (290, 0), (200, 100)], u16(degrees))
+      write_file("p", pattern_file("400 +- 1%", 1e-12, spots))
+      expect run_command("--near --strays 1 --max-index 2 p l").stdout
+        .contains("stray near (3 0 0)")
+    }
+  })
+}
+
 test "--near works on a solution with a double spot" with scenarios {
   expected = """
     Silicon: 1 solution

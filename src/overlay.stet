@@ -1,22 +1,14 @@
 // Lays a solution's zone over the pattern, to find what a stray is on or nearest to.
 import vectors { Vec2, vec2 }
-import ./candidates { Candidate }
-import ./doubles
 import ./indices { Label }
 import ./margins { limit_margin }
+import ./matching { Matcher, ZoneMatcher, is_lawful }
 import ./net { Net }
 import ./pattern { Pattern, Spot }
 import ./placements { Undoing }
-import ./search { Settings, is_lawful }
 import ./solution { Solution }
 
-pub type Overlay {
-  pub readonly candidate: read Candidate,
-  pub readonly settings: Settings,
-  pub readonly net: Net,
-  undoing: Undoing,
-  longest_parent: F64,
-}
+pub type Overlay { pub readonly matcher: ZoneMatcher, undoing: Undoing }
 
 // The placement with the least sum of squared distances between the matches and their spots. The
 // calibration's bounds play no part.
@@ -32,45 +24,29 @@ fn best_placement(pattern: Pattern, solution: Solution, net: Net) -> Vec2<F64> {
   total / weight
 }
 
-// `settings` are those of the search that found the solution.
-pub fn Overlay.new(
-  pattern: Pattern,
-  candidate: Candidate,
-  solution: Solution,
-  settings: Settings,
-) -> Overlay {
-  claim result.net.zone == solution.zone
-    and result.candidate.rules == candidate.rules
-    and result.settings == settings
+// `matcher` is the same as that of the search that found the solution.
+pub fn Overlay.new(pattern: Pattern, matcher: Matcher, solution: Solution) -> Overlay {
+  claim result.matcher.net.zone == solution.zone
+    and result.matcher.candidate.rules == matcher.candidate.rules
+    and result.matcher.allows_doubles == matcher.allows_doubles
 
-  net = Net(candidate.lattice, solution.zone)
-  Overlay {
-    candidate,
-    settings,
-    net,
-    undoing: Undoing.of(best_placement(pattern, solution, net)),
-    longest_parent: doubles.longest_parent(pattern),
-  }
+  in_zone = matcher.in_zone(solution.zone)
+  undoing = Undoing.of(best_placement(pattern, solution, in_zone.net))
+  Overlay { matcher: in_zone, undoing }
 }
 
 // No spot is shown with a forbidden label, so even a stray only gets one that a spot could match.
 spec fn Overlay.may_show(self, label: Label) -> Bool {
   opaque
-  label != Label(0, 0, 0) and is_lawful(label, @net.zone, @candidate.rules, @settings)
-}
-
-fn Overlay.can_name(self, label: Label) -> Bool {
-  claim if result { @may_show(label) }
-
   label != Label(0, 0, 0)
-    and search.can_match(@candidate, @net.zone, label, @settings, @longest_parent)
+    and is_lawful(label, @matcher.net.zone, @matcher.candidate.rules, @matcher.allows_doubles)
 }
 
 // Whether a label that no spot could match, other than (0 0 0), is within the spot's error.
 pub fn Overlay.is_on_forbidden(self, spot: Spot) -> Bool {
   var is_found = false
-  @net.each_within(@undoing.point(spot.position), @undoing.reach(spot), label => {
-    is_found = is_found or (label != Label(0, 0, 0) and not @can_name(label))
+  @matcher.net.each_within(@undoing.point(spot.position), @undoing.reach(spot), label => {
+    is_found = is_found or (label != Label(0, 0, 0) and not @matcher.can_match(label))
   })
 
   is_found
@@ -80,20 +56,21 @@ pub fn Overlay.is_on_forbidden(self, spot: Spot) -> Bool {
 pub fn Overlay.nearest(self, position: Vec2<F64>) -> Label {
   claim @may_show(result)
 
+  net = @matcher.net
   center = @undoing.point(position)
   tie = limit_margin * center.length()
 
   // It works outward, and can't get past the solution's own labels.
-  var radius = @net.step_length
+  var radius = net.step_length
   loop {
     var least = radius, found = List<(Label, F64)>()
 
     // The walk goes a little farther, so that it can't cut off one of a tie.
-    @net.each_within(center, 1.1 * radius + tie, label => {
+    net.each_within(center, 1.1 * radius + tie, label => {
       invariant every each in found { @may_show(each.0) }
 
-      distance = (@net.point(label) - center).length()
-      if distance > least + tie or not @can_name(label) { return }
+      distance = (net.point(label) - center).length()
+      if distance > least + tie or not @matcher.can_match(label) { return }
 
       least = min(least, distance)
       found.push((label, distance))

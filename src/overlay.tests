@@ -14,11 +14,12 @@ const cube_solution = Solution {
 
 // The label that's named for a stray on that net. It has to be the same however the pattern is
 // turned.
-fn named(stray: (F64, F64), rules: Str = "", settings: Settings = Settings {}) -> Label {
+fn named(stray: (F64, F64), rules: Str = "", allows_doubles: Bool = false) -> Label {
   candidate = candidate_of("4 4 4 90 90 90", rules)
   labels = List.filled_by(360, degrees => {
     measured = pattern_of("400 +- 1%", 1e-12, turned([(200, 0), (0, 200), stray], u16(degrees)))
-    Overlay(measured, candidate, cube_solution, settings).nearest(measured.spots[2].position)
+    matcher = Matcher(measured, candidate, allows_doubles)
+    Overlay(measured, matcher, cube_solution).nearest(measured.spots[2].position)
   })
 
   expect Set.of(labels).size == 1
@@ -26,11 +27,12 @@ fn named(stray: (F64, F64), rules: Str = "", settings: Settings = Settings {}) -
 }
 
 // Whether a stray with that error is on a forbidden label of the net, however it's turned.
-fn is_on(stray: (F64, F64), error: F64, rules: Str, settings: Settings = Settings {}) -> Bool {
+fn is_on(stray: (F64, F64), error: F64, rules: Str, allows_doubles: Bool = false) -> Bool {
   candidate = candidate_of("4 4 4 90 90 90", rules)
   answers = List.filled_by(360, degrees => {
     measured = pattern_of("400 +- 1%", error, turned([(200, 0), (0, 200), stray], u16(degrees)))
-    Overlay(measured, candidate, cube_solution, settings).is_on_forbidden(measured.spots[2])
+    matcher = Matcher(measured, candidate, allows_doubles)
+    Overlay(measured, matcher, cube_solution).is_on_forbidden(measured.spots[2])
   })
 
   expect Set.of(answers).size == 1
@@ -48,10 +50,9 @@ test "a stray is on a forbidden label even if an allowed one is nearer" {
 }
 
 test "a stray isn't on a forbidden label if that's a double that was asked for" {
-  with_doubles = Settings { allows_doubles: true }
   screw_axis = "absent k = 0 and l = 0 and h = 2n+1"
-  expect is_on((300, 1), 2, screw_axis) and not is_on((300, 1), 2, screw_axis, with_doubles)
-  expect is_on((300, 1), 2, face_centered, with_doubles)
+  expect is_on((300, 1), 2, screw_axis) and not is_on((300, 1), 2, screw_axis, allows_doubles: true)
+  expect is_on((300, 1), 2, face_centered, allows_doubles: true)
 }
 
 test "a tie goes to the greatest label" {
@@ -72,19 +73,17 @@ test "(0 0 0) is never named, however close the stray is to it" {
 }
 
 test "a forbidden label is passed over, unless it's a double that was asked for" {
-  with_doubles = Settings { allows_doubles: true }
   expect named((110, 95), face_centered) == Label(2, 0, 0)
-  expect named((110, 95), face_centered, with_doubles) == Label(2, 0, 0)
+  expect named((110, 95), face_centered, allows_doubles: true) == Label(2, 0, 0)
   expect named((300, 0), face_centered) == Label(4, 0, 0)
 
   screw_axis = "absent k = 0 and l = 0 and h = 2n+1"
   expect named((300, -4), screw_axis) == Label(3, -1, 0)
-  expect named((300, -4), screw_axis, with_doubles) == Label(3, 0, 0)
+  expect named((300, -4), screw_axis, allows_doubles: true) == Label(3, 0, 0)
 }
 
-test "the label can be far from the stray, or past the largest index that's searched" {
+test "the label can be far from the stray" {
   expect named((3000, 2500), "absent h != 0 and k != 0") == Label(30, 0, 0)
-  expect named((290, 0), settings: Settings { max_index: 2 }) == Label(3, 0, 0)
 }
 
 test "each of a spot's matches counts toward the scale, which may be out of bounds" {
@@ -98,12 +97,14 @@ test "each of a spot's matches counts toward the scale, which may be out of boun
   }
 
   cube = candidate_of("4 4 4 90 90 90")
-  expect Overlay(measured, cube, solution, Settings {}).nearest(vec2(5300, 0)) == Label(54, 0, 0)
+  matcher = Matcher(measured, cube, allows_doubles: false)
+  expect Overlay(measured, matcher, solution).nearest(vec2(5300, 0)) == Label(54, 0, 0)
 }
 
 fn named_in(trial: Trial, solution: Solution) -> List<Label> {
   (measured, candidate) = (trial.pattern(), trial.crystal.candidate())
-  laid = Overlay(measured, candidate, solution, trial.settings())
+  matcher = Matcher(measured, candidate, trial.allows_doubles)
+  laid = Overlay(measured, matcher, solution)
   measured.spots.map(spot => laid.nearest(spot.position))
 }
 

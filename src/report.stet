@@ -6,6 +6,7 @@ import ./doubles { Parents, are_parents }
 import ./findings { Finding, Verdict }
 import ./groups { Group }
 import ./indices { Label, Zone }
+import ./matching { Matcher, ZoneMatcher }
 import ./orientation
 import ./overlay { Overlay }
 import ./pattern { Pattern }
@@ -25,37 +26,32 @@ fn degrees(sine: F64, cosine: F64) -> Text { sine.abs().atan2(cosine).to_degrees
 fn sum_text(parents: Parents) -> Text { "{parents.first}+{parents.second}" }
 
 // What stands for a match, in a table or a member's line, or for the label that a stray is near.
-fn match_text(label: Label, zone: Zone, candidate: Candidate, longest_parent: F64) -> Text {
+fn match_text(label: Label, matcher: ZoneMatcher) -> Text {
   // A forbidden label is never shown. In its place are two allowed ones of the zone that add up to
   // it.
-  claim if forbids(candidate.rules, label) {
+  claim if forbids(matcher.candidate.rules, label) {
     any parents: Parents {
-      are_parents(parents, label, zone, candidate.rules) and result == sum_text(parents)
+      are_parents(parents, label, matcher.net.zone, matcher.candidate.rules)
+        and result == sum_text(parents)
     }
   } else {
     result == label.text()
   }
 
-  if not is_absent(candidate.rules, label) { return label.text() }
+  if not is_absent(matcher.candidate.rules, label) { return label.text() }
 
-  parents = doubles.simplest_parents(candidate, zone, label, longest_parent)
+  parents = matcher.parents_of(label).simplest()
     else panic("a forbidden label is only matched if it has parents")
   sum_text(parents)
 }
 
 // Sets each spot's spacing, and its angle from the first labeled spot, beside those of its label.
-fn spot_table(
-  pattern: Pattern,
-  candidate: Candidate,
-  solution: Solution,
-  settings: Settings,
-  shows_near: Bool,
-) -> Text {
-  lattice = candidate.lattice
-  longest_parent = doubles.longest_parent(pattern)
+fn spot_table(pattern: Pattern, matcher: Matcher, solution: Solution, shows_near: Bool) -> Text {
+  lattice = matcher.candidate.lattice
+  in_zone = matcher.in_zone(solution.zone)
   first_spot = pattern.spots[solution.matches[0].spot].position
   first_vector = lattice.vector(solution.matches[0].label)
-  laid: Overlay? = if shows_near { Overlay(pattern, candidate, solution, settings) } else { none }
+  laid: Overlay? = if shows_near { Overlay(pattern, matcher, solution) } else { none }
   var rows: List<List<Text>> = [
     ["spot", "label", "d seen", "d lattice", "angle seen", "angle lattice"],
   ]
@@ -77,7 +73,7 @@ fn spot_table(
 
     for at, label in labels {
       vector = lattice.vector(label)
-      written = match_text(label, solution.zone, candidate, longest_parent)
+      written = match_text(label, in_zone)
       rows.push([
         if at == 0 { "{index + 1}" } else { "or" },
         if is_stray { "stray near {written}" } else { written },
@@ -98,13 +94,11 @@ fn zone_list(group: Group) -> Text {
 }
 
 // One line for each member, with its zone and then its labels in the order of the spots.
-fn member_list(pattern: Pattern, candidate: Candidate, group: Group) -> Text {
-  longest_parent = doubles.longest_parent(pattern)
+fn member_list(pattern: Pattern, matcher: Matcher, group: Group) -> Text {
   rows = group.map(member => {
+    in_zone = matcher.in_zone(member.zone)
     var labels = List.filled(pattern.spots.size, List<Text>())
-    for each in member.matches {
-      labels[each.spot].push(match_text(each.label, member.zone, candidate, longest_parent))
-    }
+    for each in member.matches { labels[each.spot].push(match_text(each.label, in_zone)) }
 
     cells = labels.map(choices => if choices.is_empty() { "stray" } else { choices.join(" or ") })
     var row: List<Text> = ["  {member.zone}"]
@@ -144,10 +138,11 @@ fn section(pattern: Pattern, finding: Finding, settings: Settings, detail: Detai
 
   if found.is_empty() { return "{name}: no solution\n" }
 
+  matcher = Matcher(pattern, candidate, settings.allows_doubles)
   var text = "{name}: {found.size.with_noun("solution")}\n"
   for index, group in found {
     text.add("\n  {index + 1}. Along {zone_and_counts(pattern, candidate, group[0])}\n")
-    text.add(indented(spot_table(pattern, candidate, group[0], settings, detail.shows_near)))
+    text.add(indented(spot_table(pattern, matcher, group[0], detail.shows_near)))
     if group.size == 1 { continue }
 
     text.add(
@@ -155,7 +150,7 @@ fn section(pattern: Pattern, finding: Finding, settings: Settings, detail: Detai
     )
     text.add(
       indented(
-        if detail.shows_all { member_list(pattern, candidate, group) } else { zone_list(group) }
+        if detail.shows_all { member_list(pattern, matcher, group) } else { zone_list(group) }
       )
     )
   }

@@ -3,27 +3,18 @@
 // Two spots that aren't in line with the center are the anchors. Each guess at their labels gives a
 // zone, and roughly where its net lies. That leaves a few choices of label for each spot, and the
 // placements module works out which of them fit together.
-import ./absences { Rule, forbids, is_absent }
+import ./absences { Rule }
 import ./anchors { Pair }
 import ./candidates { Candidate }
-import ./doubles { Parents, are_parents }
 import ./guesses { Guess }
-import ./indices { Label, Zone, lies_in }
-import ./net { Net }
+import ./indices { Label, Zone }
+import ./matching { Matcher, ZoneMatcher, is_lawful }
 import ./pattern { Pattern, Scale, Spot }
 import ./placements { Choice, Disc, Undoing }
 import ./solution { Match, Solution }
 
-// The label lies in the zone. It isn't forbidden, unless doubles were asked for and it's one.
-pub spec fn is_lawful(label: Label, zone: Zone, rules: [Rule], settings: Settings) -> Bool {
-  lies_in(label, zone)
-    and if forbids(rules, label) {
-      settings.allows_doubles and any parents: Parents { are_parents(parents, label, zone, rules) }
-    }
-}
-
-pub spec fn has_lawful_labels(solution: Solution, rules: [Rule], settings: Settings) -> Bool {
-  every each in solution.matches { is_lawful(each.label, solution.zone, rules, settings) }
+pub spec fn has_lawful_labels(solution: Solution, rules: [Rule], allows_doubles: Bool) -> Bool {
+  every each in solution.matches { is_lawful(each.label, solution.zone, rules, allows_doubles) }
 }
 
 // One layer of a shell, with up to 2001 × 2001 reflections, has to fit in memory.
@@ -46,49 +37,19 @@ pub data Settings {
 // reached would depend on how the pattern is turned.
 pub type Unfinished = index_too_large(reach: F64) | too_many_labelings
 
-// Whether a spot may match this label of the zone.
-pub fn can_match(
-  candidate: Candidate,
-  zone: Zone,
-  label: Label,
-  settings: Settings,
-  longest_parent: F64,
-) -> Bool {
-  claim if result { is_lawful(label, zone, candidate.rules, settings) }
-
-  if not zone.has(label) { return false }
-  if not is_absent(candidate.rules, label) { return true }
-
-  settings.allows_doubles and doubles.has_parents(candidate, zone, label, longest_parent)
-}
-
-// `order` lists the spots' indexes.
-data Plan { order: List<Int>, settings: Settings, longest_parent: F64 }
-
-fn Plan.admits(self, candidate: Candidate, zone: Zone, label: Label) -> Bool {
-  claim if result { is_lawful(label, zone, candidate.rules, @settings) }
-
-  can_match(candidate, zone, label, @settings, @longest_parent)
-}
-
 // The labels that could have made the spot, under some placement within `bounds`.
-fn labels_for(
-  spot: Spot,
-  scale: Scale,
-  plan: Plan,
-  candidate: Candidate,
-  net: Net,
-  bounds: Disc,
-) -> List<Label> {
-  claim every label in result { is_lawful(label, net.zone, candidate.rules, plan.settings) }
+fn labels_for(spot: Spot, scale: Scale, matcher: ZoneMatcher, bounds: Disc) -> List<Label> {
+  claim every label in result {
+    is_lawful(label, matcher.net.zone, matcher.candidate.rules, matcher.allows_doubles)
+  }
 
   undoing = Undoing.of_any(bounds, scale)
   (shortest, _) = spot.length_range(scale)
   var labels = List<Label>()
-  net.each_within(undoing.point(spot.position), undoing.reach(spot), label => {
-    point = net.point(label)
+  matcher.net.each_within(undoing.point(spot.position), undoing.reach(spot), label => {
+    point = matcher.net.point(label)
     is_in_reach = point.length() >= shortest and Disc.matching(spot, point).meets(bounds)
-    if is_in_reach and plan.admits(candidate, net.zone, label) { labels.push(label) }
+    if is_in_reach and matcher.can_match(label) { labels.push(label) }
   })
 
   labels
@@ -100,29 +61,29 @@ fn pick(matches: [Match], indexes: [Size]) -> List<Match> {
   indexes.map(at => matches[at]).sorted()
 }
 
-// The solutions in one zone that have a match whose disc `bounds` covers. It's none if too few
-// spots have any label there, which is quick to see.
-fn solutions_within(
-  pattern: Pattern,
-  plan: Plan,
-  candidate: Candidate,
-  net: Net,
-  bounds: Disc,
-) -> List<Solution>? {
+// `order` lists the indexes of the pattern's spots.
+data Plan { pattern: read Pattern, order: List<Int>, max_strays: Size }
+
+// The solutions in the matcher's zone that have a match whose disc `bounds` covers. It's none if
+// too few spots have any label there, which is quick to see.
+fn Plan.solutions_within(self, matcher: ZoneMatcher, bounds: Disc) -> List<Solution>? {
   claim if result is some(found) {
-    every solution in found { has_lawful_labels(solution, candidate.rules, plan.settings) }
+    every solution in found {
+      has_lawful_labels(solution, matcher.candidate.rules, matcher.allows_doubles)
+    }
   }
 
+  net = matcher.net
   var matches = List<Match>(), choices = List<Choice>(), strays = 0
-  for index in plan.order {
+  for index in @order {
     invariant every each in matches {
-      is_lawful(each.label, net.zone, candidate.rules, plan.settings)
+      is_lawful(each.label, net.zone, matcher.candidate.rules, matcher.allows_doubles)
     }
 
-    spot = pattern.spots[index]
-    labels = labels_for(spot, pattern.scale, plan, candidate, net, bounds)
+    spot = @pattern.spots[index]
+    labels = labels_for(spot, @pattern.scale, matcher, bounds)
     if labels.is_empty() { strays += 1 }
-    if strays > plan.settings.max_strays { return none }
+    if strays > @max_strays { return none }
 
     for label in labels {
       matches.push(Match { spot: index, label })
@@ -130,9 +91,8 @@ fn solutions_within(
     }
   }
 
-  spots_needed = plan.order.size - plan.settings.max_strays
   var solutions = List<Solution>()
-  for set in placements.largest_fits(choices, bounds, pattern.scale, spots_needed) {
+  for set in placements.largest_fits(choices, bounds, @pattern.scale, @order.size - @max_strays) {
     solutions.push(Solution { zone: net.zone, matches: pick(matches, set) })
   }
 
@@ -145,40 +105,31 @@ data Progress { found: Set<Solution>, searched: Map<Zone, List<Disc>> }
 // A disc this many times as wide covers each disc that meets the original, and is no larger.
 const widening = 3.0
 
-// Adds the solutions that the guess leads to, unless they've all been found.
-fn Progress.follow(
-  edit self,
-  pattern: Pattern,
-  plan: Plan,
-  candidate: Candidate,
-  pair: Pair,
-  guess: Guess,
-) {
+// Adds the solutions that the guess leads to, unless they've all been found. `matcher` is for the
+// guess's zone.
+fn Progress.follow(edit self, plan: Plan, matcher: ZoneMatcher, pair: Pair, guess: Guess) {
   claim every solution in @found {
-    (old @found).has(solution) or has_lawful_labels(solution, candidate.rules, plan.settings)
+    (old @found).has(solution)
+      or has_lawful_labels(solution, matcher.candidate.rules, matcher.allows_doubles)
   }
 
-  // Whether a forbidden label is a double depends on the zone, so only now can that be told.
-  zone = guess.zone
-  if not [guess.first, guess.second].all(label => plan.admits(candidate, zone, label)) { return }
+  if not matcher.can_match(guess.first) or not matcher.can_match(guess.second) { return }
 
-  net = Net(candidate.lattice, zone)
-  var bounds = Disc.matching(pair.second, net.point(guess.second))
-  if @searched.get(zone) is some(searched) {
+  var bounds = Disc.matching(pair.second, matcher.net.point(guess.second))
+  if @searched.get(guess.zone) is some(searched) {
     if searched.any(earlier => earlier.covers(bounds)) { return }
 
     // Each anchor of a noisy grain leads to nearly the same place. Later ones are farther out and
     // have smaller discs, so one wide search does for them all.
-    is_later_team = pair.spare_strays < plan.settings.max_strays
+    is_later_team = pair.spare_strays < plan.max_strays
     if is_later_team and searched.any(earlier => earlier.meets(bounds)) {
       bounds.radius *= widening
     }
   }
 
-  solutions = solutions_within(pattern, plan, candidate, net, bounds) else return
-  @searched.get_or_insert(zone, []).push(bounds)
+  solutions = plan.solutions_within(matcher, bounds) else return
+  @searched.get_or_insert(guess.zone, []).push(bounds)
   for solution in solutions { @found.add(solution) }
-  if @found.size > plan.settings.max_labelings { fail Unfinished.too_many_labelings }
 }
 
 // Apart from strays, the spots could be one row of reflections, which every zone that has that row
@@ -193,7 +144,9 @@ pub fn solve(
   settings: Settings = Settings {},
 ) -> List<Solution> {
   claim if succeeds {
-    every solution in result { has_lawful_labels(solution, candidate.rules, settings) }
+    every solution in result {
+      has_lawful_labels(solution, candidate.rules, settings.allows_doubles)
+    }
   }
 
   if pattern.longest_row() >= pattern.spots.size - settings.max_strays { fail OneRow {} }
@@ -210,7 +163,8 @@ pub fn solve(
     .filled_by(spots.size, index => index)
     .sorted_by(index => (spots[index].distance(), spots[index].position.x, spots[index].position.y))
 
-  plan = Plan { order, settings, longest_parent: doubles.longest_parent(pattern) }
+  plan = Plan { pattern, order, max_strays: settings.max_strays }
+  matcher = Matcher(pattern, candidate, settings.allows_doubles)
   pairs = anchors.choose(order.map(index => guesses.loosened(spots[index])), settings.max_strays)
 
   // Any label could be a double in some zone.
@@ -218,10 +172,11 @@ pub fn solve(
   var progress = Progress { found: Set(), searched: Map() }
   guesses.each_guess(pairs, pattern.scale, source, (pair, guess) => {
     invariant every solution in progress.found {
-      has_lawful_labels(solution, candidate.rules, settings)
+      has_lawful_labels(solution, candidate.rules, settings.allows_doubles)
     }
 
-    progress.follow(pattern, plan, candidate, pair, guess)
+    progress.follow(plan, matcher.in_zone(guess.zone), pair, guess)
+    if progress.found.size > settings.max_labelings { fail Unfinished.too_many_labelings }
   })
 
   progress.found.keys()
