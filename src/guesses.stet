@@ -3,12 +3,12 @@
 // solution has a right one that passes.
 import math
 import vectors { vec2 }
-import ./absences { is_absent }
+import ./absences { Rule, is_absent }
 import ./anchors { Pair }
-import ./candidates { Candidate }
 import ./indices { Label, Zone }
 import ./lattice { Lattice }
 import ./margins { guess_margin }
+import ./matching { Matcher }
 import ./net { Net }
 import ./pattern { Scale, Spot }
 import ./placements { Disc, Undoing }
@@ -45,18 +45,15 @@ fn has_support(pair: Pair, scale: Scale, net: Net, bounds: Disc) -> Bool {
   true
 }
 
+// A guess is only judged by the lattice's geometry and by `rules`. So `operations` can be any group
+// of symmetries that keep those two, whatever other rules the crystal has.
+data Guesser { scale: Scale, lattice: Lattice, rules: [Rule], operations: List<Operation> }
+
 // Tries the two labels as they're seen from each side of their plane.
-fn try_labels<E>(
-  pair: Pair,
-  scale: Scale,
-  lattice: Lattice,
-  first: Ray,
-  second: Label,
-  visit: fn(Guess) fails E,
-) {
+fn Guesser.try_labels<E>(self, pair: Pair, first: Ray, second: Label, visit: fn(Guess) fails E) {
   // This is where the second label is, if the first is along x. Most labels get no farther, so it's
   // best not to work out their zone and its net yet.
-  vector = lattice.vector(second)
+  vector = @lattice.vector(second)
   (along, aside) = (first.direction.dot(vector), first.direction.cross(vector).length())
   first_disc = Disc.matching(pair.first, vec2(first.reflection.vector.length(), 0))
   for is_mirrored in [false, true] {
@@ -64,8 +61,8 @@ fn try_labels<E>(
     if not Disc.matching(pair.second, point).meets(first_disc) { continue }
 
     axis = indices.zone_of(first.reflection.label, second) else return
-    net = Net(lattice, if is_mirrored { axis.opposite() } else { axis })
-    if has_support(pair, scale, net, Disc.matching(pair.second, net.point(second))) {
+    net = Net(@lattice, if is_mirrored { axis.opposite() } else { axis })
+    if has_support(pair, @scale, net, Disc.matching(pair.second, net.point(second))) {
       visit(Guess { zone: net.zone, first: first.reflection.label, second })
     }
   }
@@ -82,28 +79,22 @@ fn cosine_range(first: Spot, second: Spot) -> (F64, F64) {
 // for working out the layers that aren't kept.
 const batch_size = 64
 
-// `operations` is a group of the candidate's symmetries.
-fn try_pair<E>(
-  pair: Pair,
-  scale: Scale,
-  candidate: Candidate,
-  operations: [Operation],
-  visit: fn(Guess) fails E,
-) {
-  // A step between two allowed labels needn't be allowed itself.
+fn Guesser.try_pair<E>(self, pair: Pair, visit: fn(Guess) fails E) {
   step = anchors.short_step(pair.first, pair.second)
-  source = if step is none { candidate } else { Candidate { ..candidate, rules: [] } }
   partner = step else pair.second
   (least_cosine, greatest_cosine) = cosine_range(pair.first, partner)
 
   // The first shell is only read once, so none of it is kept.
-  first_shell = Shell(candidate, pair.first.length_range(scale), room: 0)
-  second_shell = Shell(source, partner.length_range(scale))
+  first_shell = Shell(@lattice, @rules, pair.first.length_range(@scale), room: 0)
+
+  // A step between two allowed labels needn't be allowed itself.
+  partner_rules: [Rule] = if step is none { @rules } else { [] }
+  second_shell = Shell(@lattice, partner_rules, partner.length_range(@scale))
   for first_layer in 0..first_shell.layer_count() {
     // Equivalent guesses are right or wrong together, so one first label is tried for them all.
     // It's the least, since those come early, and too many labelings may end the search.
     leaders = first_shell.layer(first_layer).filter(ray => {
-      operations.all(operation => operation.label(ray.reflection.label) >= ray.reflection.label)
+      @operations.all(operation => operation.label(ray.reflection.label) >= ray.reflection.label)
     })
 
     for batch in leaders.chunks(batch_size) {
@@ -116,10 +107,10 @@ fn try_pair<E>(
             if (cosine < least_cosine) | (cosine > greatest_cosine) { continue }
 
             label = start.plus(other.reflection.label)
-            if is_absent(candidate.rules, label) { continue }
+            if is_absent(@rules, label) { continue }
 
-            try_labels(pair, scale, candidate.lattice, one, label, guess => {
-              for operation in operations { visit(guess.moved(operation)) }
+            @try_labels(pair, one, label, guess => {
+              for operation in @operations { visit(guess.moved(operation)) }
             })
           }
         }
@@ -132,23 +123,23 @@ fn try_pair<E>(
 // would add up over thousands of small cells. This only affects speed.
 const labels_worth_symmetry = 10_000.0
 
-// Visits each pair's guesses in turn, some more than once. Their labels are all allowed by the
-// candidate's rules.
+// Visits each pair's guesses in turn, some more than once. It only goes by the matcher's binding
+// rules. So with doubles, a guess may have a label that can't be matched in its zone, and the
+// symmetry that's used is the bare lattice's, which can be more than the candidate's.
 pub fn each_guess<E>(
   pairs: [Pair],
   scale: Scale,
-  candidate: Candidate,
+  matcher: Matcher,
   visit: fn(Pair, Guess) fails E,
 ) {
-  lattice = candidate.lattice
+  (lattice, rules) = (matcher.candidate.lattice, matcher.binding_rules())
   labels = pairs.sum(pair => lattice.index_reach(pair.first.length_range(scale).1).powi(3))
   operations: List<Operation> = if labels < labels_worth_symmetry {
     [symmetry.identity]
   } else {
-    symmetry.of_rules(lattice, candidate.rules)
+    symmetry.of_rules(lattice, rules)
   }
 
-  for pair in pairs {
-    try_pair(pair, scale, candidate, operations, guess => visit(pair, guess))
-  }
+  guesser = Guesser { scale, lattice, rules, operations }
+  for pair in pairs { guesser.try_pair(pair, guess => visit(pair, guess)) }
 }

@@ -1,4 +1,5 @@
 import random
+import ./candidates { Candidate }
 import ./crystals { Crystal }
 import ./search
 import ./solution { Match, Solution }
@@ -17,14 +18,16 @@ test "with a crystal's symmetry, each solution still has a right guess" (
   trial.add_strays(edit rng, rng.between(0, 3), 1.1)
   found = trial.solve() catch search.OneRow {} { return }
 
-  (measured, candidate) = (trial.pattern(), crystal.candidate())
-  operations = symmetry.of_rules(candidate.lattice, candidate.rules)
+  measured = trial.pattern()
+  Candidate { lattice, rules, .. } = crystal.candidate()
+  operations = symmetry.of_rules(lattice, rules)
+  guesser = Guesser { scale: measured.scale, lattice, rules, operations }
   var guessed = Set<(Zone, Match, Match)>()
   for pair in anchors.choose(measured.spots, trial.max_strays) {
     [first, second] = [pair.first, pair.second].map(
       spot => measured.spots.find(spot) else panic("anchors are spots")
     ) else panic("there are two")
-    try_pair(pair, measured.scale, candidate, operations, guess => {
+    guesser.try_pair(pair, guess => {
       expect crystal.allows(guess.first) and crystal.allows(guess.second)
       guessed.add(
         (

@@ -35,6 +35,12 @@ pub fn Matcher.new(pattern: Pattern, candidate: Candidate, allows_doubles: Bool)
   Matcher { candidate, allows_doubles, longest_parent: doubles.longest_parent(pattern) }
 }
 
+// The rules that no match can break, whatever its zone. With doubles there are none, since any
+// label could be a double in some zone.
+pub fn Matcher.binding_rules(self) -> [Rule] {
+  if @allows_doubles { [] } else { @candidate.rules }
+}
+
 pub fn Matcher.in_zone(self, zone: Zone) -> ZoneMatcher {
   claim result.net.zone == zone
     and result.candidate.rules == @candidate.rules

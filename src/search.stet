@@ -166,11 +166,8 @@ pub fn solve(
   plan = Plan { pattern, order, max_strays: settings.max_strays }
   matcher = Matcher(pattern, candidate, settings.allows_doubles)
   pairs = anchors.choose(order.map(index => guesses.loosened(spots[index])), settings.max_strays)
-
-  // Any label could be a double in some zone.
-  source = if settings.allows_doubles { Candidate { ..candidate, rules: [] } } else { candidate }
   var progress = Progress { found: Set(), searched: Map() }
-  guesses.each_guess(pairs, pattern.scale, source, (pair, guess) => {
+  guesses.each_guess(pairs, pattern.scale, matcher, (pair, guess) => {
     invariant every solution in progress.found {
       has_lawful_labels(solution, candidate.rules, settings.allows_doubles)
     }
