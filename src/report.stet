@@ -1,5 +1,6 @@
 // Lays out the findings for a terminal.
 import unicode
+import vectors { Vec3 }
 import ./absences { forbids, is_absent }
 import ./candidates { Candidate }
 import ./doubles { Parents, are_parents }
@@ -9,9 +10,9 @@ import ./indices { Label, Zone }
 import ./matching { Matcher, ZoneMatcher }
 import ./orientation
 import ./overlay { Overlay }
-import ./pattern { Pattern }
+import ./pattern { Pattern, Spot }
 import ./search { Settings, Unfinished }
-import ./solution { Solution }
+import ./solution { Match, Solution }
 
 // `shows_all` lists the labels of every equivalent solution, in place of just their zones.
 // `shows_near` has each stray's row name the nearest label, or say that it's on a forbidden one.
@@ -22,6 +23,10 @@ const zones_per_line = 6
 fn indented(text: Str) -> Text { text.lines().map(line => "    {line}\n").join("") }
 
 fn degrees(sine: F64, cosine: F64) -> Text { sine.abs().atan2(cosine).to_degrees().to_fixed(1) }
+
+fn angle_between(first: Vec3<F64>, second: Vec3<F64>) -> Text {
+  degrees(first.cross(second).length(), first.dot(second))
+}
 
 fn sum_text(parents: Parents) -> Text { "{parents.first}+{parents.second}" }
 
@@ -45,43 +50,51 @@ fn match_text(label: Label, matcher: ZoneMatcher) -> Text {
   sum_text(parents)
 }
 
-// Sets each spot's spacing, and its angle from the first labeled spot, beside those of its label.
+// One solution's table. It sets each spot's spacing, and its angle from the first labeled spot,
+// beside those of its label.
+data SpotTable { pattern: read Pattern, matcher: ZoneMatcher, first: Match }
+
+// The lattice's columns are blank if there's no label.
+fn SpotTable.row(self, number: Str, words: Str, spot: Spot, label: Label?) -> List<Text> {
+  lattice = @matcher.candidate.lattice
+  (first_spot, first_vector) = (@pattern.spots[@first.spot].position, lattice.vector(@first.label))
+  d_seen = (@pattern.scale.middle() / spot.distance()).to_fixed(3)
+  d_lattice = label.map(known => lattice.spacing(known).to_fixed(3)) else ""
+  angle_seen = degrees(first_spot.cross(spot.position), first_spot.dot(spot.position))
+  angle_lattice = label.map(known => angle_between(first_vector, lattice.vector(known))) else ""
+  [number, words, d_seen, d_lattice, angle_seen, angle_lattice]
+}
+
+// A spot's second label, and any others, are in `or` rows.
+fn SpotTable.match_rows(self, number: Str, spot: Spot, labels: [Label]) -> List<List<Text>> {
+  List.filled_by(labels.size, at => {
+    @row(if at == 0 { number } else { "or" }, match_text(labels[at], @matcher), spot, labels[at])
+  })
+}
+
+// With an overlay, the row says what the stray is on or near.
+fn SpotTable.stray_row(self, number: Str, spot: Spot, laid: Overlay?) -> List<Text> {
+  placed = laid else return @row(number, "stray", spot, none)
+  if placed.is_on_forbidden(spot) {
+    return @row(number, "stray on a forbidden reflection", spot, none)
+  }
+
+  label = placed.nearest(spot.position)
+  @row(number, "stray near {match_text(label, @matcher)}", spot, label)
+}
+
 fn spot_table(pattern: Pattern, matcher: Matcher, solution: Solution, shows_near: Bool) -> Text {
-  lattice = matcher.candidate.lattice
-  in_zone = matcher.in_zone(solution.zone)
-  first_spot = pattern.spots[solution.matches[0].spot].position
-  first_vector = lattice.vector(solution.matches[0].label)
+  spots = SpotTable { pattern, matcher: matcher.in_zone(solution.zone), first: solution.matches[0] }
   laid: Overlay? = if shows_near { Overlay(pattern, matcher, solution) } else { none }
   var rows: List<List<Text>> = [
     ["spot", "label", "d seen", "d lattice", "angle seen", "angle lattice"],
   ]
-  for index, spot in pattern.spots {
-    spacing = (pattern.scale.middle() / spot.distance()).to_fixed(3)
-    angle = degrees(first_spot.cross(spot.position), first_spot.dot(spot.position))
-    var labels = solution.matches.filter(each => each.spot == index).map(each => each.label)
-    is_stray = labels.is_empty()
-    if is_stray and laid is some(placed) {
-      if placed.is_on_forbidden(spot) {
-        rows.push(["{index + 1}", "stray on a forbidden reflection", spacing, "", angle])
-        continue
-      }
-
-      labels.push(placed.nearest(spot.position))
-    }
-
-    if labels.is_empty() { rows.push(["{index + 1}", "stray", spacing, "", angle]) }
-
-    for at, label in labels {
-      vector = lattice.vector(label)
-      written = match_text(label, in_zone)
-      rows.push([
-        if at == 0 { "{index + 1}" } else { "or" },
-        if is_stray { "stray near {written}" } else { written },
-        spacing,
-        lattice.spacing(label).to_fixed(3),
-        angle,
-        degrees(first_vector.cross(vector).length(), first_vector.dot(vector)),
-      ])
+  for index, labels in solution.labels_by_spot(pattern.spots.size) {
+    (number, spot) = ("{index + 1}", pattern.spots[index])
+    if labels.is_empty() {
+      rows.push(spots.stray_row(number, spot, laid))
+    } else {
+      rows.append(spots.match_rows(number, spot, labels))
     }
   }
 
@@ -97,12 +110,12 @@ fn zone_list(group: Group) -> Text {
 fn member_list(pattern: Pattern, matcher: Matcher, group: Group) -> Text {
   rows = group.map(member => {
     in_zone = matcher.in_zone(member.zone)
-    var labels = List.filled(pattern.spots.size, List<Text>())
-    for each in member.matches { labels[each.spot].push(match_text(each.label, in_zone)) }
-
-    cells = labels.map(choices => if choices.is_empty() { "stray" } else { choices.join(" or ") })
     var row: List<Text> = ["  {member.zone}"]
-    row.append(cells)
+    for labels in member.labels_by_spot(pattern.spots.size) {
+      choices = labels.map(label => match_text(label, in_zone))
+      row.push(if choices.is_empty() { "stray" } else { choices.join(" or ") })
+    }
+
     row
   })
 

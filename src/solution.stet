@@ -14,6 +14,13 @@ pub data Solution { zone: Zone, matches: List<Match> }
 
 pub fn Solution.labeled_spot_count(self) -> Int { Set.of(@matches.map(each => each.spot)).size }
 
+// Each of the pattern's spots has a list, which is empty for a stray.
+pub fn Solution.labels_by_spot(self, spot_count: Size) -> List<List<Label>> {
+  var labels = List.filled(spot_count, List<Label>())
+  for each in @matches { labels[each.spot].push(each.label) }
+  labels
+}
+
 // Counts the spots whose matches are all doubles.
 pub fn Solution.double_spot_count(self, rules: [Rule]) -> Int {
   allowed = @matches.filter(each => not is_absent(rules, each.label))
