@@ -1,8 +1,9 @@
 // The rotations and reflections that keep a candidate's cell and its absence rules.
 import ./absences { Factor, Rule, forbids, is_absent }
+import ./basis { Basis, determinant, is_basis }
 import ./comparison
 import ./indices { Label, Zone, cross }
-import ./lattice { Lattice, best_multiple }
+import ./lattice { Lattice }
 import ./margins { cell_margin }
 
 // A linear map of labels, given by where it takes (1 0 0), (0 1 0) and (0 0 1).
@@ -21,32 +22,22 @@ pub spec fn Operation.takes(self, label: Label, image: Label) -> Bool {
     and image.l == label.h * a.l + label.k * b.l + label.l * c.l
 }
 
-spec fn Operation.determinant(self) -> Int {
-  [a, b, c] = @images
-  a.h * (b.k * c.l - b.l * c.k) + a.k * (b.l * c.h - b.h * c.l) + a.l * (b.h * c.k - b.k * c.h)
-}
-
-// Whether every label is a whole sum of the three images.
-spec fn Operation.is_basis(self) -> Bool { @determinant() == 1 or @determinant() == -1 }
-
 // Each label's image is in the same layer along `image` as the label is along `zone`. A mirror
 // also reverses the zone, since it would flip the pattern over otherwise.
 pub spec fn Operation.takes_zone(self, zone: Zone, image: Zone) -> Bool {
   [a, b, c] = @images
-  a.h * image.u + a.k * image.v + a.l * image.w == @determinant() * zone.u
-    and b.h * image.u + b.k * image.v + b.l * image.w == @determinant() * zone.v
-    and c.h * image.u + c.k * image.v + c.l * image.w == @determinant() * zone.w
+  a.h * image.u + a.k * image.v + a.l * image.w == determinant(@images) * zone.u
+    and b.h * image.u + b.k * image.v + b.l * image.w == determinant(@images) * zone.v
+    and c.h * image.u + c.k * image.v + c.l * image.w == determinant(@images) * zone.w
 }
 
-spec fn Operation.takes_each(self, labels: Operation, images: Operation) -> Bool {
-  @takes(labels.images[0], images.images[0])
-    and @takes(labels.images[1], images.images[1])
-    and @takes(labels.images[2], images.images[2])
+spec fn Operation.takes_each(self, labels: [Label; 3], images: [Label; 3]) -> Bool {
+  @takes(labels[0], images[0]) and @takes(labels[1], images[1]) and @takes(labels[2], images[2])
 }
 
 // Whether the two sets of three labels have the same lengths, and the same angles between them.
-spec fn have_same_shape(lattice: Lattice, before: Operation, after: Operation) -> Bool {
-  ([a, b, c], [x, y, z]) = (before.images, after.images)
+spec fn have_same_shape(lattice: Lattice, before: [Label; 3], after: [Label; 3]) -> Bool {
+  ([a, b, c], [x, y, z]) = (before, after)
   have_same_product(lattice, (a, a), (x, x))
     and have_same_product(lattice, (b, b), (y, y))
     and have_same_product(lattice, (c, c), (z, z))
@@ -59,9 +50,9 @@ spec fn have_same_shape(lattice: Lattice, before: Operation, after: Operation) -
 // reduced one, since a basis that's skewed enough would hide any change within the rounding.
 spec fn Operation.keeps_cell(self, lattice: Lattice) -> Bool {
   opaque
-  basis = reduced_basis(lattice)
-  basis.is_basis() and any moved: Operation {
-    @takes_each(basis, moved) and have_same_shape(lattice, basis, moved)
+  reduced = Basis.reduced(lattice).labels
+  is_basis(reduced) and any moved: [Label; 3] {
+    @takes_each(reduced, moved) and have_same_shape(lattice, reduced, moved)
   }
 }
 
@@ -107,17 +98,18 @@ pub fn Operation.zone(self, zone: Zone) -> Zone {
 }
 
 fn Operation.after(self, first: Operation) -> Operation {
-  claim @takes_each(first, result)
+  claim @takes_each(first.images, result.images)
 
   [a, b, c] = first.images
   Operation { images: [@label(a), @label(b), @label(c)] }
 }
 
-fn Operation.inverse(self) -> Operation {
-  proved require @is_basis()
-  claim result.takes_each(self, identity)
+// Takes the basis's labels to (1 0 0), (0 1 0) and (0 0 1).
+fn Operation.undoing(start: Basis) -> Operation {
+  proved require is_basis(start.labels)
+  claim result.takes_each(start.labels, identity.images)
 
-  [a, b, c] = @images
+  [a, b, c] = start.labels
   (x, y, z) = (cross(b, c), cross(c, a), cross(a, b))
   sign = a.h * x.u + a.k * x.v + a.l * x.w
   Operation {
@@ -153,44 +145,6 @@ fn labels_up_to(limit: Int) -> List<Label> {
   labels
 }
 
-// Adds multiples of the other two vectors to the first, which can then take its place.
-fn sheared_first(basis: Operation, seconds: Int, thirds: Int) -> Label {
-  claim Operation { images: [basis.images[1], basis.images[2], result] }.determinant()
-    == basis.determinant()
-
-  basis.label(Label(1, seconds, thirds))
-}
-
-// Shortens the basis's first vector by adding multiples of the other two, if that's possible.
-fn shorter_first(lattice: Lattice, basis: Operation) -> Label? {
-  claim if result is some(shorter) and basis.is_basis() {
-    Operation { images: [basis.images[1], basis.images[2], shorter] }.is_basis()
-  }
-
-  [first, second, third] = basis.images
-  vector = lattice.vector(first)
-  j = best_multiple(vector, lattice.vector(second))
-  k = best_multiple(vector, lattice.vector(third))
-  [(j, 0), (0, k), (1, 1), (1, -1), (-1, 1), (-1, -1)]
-    .map(((seconds, thirds)) => sheared_first(basis, seconds, thirds))
-    .first_where(label => lattice.vector(label).length() < vector.length() * (1 - cell_margin))
-}
-
-// Finds the three shortest labels that all others are whole sums of (a Minkowski reduced basis).
-fn reduced_basis(lattice: Lattice) -> Operation {
-  claim result.is_basis()
-
-  var basis = identity, settled = 0
-  while settled < 3 {
-    [first, second, third] = basis.images
-    shorter = shorter_first(lattice, basis)
-    settled = if shorter is none { settled + 1 } else { 0 }
-    basis = Operation { images: [second, third, shorter else first] }
-  }
-
-  basis
-}
-
 fn have_same_product(lattice: Lattice, before: (Label, Label), after: (Label, Label)) -> Bool {
   (first, second) = (lattice.vector(before.0), lattice.vector(before.1))
   moved = lattice.vector(after.0).dot(lattice.vector(after.1))
@@ -198,14 +152,10 @@ fn have_same_product(lattice: Lattice, before: (Label, Label), after: (Label, La
 }
 
 // Undoing the basis and then applying `moved` takes the basis to `moved`.
-proof fn changes_basis(
-  basis: Operation,
-  inverse: Operation,
-  moved: Operation,
-  operation: Operation,
-) {
-  require inverse.takes_each(basis, identity), moved.takes_each(inverse, operation)
-  claim operation.takes_each(basis, moved)
+proof fn changes_basis(start: Basis, undoing: Operation, moved: Operation, operation: Operation) {
+  require undoing.takes_each(start.labels, identity.images)
+  require moved.takes_each(undoing.images, operation.images)
+  claim operation.takes_each(start.labels, moved.images)
 }
 
 // Lists the operations that keep every length and angle. In a reduced basis, they have no entries
@@ -213,10 +163,10 @@ proof fn changes_basis(
 pub fn of_lattice(lattice: Lattice) -> List<Operation> {
   claim every operation in result { operation.keeps_cell(lattice) }
 
-  basis = reduced_basis(lattice)
-  from_labels = basis.inverse()
-  [a, b, c] = basis.images
-  steps = labels_up_to(1).map(label => basis.label(label))
+  reduced = Basis.reduced(lattice)
+  undoing = Operation.undoing(reduced)
+  [a, b, c] = reduced.labels
+  steps = labels_up_to(1).map(each => reduced.sum(each.h, each.k, each.l))
   var operations = List<Operation>()
   for x in steps.filter(x => have_same_product(lattice, (a, a), (x, x))) {
     invariant every operation in operations { operation.keeps_cell(lattice) }
@@ -229,8 +179,8 @@ pub fn of_lattice(lattice: Lattice) -> List<Operation> {
 
         if keeps_angles {
           moved = Operation { images: [x, y, z] }
-          operation = moved.after(from_labels)
-          proof changes_basis(basis, from_labels, moved, operation)
+          operation = moved.after(undoing)
+          proof changes_basis(reduced, undoing, moved, operation)
           operations.push(operation)
         }
       }
