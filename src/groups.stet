@@ -23,10 +23,17 @@ spec fn takes(operation: Operation, solution: Solution, image: Solution) -> Bool
     }
 }
 
+// It's a symmetry that also keeps the rules on each of the solution's labels, however large.
+spec fn is_symmetry_of(operation: Operation, solution: Solution, candidate: Candidate) -> Bool {
+  opaque
+  operation.is_symmetry(candidate.lattice, candidate.rules)
+    and every each in solution.matches { operation.keeps_rules_for(candidate.rules, each.label) }
+}
+
 spec fn has_image(solution: Solution, image: Solution, candidate: Candidate) -> Bool {
   opaque
   any operation: Operation {
-    operation.is_symmetry(candidate.lattice, candidate.rules) and takes(operation, solution, image)
+    is_symmetry_of(operation, solution, candidate) and takes(operation, solution, image)
   }
 }
 
@@ -75,10 +82,6 @@ fn best_image(solution: Solution, operations: [Operation]) -> Solution {
   images.min_by(image => rank(image)) else panic("the identity is always a symmetry")
 }
 
-spec fn are_symmetries(operations: [Operation], candidate: Candidate) -> Bool {
-  every operation in operations { operation.is_symmetry(candidate.lattice, candidate.rules) }
-}
-
 pub spec fn are_all_equivalent(solutions: [Solution], candidate: Candidate) -> Bool {
   every first in solutions {
     every second in solutions { are_equivalent(first, second, candidate) }
@@ -103,6 +106,16 @@ fn by_best_image(solutions: [Solution], candidate: Candidate) -> List<Group> {
   operations = symmetry_for(solutions, candidate)
   by_image = solutions.group_by(solution => best_image(solution, operations))
   prove every image, group in by_image {
+    every member in group {
+      any operation in operations { takes(operation, member, image) }
+    }
+  }
+
+  prove every _, group in by_image {
+    every member in group { solutions.has(member) }
+  }
+
+  prove every image, group in by_image {
     every member in group { has_image(member, image, candidate) }
   }
 
@@ -110,12 +123,24 @@ fn by_best_image(solutions: [Solution], candidate: Candidate) -> List<Group> {
   by_image.values()
 }
 
-fn symmetry_for(solutions: [Solution], candidate: Candidate) -> List<Operation> {
-  claim are_symmetries(result, candidate)
+fn labels_in(solutions: [Solution]) -> List<Label> {
+  claim every solution in solutions {
+    every each in solution.matches { result.has(each.label) }
+  }
 
   var labels = Set<Label>()
   for solution in solutions { labels.extend(solution.matches.map(each => each.label)) }
-  symmetry.of_crystal(candidate.lattice, candidate.rules, labels.keys())
+  labels.keys()
+}
+
+// `is_symmetry` only covers small indices. So the labels that are in use are tried too, to prove
+// that no group rests on an operation that breaks a rule on one of them.
+fn symmetry_for(solutions: [Solution], candidate: Candidate) -> List<Operation> {
+  claim every operation in result {
+    every solution in solutions { is_symmetry_of(operation, solution, candidate) }
+  }
+
+  symmetry.proved_operations(candidate.lattice, candidate.rules, labels_in(solutions))
 }
 
 // Groups that label more spots come first, then those with fewer double spots, and then those with

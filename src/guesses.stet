@@ -137,7 +137,7 @@ pub fn each_guess<E>(
   operations: List<Operation> = if labels < labels_worth_symmetry {
     [symmetry.identity]
   } else {
-    symmetry.of_rules(lattice, rules)
+    symmetry.quick_operations(lattice, rules)
   }
 
   guesser = Guesser { scale, lattice, rules, operations }

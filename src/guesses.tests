@@ -20,7 +20,7 @@ test "with a crystal's symmetry, each solution still has a right guess" (
 
   measured = trial.pattern()
   Candidate { lattice, rules, .. } = crystal.candidate()
-  operations = symmetry.of_rules(lattice, rules)
+  operations = symmetry.quick_operations(lattice, rules)
   guesser = Guesser { scale: measured.scale, lattice, rules, operations }
   var guessed = Set<(Zone, Match, Match)>()
   for pair in anchors.choose(measured.spots, trial.max_strays) {
@@ -42,10 +42,4 @@ test "with a crystal's symmetry, each solution still has a right guess" (
   for Solution { zone, matches } in found {
     expect matches.any(one => matches.any(other => guessed.has((zone, one, other))))
   }
-}
-
-test "the search goes by the same symmetry as the groups do" {
-  candidate = each(Crystal.all).candidate()
-  expect symmetry.of_rules(candidate.lattice, candidate.rules)
-    == symmetry.of_crystal(candidate.lattice, candidate.rules, [])
 }

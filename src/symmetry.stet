@@ -1,4 +1,8 @@
 // The rotations and reflections that keep a candidate's cell and its absence rules.
+//
+// `quick_operations` and `proved_operations` give the same list. The second also tries each
+// operation on thousands of labels, which takes milliseconds, and is what its claims rest on. Use
+// it where a claim needs that, as grouping's does, and otherwise use the first.
 import ./absences { Factor, Rule, forbids, is_absent }
 import ./basis { Basis, determinant, is_basis }
 import ./comparison
@@ -56,7 +60,8 @@ spec fn Operation.keeps_cell(self, lattice: Lattice) -> Bool {
   }
 }
 
-spec fn Operation.keeps_rules_for(self, rules: [Rule], label: Label) -> Bool {
+pub spec fn Operation.keeps_rules_for(self, rules: [Rule], label: Label) -> Bool {
+  opaque
   every image: Label {
     if @takes(label, image) { forbids(rules, image) == forbids(rules, label) }
   }
@@ -205,7 +210,7 @@ fn Operation.keeps_absences(self, rules: [Rule], labels: [Label], were_absent: [
   true
 }
 
-fn keeping_rules(operations: [Operation], rules: [Rule], labels: [Label]) -> List<Operation> {
+fn keeping_rules_on(operations: [Operation], rules: [Rule], labels: [Label]) -> List<Operation> {
   claim every operation in result { operations.has(operation) }
   claim every operation in result {
     every label in labels { operation.keeps_rules_for(rules, label) }
@@ -240,19 +245,26 @@ fn closed_part(operations: [Operation]) -> List<Operation> {
   operations.filter(second => operations.all(first => known.has(second.after(first))))
 }
 
-// Lists the lattice's operations that also keep the rules. The claims rest on trying every small
-// label, and those in `labels`. The comparison on all other labels is only tested.
-pub fn of_crystal(lattice: Lattice, rules: [Rule], labels: [Label]) -> List<Operation> {
+// That these keep the rules rests on the comparison, which is only tested.
+fn keeping_rules(operations: [Operation], rules: [Rule]) -> List<Operation> {
+  claim every operation in result { operations.has(operation) }
+
+  closed_part(operations.filter(operation => operation.keeps_rules_everywhere(rules)))
+}
+
+// Lists the lattice's operations that also keep the rules.
+pub fn quick_operations(lattice: Lattice, rules: [Rule]) -> List<Operation> {
+  keeping_rules(of_lattice(lattice), rules)
+}
+
+// The same, with a proof that they keep the rules on every small label, and on those in `labels`.
+pub fn proved_operations(lattice: Lattice, rules: [Rule], labels: [Label]) -> List<Operation> {
   claim every operation in result { operation.is_symmetry(lattice, rules) }
   claim every operation in result {
     every label in labels { operation.keeps_rules_for(rules, label) }
   }
 
-  likely = keeping_rules(of_lattice(lattice), rules, labels_up_to(largest_proved_index) + labels)
-  closed_part(likely.filter(operation => operation.keeps_rules_everywhere(rules)))
-}
-
-// The same operations, but much sooner, since it only has the comparison to go by.
-pub fn of_rules(lattice: Lattice, rules: [Rule]) -> List<Operation> {
-  closed_part(of_lattice(lattice).filter(operation => operation.keeps_rules_everywhere(rules)))
+  // Trying labels comes first, since it spares the comparison most operations that would fail it.
+  tried = keeping_rules_on(of_lattice(lattice), rules, labels_up_to(largest_proved_index) + labels)
+  keeping_rules(tried, rules)
 }

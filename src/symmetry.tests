@@ -1,6 +1,8 @@
 import random
 import vectors { Vec3 }
 import ./absences { Condition, Equation }
+import ./candidates { Candidate }
+import ./crystals { Crystal }
 import ./lattice { Cell }
 import ./samples { candidate_of, face_centered, pyrite_glides }
 
@@ -13,7 +15,7 @@ expect largest_proved_index == 12
 
 fn operation_count(cell: Str, rules: Str) -> Int {
   candidate = candidate_of(cell, rules)
-  of_crystal(candidate.lattice, candidate.rules, []).size
+  proved_operations(candidate.lattice, candidate.rules, []).size
 }
 
 test operation_count {
@@ -39,9 +41,15 @@ test "absence rules can lower the symmetry" {
   expect operation_count(cube, pyrite_glides) == 24
 }
 
-test "a rule about large labels counts once they're in use" {
-  candidate = candidate_of(cube, "absent h = 20\nabsent h = -20")
-  expect of_crystal(candidate.lattice, candidate.rules, [Label(0, 20, 0)]).size == 16
+test "a rule about large labels counts, whether or not they're among those that are tried" {
+  Candidate { lattice, rules, .. } = candidate_of(cube, "absent h = 20\nabsent h = -20")
+  expect proved_operations(lattice, rules, [Label(0, 20, 0)]).size == 16
+  expect proved_operations(lattice, rules, []).size == 16
+}
+
+test "the quick operations are the proved ones" {
+  Candidate { lattice, rules, .. } = each(Crystal.all).candidate()
+  expect quick_operations(lattice, rules) == proved_operations(lattice, rules, [])
 }
 
 test "the operations form a group, even if a rule begins just past the labels that are compared" {
@@ -50,7 +58,7 @@ test "the operations form a group, even if a rule begins just past the labels th
     each("absent h = 13", "absent h = 26n+13", "absent h+k = 25", "absent h = 20 and l = 0"),
   )
 
-  operations = of_crystal(candidate.lattice, candidate.rules, [])
+  operations = proved_operations(candidate.lattice, candidate.rules, [])
   expect operations.has(identity)
   expect operations.all(first => operations.all(second => operations.has(second.after(first))))
 }
@@ -92,7 +100,7 @@ test "no operation takes a forbidden label to an allowed one, however large it i
     labels_up_to(2).map(step => Label(center.h + step.h, center.k + step.k, center.l + step.l))
   })
 
-  for operation in of_crystal(lattice, rules, []) {
+  for operation in proved_operations(lattice, rules, []) {
     expect labels.all(label => is_absent(rules, operation.label(label)) == is_absent(rules, label))
   }
 }
@@ -131,7 +139,7 @@ test "an operation is kept if the rules have its symmetry, however they're writt
     rules.push(Rule { conditions: whole.conditions + [Condition { ..case, is_negated }] })
   }
 
-  expect of_crystal(lattice, rules, []).has(operation)
+  expect proved_operations(lattice, rules, []).has(operation)
 }
 
 fn angle_between(first: Vec3<F64>, second: Vec3<F64>) -> F64 {
