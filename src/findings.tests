@@ -4,7 +4,7 @@ import ./indices { Zone }
 import ./report
 import ./samples { candidate_of, pattern_of }
 import ./solution { Match }
-import ./trials { Camera, Trial, plant, renumbered }
+import ./trials { Camera, Recipe, Trial, plant, renumbered }
 
 const cube = "4 4 4 90 90 90"
 const small_cube = "3 3 3 90 90 90"
@@ -82,9 +82,8 @@ fn verdict_even_when_moved(
 test "moving a pattern changes neither its groups nor its verdict" (camera: Camera, seed: u64) {
   var rng = random.new(seed)
   crystals = rng.sample(Crystal.all, 3)
-  (clean, _) = plant(crystals[0], camera, edit rng, rng.between(2, 8), 0.75)
-  var trial = clean
-  trial.add_strays(edit rng, rng.between(0, 2), 0.5)
+  recipe = Recipe { spots: rng.between(2, 8), longest: 0.75, strays: rng.between(0, 2) }
+  (trial, _) = plant(crystals[0], camera, edit rng, recipe)
 
   settings = Settings { max_strays: trial.max_strays }
   expect verdict_even_when_moved(trial, crystals, settings, edit rng) != :no_fit
@@ -97,9 +96,8 @@ test "a limit stops a search just when it's passed, however the pattern is moved
   seed: u64,
 ) {
   var rng = random.new(seed)
-  (clean, _) = plant(crystal, camera, edit rng, rng.between(2, 8), 0.75)
-  var trial = clean
-  trial.add_strays(edit rng, rng.between(0, 2), 0.5)
+  recipe = Recipe { spots: rng.between(2, 8), longest: 0.75, strays: rng.between(0, 2) }
+  (trial, _) = plant(crystal, camera, edit rng, recipe)
   found = trial.solve() catch search.OneRow {} { return }
 
   // An index counts the planes that cut an edge, and the outermost spot's planes are the closest.

@@ -3,7 +3,7 @@ import ./candidates { Candidate }
 import ./crystals { Crystal }
 import ./search
 import ./solution { Match, Solution }
-import ./trials { Camera, plant }
+import ./trials { Camera, Recipe, plant }
 
 // The plain model is too slow for cells that are large enough to be searched by their symmetry. So
 // this uses it on small ones, whose solutions come from a search without it.
@@ -13,9 +13,14 @@ test "with a crystal's symmetry, each solution still has a right guess" (
   seed: u64,
 ) {
   var rng = random.new(seed)
-  (clean, _) = plant(crystal, camera, edit rng, rng.between(2, 8), 1.1)
-  var trial = clean
-  trial.add_strays(edit rng, rng.between(0, 3), 1.1)
+  recipe = Recipe {
+    spots: rng.between(2, 8),
+    longest: 1.1,
+    strays: rng.between(0, 3),
+    longest_stray: 1.1,
+  }
+
+  (trial, _) = plant(crystal, camera, edit rng, recipe)
   found = trial.solve() catch search.OneRow {} { return }
 
   measured = trial.pattern()

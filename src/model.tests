@@ -10,7 +10,7 @@ import ./indices { Label, Zone }
 import ./samples { candidate_of, pattern_of }
 import ./search { OneRow }
 import ./solution { Match, Solution }
-import ./trials { Camera, Trial, blank_trial, low_zones, plant, renumbered }
+import ./trials { Camera, Recipe, Trial, blank_trial, low_zones, plant, renumbered }
 
 // A spot beside a reflection, whose vector has that length, and has to turn by `rotation` to face
 // it.
@@ -173,7 +173,8 @@ test "the search finds all that the plain model does, and only what fits" (
 ) {
   crystal = each(Crystal.all)
   var rng = random.stream(seed, Int(crystal))
-  (trial, _) = plant(crystal, camera, edit rng, rng.between(2, 3), 0.75)
+  recipe = Recipe { spots: rng.between(2, 3), longest: 0.75 }
+  (trial, _) = plant(crystal, camera, edit rng, recipe)
   found = solutions_of(trial) else return
   expect_sound(trial, found)
   expect_complete(trial, found)
@@ -182,7 +183,8 @@ test "the search finds all that the plain model does, and only what fits" (
 test "the solution that a noisy pattern came from is found" (camera: Camera, seed: u64) {
   crystal = each(Crystal.all)
   var rng = random.stream(seed, Int(crystal))
-  (trial, planted) = plant(crystal, camera, edit rng, rng.between(2, 30), 1.1)
+  recipe = Recipe { spots: rng.between(2, 30), longest: 1.1 }
+  (trial, planted) = plant(crystal, camera, edit rng, recipe)
   found = solutions_of(trial) else return
   expect_sound(trial, found)
   expect covers(found, planted)
@@ -199,7 +201,8 @@ test "rotating a pattern and reordering its spots leaves the matches alone" (
 ) {
   crystal = each(Crystal.all)
   var rng = random.stream(seed, Int(crystal))
-  (trial, _) = plant(crystal, camera, edit rng, rng.between(2, 8), 1.1)
+  recipe = Recipe { spots: rng.between(2, 8), longest: 1.1 }
+  (trial, _) = plant(crystal, camera, edit rng, recipe)
   found = solutions_of(trial) else return
   expect_same_when_moved(trial, found, edit rng)
 }
@@ -209,15 +212,16 @@ test "spots near one line are refused just when the model says, however they're 
   seed: u64,
 ) {
   var rng = random.new(seed)
-  (clean, _) = plant(:triclinic, camera, edit rng, rng.between(2, 6), 0.75)
-  var trial = copy clean
+  recipe = Recipe { spots: rng.between(2, 6), longest: 0.75 }
+  var trial = plant(:triclinic, camera, edit rng, recipe).0
+  calibration = trial.calibration
   line = tau * rng.float()
   for edit spot in trial.spots {
-    angle_error = (clean.calibration.error_at(spot.distance) / spot.distance).asin()
+    angle_error = (calibration.error_at(spot.distance) / spot.distance).asin()
     spot.angle = line + pi * F64(rng.below(2)) + angle_error * (4 * rng.float() - 2)
   }
 
-  trial.add_strays(edit rng, rng.between(0, 2), 0.5)
+  trial = trial.with_strays(edit rng, rng.between(0, 2), 0.5)
   found = solutions_of(trial) else {
     expect trial.moved(edit rng).0.solve() fails OneRow {}
     return
@@ -233,9 +237,8 @@ test "with a stray, the search still finds all that the plain model does" (
 ) {
   crystal = each(Crystal.all)
   var rng = random.stream(seed, Int(crystal))
-  (clean, _) = plant(crystal, camera, edit rng, 3, 0.55)
-  var trial = clean
-  trial.add_strays(edit rng, 1, 0.55)
+  recipe = Recipe { spots: 3, longest: 0.55, strays: 1, longest_stray: 0.55 }
+  (trial, _) = plant(crystal, camera, edit rng, recipe)
   found = solutions_of(trial) else return
   expect_sound(trial, found)
   expect_complete(trial, found)
@@ -247,12 +250,10 @@ test "with up to seven spots and three strays, the search agrees with the plain 
 ) {
   crystal = each(Crystal.all)
   var rng = random.stream(seed, Int(crystal))
-  (clean, _) = plant(crystal, camera, edit rng, rng.between(4, 7), 0.6)
-  var trial = clean
-  trial.add_strays(edit rng, rng.between(0, 3), 0.5)
+  recipe = Recipe { spots: rng.between(4, 7), longest: 0.6, strays: rng.between(0, 3) }
 
   // The strays may come anywhere in the file, and there may be one too many, or room for one more.
-  trial = trial.moved(edit rng).0
+  var trial = plant(crystal, camera, edit rng, recipe).0.moved(edit rng).0
   trial.max_strays = (trial.max_strays + rng.between(-1, 1)).clamp(0, 3)
   found = solutions_of(trial) else return
   expect_sound(trial, found)
@@ -261,8 +262,8 @@ test "with up to seven spots and three strays, the search agrees with the plain 
 
 // Plants three or four spots, and widens their errors until they can span two reflections.
 fn crowded_trial(crystal: Crystal, edit rng: random.Rng) -> Trial {
-  (clean, _) = plant(crystal, :blurred, edit rng, rng.between(3, 4), 0.6)
-  var trial = clean
+  recipe = Recipe { spots: rng.between(3, 4), longest: 0.6 }
+  var trial = plant(crystal, :blurred, edit rng, recipe).0
   trial.calibration.spot_error = (0.12 + 0.05 * rng.float()) * trial.calibration.scale
   trial.spots.retain(spot => spot.distance > 1.01 * trial.calibration.spot_error)
   trial
@@ -283,9 +284,8 @@ test "where spots have several labels, the search agrees with the plain model" (
 test "strays don't hide the solution that a pattern came from" (camera: Camera, seed: u64) {
   crystal = each(Crystal.all)
   var rng = random.stream(seed, Int(crystal))
-  (clean, planted) = plant(crystal, camera, edit rng, 16, 1.1)
-  var trial = clean
-  trial.add_strays(edit rng, rng.between(1, 3), 0.5)
+  recipe = Recipe { spots: 16, longest: 1.1, strays: rng.between(1, 3) }
+  (trial, planted) = plant(crystal, camera, edit rng, recipe)
   found = solutions_of(trial) else return
   expect_sound(trial, found)
   expect covers(found, planted)
@@ -297,9 +297,8 @@ test "the solution that a pattern came from is found although most spots are str
   seed: u64,
 ) {
   var rng = random.new(seed)
-  (clean, planted) = plant(crystal, :usual, edit rng, 6, 0.6)
-  var trial = clean
-  trial.add_strays(edit rng, trial.spots.size + rng.between(0, 8), 0.5)
+  (clean, planted) = plant(crystal, :usual, edit rng, Recipe { spots: 6, longest: 0.6 })
+  trial = clean.with_strays(edit rng, clean.spots.size + rng.between(0, 8), 0.5)
   found = solutions_of(trial) else return
   expect_sound(trial, found)
   expect covers(found, planted)
@@ -375,9 +374,15 @@ test "with doubles, the search agrees with the plain model, and loses no solutio
   set_time_limit(120s)
   crystal = each(Crystal.all)
   var rng = random.stream(seed, Int(crystal))
-  (clean, _) = plant(crystal, camera, edit rng, rng.between(2, 5), 0.55, allows_doubles: true)
-  var trial = clean
-  trial.add_strays(edit rng, rng.between(0, 1), 0.55)
+  recipe = Recipe {
+    spots: rng.between(2, 5),
+    longest: 0.55,
+    strays: rng.between(0, 1),
+    longest_stray: 0.55,
+    allows_doubles: true,
+  }
+
+  (trial, _) = plant(crystal, camera, edit rng, recipe)
   expect_right_with_doubles(trial, edit rng)
 }
 
@@ -400,7 +405,8 @@ test "the solution that a large pattern with doubles came from is found just whe
   seed: u64,
 ) {
   var rng = random.new(seed)
-  (trial, planted) = plant(crystal, camera, edit rng, rng.between(4, 30), 1.1, allows_doubles: true)
+  recipe = Recipe { spots: rng.between(4, 30), longest: 1.1, allows_doubles: true }
+  (trial, planted) = plant(crystal, camera, edit rng, recipe)
   found = solutions_of(trial) else return
   expect_sound(trial, found)
   expect covers(found, planted) == lawful_ones(trial, [planted]).has(planted)
@@ -421,7 +427,8 @@ test "each group is all the images of one solution under the Laue group" (
 ) {
   crystal = each(Crystal.all)
   var rng = random.stream(seed, Int(crystal))
-  (trial, _) = plant(crystal, camera, edit rng, rng.between(2, 4), 1.1)
+  recipe = Recipe { spots: rng.between(2, 4), longest: 1.1 }
+  (trial, _) = plant(crystal, camera, edit rng, recipe)
   found = solutions_of(trial) else return
   gathered = groups.gather(found, crystal.candidate())
   expect gathered.sum(group => group.size) == found.size
@@ -438,14 +445,16 @@ test "turning a pattern changes neither its groups nor their order" (
   seed: u64,
 ) {
   var rng = random.new(seed)
-  (clean, _) = plant(crystal, camera, edit rng, rng.between(2, 5), 0.75, each(false, true))
-  var trial = clean
-  trial.add_strays(edit rng, rng.between(0, 1), 0.5)
-  found = solutions_of(trial) else return
+  recipe = Recipe {
+    spots: rng.between(2, 5),
+    longest: 0.75,
+    strays: rng.between(0, 1),
+    allows_doubles: each(false, true),
+  }
 
-  turn = tau * rng.float()
-  for edit spot in trial.spots { spot.angle += turn }
-  expect groups.gather(trial.solve(), crystal.candidate())
+  (trial, _) = plant(crystal, camera, edit rng, recipe)
+  found = solutions_of(trial) else return
+  expect groups.gather(trial.turned(edit rng).solve(), crystal.candidate())
     == groups.gather(found, crystal.candidate())
 }
 

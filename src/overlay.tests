@@ -1,10 +1,9 @@
-import math { tau }
 import random
 import ./crystals { Crystal }
 import ./indices { Zone }
 import ./samples { candidate_of, face_centered, pattern_of, turned }
 import ./solution { Match }
-import ./trials { Camera, Place, Trial, plant }
+import ./trials { Camera, Place, Recipe, Trial, plant }
 
 // Two spots on a cube's net along [0 0 1], whose steps are 100 long.
 const cube_solution = Solution {
@@ -115,9 +114,9 @@ test "each spot is near the label that the plain model gives it, however the pat
 ) {
   crystal = each(Crystal.all)
   var rng = random.stream(seed, Int(crystal))
-  (clean, solution) = plant(crystal, camera, edit rng, rng.between(2, 6), 0.75)
-  var trial = Trial { ..clean, allows_doubles }
-  trial.add_strays(edit rng, 4, 1.0)
+  recipe = Recipe { spots: rng.between(2, 6), longest: 0.75, strays: 4, longest_stray: 1.0 }
+  (planted, solution) = plant(crystal, camera, edit rng, recipe)
+  var trial = Trial { ..planted, allows_doubles }
 
   // A spot that's halfway between two labels is often a tie.
   [one, other] = solution.matches[..2].map(each => trial.place_of(each.label, solution))
@@ -130,8 +129,5 @@ test "each spot is near the label that the plain model gives it, however the pat
 
   expected = trial.spots.map(spot => trial.label_near(spot, solution))
   expect named_in(trial, solution) == expected
-
-  turn = tau * rng.float()
-  for edit spot in trial.spots { spot.angle += turn }
-  expect named_in(trial, solution) == expected
+  expect named_in(trial.turned(edit rng), solution) == expected
 }

@@ -1,11 +1,10 @@
 // Reads reports on drawn patterns back, and compares them with what the search found.
-import math { tau }
 import random
 import ./crystals { Crystal, is_in, zone_through }
 import ./indices { Label, Zone }
 import ./search
 import ./solution { Match }
-import ./trials { Camera, Place, Trial, blank_trial, low_zones, plant }
+import ./trials { Camera, Place, Recipe, Trial, blank_trial, low_zones, plant }
 
 fn three_numbers(written: Str) -> (Int, Int, Int) {
   [x, y, z] = written.words().map(word => word.to_int() else panic("{word} isn't an index"))
@@ -170,9 +169,14 @@ fn expected_ending(trial: Trial, printed: [Group], first_heading: Str) -> Text {
 
 fn expect_faithful_report(crystal: Crystal, camera: Camera, seed: u64, allows_doubles: Bool) {
   var rng = random.stream(seed, Int(crystal))
-  (clean, _) = plant(crystal, camera, edit rng, rng.between(2, 8), 0.6, allows_doubles)
-  var planted = clean
-  planted.add_strays(edit rng, rng.between(0, 2), 0.5)
+  recipe = Recipe {
+    spots: rng.between(2, 8),
+    longest: 0.6,
+    strays: rng.between(0, 2),
+    allows_doubles,
+  }
+
+  (planted, _) = plant(crystal, camera, edit rng, recipe)
   (trial, _) = planted.moved(edit rng)
   found = trial.solve() catch search.OneRow {} { return }
 
@@ -316,11 +320,22 @@ test "--near only changes the strays' rows, and its labels stay when the pattern
 ) {
   set_time_limit(120s)
   var rng = random.new(seed)
-  (clean, planted) = plant(crystal, camera, edit rng, rng.between(3, 8), 0.6, allows_doubles)
-  var trial = clean
-  trial.add_strays(edit rng, rng.between(1, 2), 0.6)
-  if has_forbidden_spot { trial.add_forbidden_spot(edit rng, planted, 0.6) }
-  trial = trial.moved(edit rng).0
+  recipe = Recipe {
+    spots: rng.between(3, 8),
+    longest: 0.6,
+    strays: rng.between(1, 2),
+    longest_stray: 0.6,
+    allows_doubles,
+  }
+
+  (planted, solution) = plant(crystal, camera, edit rng, recipe)
+  drawn = if has_forbidden_spot {
+    planted.with_forbidden_spot(edit rng, solution, 0.6)
+  } else {
+    planted
+  }
+
+  (trial, _) = drawn.moved(edit rng)
   settings = trial.settings()
   finding = findings.examine(
     trial.pattern(),
@@ -344,10 +359,9 @@ test "--near only changes the strays' rows, and its labels stay when the pattern
     expect_near_group(trial, group[0], parts[at + 1], plain_parts[at + 1])
   }
 
-  turn = tau * rng.float()
-  for edit spot in trial.spots { spot.angle += turn }
-  turned = findings.examine(trial.pattern(), crystal.candidate(), settings)
-  near_turned = text(trial.pattern(), [turned], settings, detail)
+  turned = trial.turned(edit rng).pattern()
+  near_turned =
+    text(turned, [findings.examine(turned, crystal.candidate(), settings)], settings, detail)
   expect labels_in(near_turned) == labels_in(near)
   expect near_turned.count("forbidden") == near.count("forbidden")
 }

@@ -149,14 +149,19 @@ pub fn Trial.is_on_forbidden(self, spot: Place, solution: Solution) -> Bool {
 
 // Adds a spot by one of the solution's zone's forbidden labels, if there's one up to `longest`, and
 // allows one more stray. It's within its error of the label about half of the time.
-pub fn Trial.add_forbidden_spot(edit self, edit rng: random.Rng, solution: Solution, longest: F64) {
+pub fn Trial.with_forbidden_spot(
+  self,
+  edit rng: random.Rng,
+  solution: Solution,
+  longest: F64,
+) -> Trial {
   shortest = 4 * @calibration.spot_error / @calibration.least()
   forbidden = @crystal.points_between(shortest, longest)
     .filter(label => is_in(label, solution.zone) and not @crystal.allows(label))
 
-  label = rng.choice(forbidden) else return
-  @spots.push(@calibration.displace(@place_of(label, solution), 2 * rng.float(), tau * rng.float()))
-  @max_strays += 1
+  label = rng.choice(forbidden) else return self
+  spot = @calibration.displace(@place_of(label, solution), 2 * rng.float(), tau * rng.float())
+  Trial { ..self, spots: @spots + [spot], max_strays: @max_strays + 1 }
 }
 
 // Whether a drawn pattern may have a spot there. Besides doubles, that includes a few forbidden
@@ -165,17 +170,27 @@ fn could_show(crystal: Crystal, label: Label, zone: Zone, edit rng: random.Rng) 
   crystal.allows(label) or crystal.parents(label, zone, 1.2) is not none or rng.chance(0.05)
 }
 
-// Makes a pattern from a random zone, scale and rotation, with reciprocal vectors up to `longest`.
-// Half of its spots are moved by the whole error, and the rest by less. Returns it with the
-// solution that it came from, which with `allows_doubles` may not be a lawful one.
+// What `plant` draws. The spots' reciprocal vectors are up to `longest`, and the strays look like
+// reflections whose vectors are up to `longest_stray`.
+pub data Recipe {
+  spots: Size,
+  longest: F64,
+  strays: Size = 0,
+  longest_stray: F64 = 0.5,
+  allows_doubles: Bool = false,
+}
+
+// Makes a pattern from a random zone, scale and rotation. Half of its spots are moved by the whole
+// error, and the rest by less. Returns it with the solution that it came from, which with
+// `allows_doubles` may not be a lawful one.
 pub fn plant(
   crystal: Crystal,
   camera: Camera,
   edit rng: random.Rng,
-  spot_count: Size,
-  longest: F64,
-  allows_doubles: Bool = false,
+  recipe: Recipe,
 ) -> (Trial, Solution) {
+  Recipe { longest, allows_doubles, .. } = recipe
+
   // The program refuses a spot that's within its error of the center.
   calibration = camera.draw(edit rng)
   labels = crystal.points_between(2.5 * calibration.spot_error / calibration.least(), longest)
@@ -194,7 +209,7 @@ pub fn plant(
       and not chosen.has(label)
       and could_show(crystal, label, zone, edit rng)
   )
-  chosen.append(rng.sample(others, min(spot_count - 2, others.size)))
+  chosen.append(rng.sample(others, min(recipe.spots - 2, others.size)))
 
   scale = calibration.scale + calibration.scale_error * [-1, 1, 2 * rng.float() - 1][rng.below(3)]
   rotation = tau * rng.float()
@@ -207,7 +222,8 @@ pub fn plant(
   }
 
   center = (5 * scale * rng.float(), -5 * scale * rng.float())
-  (Trial { crystal, calibration, spots, center, allows_doubles }, Solution { zone, matches })
+  clean = Trial { crystal, calibration, spots, center, allows_doubles }
+  (clean.with_strays(edit rng, recipe.strays, recipe.longest_stray), Solution { zone, matches })
 }
 
 pub const low_zones = [Zone(0, 0, 1), Zone(0, 1, 1), Zone(1, 1, 1)]
@@ -250,23 +266,27 @@ pub fn Trial.add_grain(
 
 // Adds spots at random places, after the others, and allows that many strays. They look like
 // reflections whose vectors are up to `longest`.
-pub fn Trial.add_strays(edit self, edit rng: random.Rng, count: Size, longest: F64) {
+pub fn Trial.with_strays(self, edit rng: random.Rng, count: Size, longest: F64) -> Trial {
   nearest = max(0.1 * @calibration.scale, 1.5 * @calibration.spot_error)
-  for _ in 0..count {
-    distance = nearest + (longest * @calibration.scale - nearest) * rng.float()
-    @spots.push(Place { distance, angle: tau * rng.float() })
-  }
+  strays = List.filled_by(count, _ => Place {
+    distance: nearest + (longest * @calibration.scale - nearest) * rng.float(),
+    angle: tau * rng.float(),
+  })
 
-  @max_strays = count
+  Trial { ..self, spots: @spots + strays, max_strays: count }
+}
+
+// Turns the pattern by a random angle.
+pub fn Trial.turned(self, edit rng: random.Rng) -> Trial {
+  turn = tau * rng.float()
+  Trial { ..self, spots: @spots.map(spot => Place { ..spot, angle: spot.angle + turn }) }
 }
 
 // Turns the pattern, and shuffles its spots. Also returns the index that each spot had before.
 pub fn Trial.moved(self, edit rng: random.Rng) -> (Trial, List<Int>) {
   var order = List.filled_by(@spots.size, index => index)
   rng.shuffle(edit order)
-  turn = tau * rng.float()
-  spots = order.map(index => Place { ..@spots[index], angle: @spots[index].angle + turn })
-  (Trial { ..self, spots }, order)
+  (Trial { ..self, spots: order.map(index => @spots[index]) }.turned(edit rng), order)
 }
 
 // Gives the spots in a moved pattern's solution the indexes that they had before.
