@@ -1,5 +1,9 @@
+import random
+import ./crystals { Crystal }
 import ./samples { candidate_of, face_centered, pattern_of }
 import ./search
+import ./search_trials { solutions_of }
+import ./trials { Camera, Recipe, plant }
 
 // Each group's zone, and how many members it has.
 fn groups_for(cell: Str, rules: Str, spots: [(F64, F64)]) -> Text {
@@ -51,4 +55,64 @@ test "fewer double spots come before a simpler zone" {
 
 test "no solutions make no groups" {
   expect groups_for("4 4 4 90 90 90", "", [(9, 0), (0, 9)]) == ""
+}
+
+fn zone_and_labels(group: Group) -> (Zone, List<Label>) {
+  (group[0].zone, group[0].matches.map(each => each.label))
+}
+
+fn expect_same_when_reversed(found: [Solution], crystal: Crystal) {
+  gathered = gather(found, crystal.candidate())
+  expect gather(found.reversed(), crystal.candidate()) == gathered
+}
+
+test "each group is all the images of one solution under the Laue group" (
+  camera: Camera,
+  seed: u64,
+) {
+  crystal = each(Crystal.all)
+  var rng = random.stream(seed, Int(crystal))
+  recipe = Recipe { spots: rng.between(2, 4), longest: 1.1 }
+  (trial, _) = plant(crystal, camera, edit rng, recipe)
+  found = solutions_of(trial) else return
+  gathered = gather(found, crystal.candidate())
+  expect gathered.sum(group => group.size) == found.size
+  for group in gathered {
+    expect Set.of(group.map(member => member.matches)) == crystal.orbit(group[0].matches)
+  }
+
+  expect_same_when_reversed(found, crystal)
+}
+
+test "turning a pattern changes neither its groups nor their order" (
+  crystal: Crystal,
+  camera: Camera,
+  seed: u64,
+) {
+  var rng = random.new(seed)
+  recipe = Recipe {
+    spots: rng.between(2, 5),
+    longest: 0.75,
+    strays: rng.between(0, 1),
+    allows_doubles: each(false, true),
+  }
+
+  (trial, _) = plant(crystal, camera, edit rng, recipe)
+  found = solutions_of(trial) else return
+  expect gather(trial.turned(edit rng).solve(), crystal.candidate())
+    == gather(found, crystal.candidate())
+}
+
+test "two groups can use the same zone and labels, when a label suits either of two spots" {
+  measured = pattern_of("126.1 +- 2.52", 14.82, [
+    (-8.4, 44.4),
+    (-130.2, -68.5),
+    (131.4, 5.6),
+    (129.6, -24.5),
+  ])
+  candidate = Crystal.tetragonal.candidate()
+  found = search.solve(measured, candidate)
+  gathered = gather(found, candidate)
+  expect Set.of(gathered.map(zone_and_labels)).size < gathered.size
+  expect_same_when_reversed(found, :tetragonal)
 }

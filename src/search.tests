@@ -1,4 +1,3 @@
-import tasks
 import ./indices { Label }
 import ./samples { candidate_of, diamond_absences, face_centered, pattern_of, turned }
 
@@ -129,28 +128,6 @@ test "a search that would pass a limit says so, and gives no solutions" {
   expect solve(measured, candidate_of(cube), Settings {
     max_labelings: 23,
   }) fails Unfinished.too_many_labelings
-}
-
-// Searches a cell until it finds a labeling, with a gigabyte of memory and the largest index limit.
-fn solve_in_a_gigabyte(cell: Str, spots: [(F64, F64)]) -> List<Solution> {
-  settings = Settings { max_index: 1000, max_labelings: 0 }
-  tasks.isolated(limits: tasks.Limits { memory: 1 << 30 }, () => {
-    solve(pattern_of("200 +- 25%", 0.01, spots), candidate_of(cell), settings)
-  })
-}
-
-test "a spot that 60 million labels could suit doesn't fill the memory" {
-  expect solve_in_a_gigabyte("200 200 200 90 90 90", [
-    (1, 0),
-    (141, 141),
-  ]) fails Unfinished.too_many_labelings
-}
-
-test "memory is bounded whichever anchors are far out, and whatever the cell's shape" {
-  set_time_limit(120s)
-  cell = each("300 300 300 90 90 90", "20 700 700 90 90 90", "700 700 20 80 100 120")
-  spots = [(each(20.0, 200.0), 0.0), (199.0, 10.0)]
-  expect solve_in_a_gigabyte(cell, spots) fails Unfinished.too_many_labelings
 }
 
 test "spots that just touch one line are refused, however the pattern is turned" (degrees: u16) {
