@@ -1,6 +1,7 @@
 import random
 import ./crystals { Crystal }
 import ./indices { Zone }
+import ./near_model { label_near, place_of }
 import ./samples { candidate_of, face_centered, pattern_of, turned }
 import ./solution { Match }
 import ./trials { Camera, Place, Recipe, Trial, plant }
@@ -119,7 +120,7 @@ test "each spot is near the label that the plain model gives it, however the pat
   var trial = Trial { ..planted, allows_doubles }
 
   // A spot that's halfway between two labels is often a tie.
-  [one, other] = solution.matches[..2].map(each => trial.place_of(each.label, solution))
+  [one, other] = solution.matches[..2].map(each => place_of(trial, each.label, solution))
     else panic("there are two")
   sum = one.shifted(other.distance, other.angle)
   halfway = Place { ..sum, distance: sum.distance / 2 }
@@ -127,7 +128,7 @@ test "each spot is near the label that the plain model gives it, however the pat
     trial.spots.push(halfway)
   }
 
-  expected = trial.spots.map(spot => trial.label_near(spot, solution))
+  expected = trial.spots.map(spot => label_near(trial, spot, solution))
   expect named_in(trial, solution) == expected
   expect named_in(trial.turned(edit rng), solution) == expected
 }

@@ -1,7 +1,10 @@
 // Reads reports on drawn patterns back, and compares them with what the search found.
+import math { tau }
 import random
-import ./crystals { Crystal, is_in, zone_through }
+import ./crystals { Crystal, is_in }
 import ./indices { Label, Zone }
+import ./near_model { is_on_forbidden, label_near, place_of }
+import ./orientation_model
 import ./search
 import ./solution { Match }
 import ./trials { Camera, Place, Recipe, Trial, blank_trial, low_zones, plant }
@@ -129,28 +132,9 @@ fn read_group(trial: Trial, full: Str, brief: Str) -> Group {
   members
 }
 
-// Whether the labelings have one zone, give no spot two labels, and all label two spots whose
-// labels aren't parallel.
-fn are_alike(picked: [Solution]) -> Bool {
-  matches = Set.of(picked.flat_map(each => each.matches)).keys()
-  common =
-    matches.filter(one => picked.all(each => each.matches.any(other => other.spot == one.spot)))
-  picked.all(each => each.zone == picked[0].zone)
-    and Set.of(matches.map(each => each.spot)).size == matches.size
-    and common.any(
-      one => common.any(other => zone_through(one.label, other.label) != Zone(0, 0, 0))
-    )
-}
-
-// Tries every way to pick a member of each group that's left. More picks can't mend unlike ones.
-fn can_pick(left: [Group], picked: [Solution] = []) -> Bool {
-  group = left.first() else return true
-  group.any(member => are_alike(picked + [member]) and can_pick(left[1..], picked + [member]))
-}
-
 fn ambiguous_ending(found: [Group]) -> Text {
   ending = "AMBIGUOUS: {found.size.with_noun("solution")} fit, for Sample."
-  if not can_pick(found) { return ending }
+  if not orientation_model.is_one_orientation(found) { return ending }
 
   "{ending} They are one orientation, along zone axis {found[0][0].zone}, "
     + "and differ only in their strays. Check spot-error."
@@ -277,7 +261,7 @@ test "a grain and a turned copy of it are never called one orientation" (
 // Checks a stray's row with --near against the model, and against its row without.
 fn expect_near_row(trial: Trial, solution: Solution, cells: [Str], plain_cells: [Str]) {
   spot = trial.spots[(cells[0].to_int() else panic("a stray's row has its number")) - 1]
-  if trial.is_on_forbidden(spot, solution) {
+  if is_on_forbidden(trial, spot, solution) {
     expect cells
       == [plain_cells[0], "stray on a forbidden reflection", plain_cells[2], plain_cells[3]]
     return
@@ -287,7 +271,7 @@ fn expect_near_row(trial: Trial, solution: Solution, cells: [Str], plain_cells: 
 
   written = cells[1].strip_prefix("stray near ") else panic("{cells[1]} names no label")
   label = read_match(trial, solution.zone, written)
-  expect is_in(label, solution.zone) and label == trial.label_near(spot, solution)
+  expect is_in(label, solution.zone) and label == label_near(trial, spot, solution)
 
   (length, angle) = trial.crystal.polar(label, solution.matches[0].label, solution.zone)
   expect is_rounded(cells[3], 1 / length, 3)
@@ -310,6 +294,24 @@ fn expect_near_group(trial: Trial, solution: Solution, near: Str, plain: Str) {
   }
 }
 
+// Adds a spot by one of the solution's zone's forbidden labels, if there's one up to `longest`, and
+// allows one more stray. It's within its error of the label about half of the time.
+fn with_forbidden_spot(
+  trial: Trial,
+  edit rng: random.Rng,
+  solution: Solution,
+  longest: F64,
+) -> Trial {
+  shortest = 4 * trial.calibration.spot_error / trial.calibration.least()
+  forbidden = trial.crystal.points_between(shortest, longest)
+    .filter(label => is_in(label, solution.zone) and not trial.crystal.allows(label))
+
+  label = rng.choice(forbidden) else return trial
+  spot =
+    trial.calibration.displace(place_of(trial, label, solution), 2 * rng.float(), tau * rng.float())
+  Trial { ..trial, spots: trial.spots + [spot], max_strays: trial.max_strays + 1 }
+}
+
 test "--near only changes the strays' rows, and its labels stay when the pattern is turned" (
   crystal: Crystal,
   camera: Camera,
@@ -330,7 +332,7 @@ test "--near only changes the strays' rows, and its labels stay when the pattern
 
   (planted, solution) = plant(crystal, camera, edit rng, recipe)
   drawn = if has_forbidden_spot {
-    planted.with_forbidden_spot(edit rng, solution, 0.6)
+    with_forbidden_spot(planted, edit rng, solution, 0.6)
   } else {
     planted
   }

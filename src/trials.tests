@@ -48,7 +48,7 @@ pub fn Place.shifted(self, shift: F64, heading: F64) -> Place {
 }
 
 // Moves the place by a share of its error, which depends on where it ends up.
-fn Calibration.displace(self, place: Place, share: F64, heading: F64) -> Place {
+pub fn Calibration.displace(self, place: Place, share: F64, heading: F64) -> Place {
   var measured = place
   for _ in 0..20 {
     measured = place.shifted(share * @error_at(measured.distance), heading)
@@ -92,76 +92,6 @@ pub fn Trial.parents(self, sum: Label, zone: Zone) -> (Label, Label)? {
   smallest =
     @spots.map(spot => @calibration.scale / spot.distance).min() else panic("there are spots")
   @crystal.parents(sum, zone, 1 / (smallest / 3))
-}
-
-// Where the label falls, under the scale and rotation that fit the solution's matches best. By the
-// law of cosines, a match's squared distance is
-// distance² + (scale × length)² - 2 × distance × scale × length × cos(turn - rotation).
-pub fn Trial.place_of(self, label: Label, solution: Solution) -> Place {
-  origin = solution.matches[0].label
-  var sines = 0.0, cosines = 0.0, squares = 0.0
-  for each in solution.matches {
-    (length, angle) = @crystal.polar(each.label, origin, solution.zone)
-    (distance, turn) = (@spots[each.spot].distance, @spots[each.spot].angle - angle)
-    sines += distance * length * turn.sin()
-    cosines += distance * length * turn.cos()
-    squares += length * length
-  }
-
-  (length, angle) = @crystal.polar(label, origin, solution.zone)
-  Place { distance: length * sines.hypot(cosines) / squares, angle: angle + sines.atan2(cosines) }
-}
-
-// Each label of the zone that could be as near to the spot as the solution's first, or within the
-// spot's error, with its distance. The nearest come first.
-fn Trial.labels_around(self, spot: Place, solution: Solution) -> List<(F64, Label)> {
-  origin = solution.matches[0].label
-  longest = @crystal.dot(origin, origin).sqrt()
-    * (1.01 + 2 * spot.distance / @place_of(origin, solution).distance)
-  @crystal.points_between(0, longest)
-    .filter(label => is_in(label, solution.zone))
-    .map(label => (@place_of(label, solution).shifted(-spot.distance, spot.angle).distance, label))
-    .sorted_by(((distance, _)) => distance)
-}
-
-fn Trial.can_match(self, label: Label, zone: Zone) -> Bool {
-  @crystal.allows(label) or (@allows_doubles and @parents(label, zone) is not none)
-}
-
-// The label that --near names for a spot.
-pub fn Trial.label_near(self, spot: Place, solution: Solution) -> Label {
-  var tied = List<(F64, Label)>()
-  for (distance, label) in @labels_around(spot, solution) {
-    if tied.first() is some((least, _)) and distance - least > spot.distance / 1e9 { break }
-
-    if @can_match(label, solution.zone) { tied.push((distance, label)) }
-  }
-
-  tied.map(((_, label)) => label).max_by(label => (label.h, label.k, label.l))
-    else panic("the solution's first label is among them")
-}
-
-pub fn Trial.is_on_forbidden(self, spot: Place, solution: Solution) -> Bool {
-  error = @calibration.error_at(spot.distance) + spot.distance / 1e9
-  @labels_around(spot, solution)
-    .any(((distance, label)) => distance <= error and not @can_match(label, solution.zone))
-}
-
-// Adds a spot by one of the solution's zone's forbidden labels, if there's one up to `longest`, and
-// allows one more stray. It's within its error of the label about half of the time.
-pub fn Trial.with_forbidden_spot(
-  self,
-  edit rng: random.Rng,
-  solution: Solution,
-  longest: F64,
-) -> Trial {
-  shortest = 4 * @calibration.spot_error / @calibration.least()
-  forbidden = @crystal.points_between(shortest, longest)
-    .filter(label => is_in(label, solution.zone) and not @crystal.allows(label))
-
-  label = rng.choice(forbidden) else return self
-  spot = @calibration.displace(@place_of(label, solution), 2 * rng.float(), tau * rng.float())
-  Trial { ..self, spots: @spots + [spot], max_strays: @max_strays + 1 }
 }
 
 // Whether a drawn pattern may have a spot there. Besides doubles, that includes a few forbidden
