@@ -1,8 +1,6 @@
 import random
 import ./crystals { Crystal }
-import ./samples { candidate_of, diamond_absences }
-
-const cube = "4 4 4 90 90 90"
+import ./samples { candidate_of, cube, diamond_absences }
 
 // The pair that's shown for a label of a cube, whose parents may be `reach` steps from the center.
 fn shown(rules: Str, zone: Zone, sum: Label, reach: F64) -> Text {

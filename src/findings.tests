@@ -2,11 +2,10 @@ import random
 import ./crystals { Crystal }
 import ./indices { Zone }
 import ./report
-import ./samples { candidate_of, pattern_of }
+import ./samples { candidate_of, cube, pattern_of }
 import ./solution { Match }
 import ./trials { Camera, Recipe, Trial, plant, renumbered }
 
-const cube = "4 4 4 90 90 90"
 const small_cube = "3 3 3 90 90 90"
 
 fn verdict_for(cells: [Str]) -> Verdict {

@@ -1,6 +1,6 @@
 import random
 import ./crystals { Crystal }
-import ./samples { candidate_of, face_centered, pattern_of }
+import ./samples { candidate_of, cube, face_centered, pattern_of }
 import ./search
 import ./search_trials { solutions_of }
 import ./trials { Camera, Recipe, plant }
@@ -13,8 +13,8 @@ fn groups_for(cell: Str, rules: Str, spots: [(F64, F64)]) -> Text {
 }
 
 test "all the views down a cube's edges are one group, as are those down its face diagonals" {
-  expect groups_for("4 4 4 90 90 90", "", [(50, 0), (0, 50)]) == "[0 0 1] x24"
-  expect groups_for("4 4 4 90 90 90", face_centered, [(100, 0), (50, 70.7)]) == "[0 1 1] x24"
+  expect groups_for(cube, "", [(50, 0), (0, 50)]) == "[0 0 1] x24"
+  expect groups_for(cube, face_centered, [(100, 0), (50, 70.7)]) == "[0 1 1] x24"
 }
 
 test "a cell that's nearly a cube keeps its different views apart" {
@@ -23,13 +23,13 @@ test "a cell that's nearly a cube keeps its different views apart" {
 }
 
 test "rules that tell the axes apart keep the views apart" {
-  expect groups_for("4 4 4 90 90 90", "absent h+k = 2n+1", [(100, 0), (0, 100)])
+  expect groups_for(cube, "absent h+k = 2n+1", [(100, 0), (0, 100)])
     == "[0 0 1] x8, [0 1 0] x8, [0 1 0] x8"
 }
 
 test "labels that have the same spacing by accident aren't grouped" {
   // (3 0 0) and (2 2 1) are the same length, and each is at right angles to a (0 1 1) or the like.
-  expect groups_for("4 4 4 90 90 90", "", [(150, 0), (0, 70.7)]) == "[0 1 1] x24, [1 1 4] x48"
+  expect groups_for(cube, "", [(150, 0), (0, 70.7)]) == "[0 1 1] x24, [1 1 4] x48"
 }
 
 test "views aren't grouped by way of two operations that break the rules when they're combined" {
@@ -45,7 +45,7 @@ test "a triclinic solution is only equivalent to its own half turn" {
 }
 
 test "fewer double spots come before a simpler zone" {
-  candidate = candidate_of("4 4 4 90 90 90", "absent k = 0 and l = 0 and h = 2n+1")
+  candidate = candidate_of(cube, "absent k = 0 and l = 0 and h = 2n+1")
   measured = pattern_of("200 +- 2", 0.5, [(50, 0), (0, 50)])
   solutions = search.solve(measured, candidate, search.Settings { allows_doubles: true })
   shown = gather(solutions, candidate).map(group => group[0])
@@ -53,9 +53,7 @@ test "fewer double spots come before a simpler zone" {
     == [(Zone(1, 0, 0), 0), (Zone(0, 0, 1), 1), (Zone(0, 0, 1), 1)]
 }
 
-test "no solutions make no groups" {
-  expect groups_for("4 4 4 90 90 90", "", [(9, 0), (0, 9)]) == ""
-}
+test "no solutions make no groups" { expect groups_for(cube, "", [(9, 0), (0, 9)]) == "" }
 
 fn zone_and_labels(group: Group) -> (Zone, List<Label>) {
   (group[0].zone, group[0].matches.map(each => each.label))

@@ -1,13 +1,13 @@
 import ./crystals { Crystal, is_in }
-import ./samples { candidate_of }
+import ./samples { candidate_of, cube }
 
 type SmallIndex = Int where -4 <= it <= 4
 type LargeIndex = Int where -1000 <= it <= 1000
 
 test "a net is seen from its zone's tip" {
-  cube = candidate_of("4 4 4 90 90 90").lattice
+  cell = candidate_of(cube).lattice
   side = each(1, -1)
-  net = Net(cube, Zone(0, 0, side))
+  net = Net(cell, Zone(0, 0, side))
   (along, point) = (net.point(Label(1, 0, 0)) * 4, net.point(Label(2, side, 0)))
   expect (vec2(along.dot(point), along.cross(point)) - vec2(0.5, 0.25)).length() < 1e-12
 }
@@ -17,7 +17,7 @@ test "the steps span the zone and are 60 to 120 degrees apart, however odd the z
   b: [LargeIndex; 3],
 ) {
   zone = indices.zone_of(Label(a[0], a[1], a[2]), Label(b[0], b[1], b[2])) else return
-  shape = each("4 4 4 90 90 90", "0.1 10000 30 80 100 120", "5 5 5 90 90 0.06")
+  shape = each(cube, "0.1 10000 30 80 100 120", "5 5 5 90 90 0.06")
   cell = candidate_of(shape).lattice
   [first, second] = Net(cell, zone).steps
   expect indices.cross(first, second) == zone

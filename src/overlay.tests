@@ -2,7 +2,7 @@ import random
 import ./crystals { Crystal }
 import ./indices { Zone }
 import ./near_model { label_near, place_of }
-import ./samples { candidate_of, face_centered, pattern_of, turned }
+import ./samples { candidate_of, cube, face_centered, pattern_of, turned }
 import ./solution { Match }
 import ./trials { Camera, Place, Recipe, Trial, plant }
 
@@ -15,7 +15,7 @@ const cube_solution = Solution {
 // The label that's named for a stray on that net. It has to be the same however the pattern is
 // turned.
 fn named(stray: (F64, F64), rules: Str = "", allows_doubles: Bool = false) -> Label {
-  candidate = candidate_of("4 4 4 90 90 90", rules)
+  candidate = candidate_of(cube, rules)
   labels = List.filled_by(360, degrees => {
     measured = pattern_of("400 +- 1%", 1e-12, turned([(200, 0), (0, 200), stray], u16(degrees)))
     matcher = Matcher(measured, candidate, allows_doubles)
@@ -28,7 +28,7 @@ fn named(stray: (F64, F64), rules: Str = "", allows_doubles: Bool = false) -> La
 
 // Whether a stray with that error is on a forbidden label of the net, however it's turned.
 fn is_on(stray: (F64, F64), error: F64, rules: Str, allows_doubles: Bool = false) -> Bool {
-  candidate = candidate_of("4 4 4 90 90 90", rules)
+  candidate = candidate_of(cube, rules)
   answers = List.filled_by(360, degrees => {
     measured = pattern_of("400 +- 1%", error, turned([(200, 0), (0, 200), stray], u16(degrees)))
     matcher = Matcher(measured, candidate, allows_doubles)
@@ -96,8 +96,8 @@ test "each of a spot's matches counts toward the scale, which may be out of boun
     matches: matches.map(((spot, label)) => Match { spot, label }),
   }
 
-  cube = candidate_of("4 4 4 90 90 90")
-  matcher = Matcher(measured, cube, allows_doubles: false)
+  candidate = candidate_of(cube)
+  matcher = Matcher(measured, candidate, allows_doubles: false)
   expect Overlay(measured, matcher, solution).nearest(vec2(5300, 0)) == Label(54, 0, 0)
 }
 

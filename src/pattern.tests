@@ -1,9 +1,8 @@
+import ./samples { mistake_in }
+
 const calibration = "scale 250 +- 5\nspot-error 2\n"
 
-fn mistake_in(text: Str) -> Text {
-  _ = parse(text) catch e { return "{e.line else 0}: {e.message}" }
-  "none"
-}
+fn refusal(text: Str) -> Text { mistake_in(text, parse) }
 
 test "positions are taken from the center, and distortion adds to their errors" {
   read = parse("spot 130 60\n{calibration}center 100 20\ndistortion 1%\nspot 100 -80")
@@ -17,7 +16,7 @@ test "the scale's error is a number or a percentage" {
   expect parse("scale {scale}\nspot-error 1").scale == Scale { least: 196, greatest: 204 }
 }
 
-test mistake_in {
+test refusal {
   ""                            => "0: there's no `scale` line"
   "scale 250 +- 0"              => "0: there's no `spot-error` line"
   "{calibration}scale 3 +- 1"   => "3: `scale` is given twice"
@@ -30,8 +29,8 @@ test mistake_in {
 }
 
 test "a scale needs bounds that are both positive" {
-  expect mistake_in(each("scale 9", "scale -9 +- 1", "scale 9 +- x")).starts_with("1: expected a")
-  expect mistake_in(each("scale 9 +- 9", "scale 9 +- -1%")).starts_with("1: the scale's error")
+  expect refusal(each("scale 9", "scale -9 +- 1", "scale 9 +- x")).starts_with("1: expected a")
+  expect refusal(each("scale 9 +- 9", "scale 9 +- -1%")).starts_with("1: the scale's error")
 }
 
 fn longest_row_of(spots: Str) -> Int { parse(calibration + spots).longest_row() }

@@ -1,6 +1,9 @@
-// Inputs that several modules' tests share.
+// Inputs and helpers that several modules' tests share.
 import ./candidates { Candidate }
+import ./lines { Mistake }
 import ./pattern { Pattern }
+
+pub const cube = "4 4 4 90 90 90"
 
 pub const face_centered = "absent h+k = 2n+1\nabsent h+l = 2n+1"
 pub const diamond_absences = "absent h+k = 2n+1\nabsent h+l = 2n+1\nabsent h+k+l = 4n+2"
@@ -24,4 +27,10 @@ pub fn pattern_of(scale: Str, error: F64, spots: [(F64, F64)]) -> Pattern {
 pub fn turned(spots: [(F64, F64)], degrees: u16) -> List<(F64, F64)> {
   (cosine, sine) = (F64(degrees).to_radians().cos(), F64(degrees).to_radians().sin())
   spots.map(((x, y)) => (x * cosine - y * sine, x * sine + y * cosine))
+}
+
+// The line and the message with which a parser refuses the text.
+pub fn mistake_in<T: Owned>(text: Str, parse: fn(Str) -> T fails Mistake) -> Text {
+  _ = parse(text) catch e { return "{e.line else 0}: {e.message}" }
+  "none"
 }

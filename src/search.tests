@@ -1,7 +1,5 @@
 import ./indices { Label }
-import ./samples { candidate_of, diamond_absences, face_centered, pattern_of, turned }
-
-const cube = "4 4 4 90 90 90"
+import ./samples { candidate_of, cube, diamond_absences, face_centered, pattern_of, turned }
 
 fn has_solution(found: [Solution], zone: Zone, labels: [Label]) -> Bool {
   found.any(each => each.zone == zone and each.matches.map(one => one.label) == labels)

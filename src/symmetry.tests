@@ -4,9 +4,8 @@ import ./absences { Condition, Equation }
 import ./candidates { Candidate }
 import ./crystals { Crystal }
 import ./lattice { Cell }
-import ./samples { candidate_of, face_centered, pyrite_glides }
+import ./samples { candidate_of, cube, face_centered, pyrite_glides }
 
-const cube = "4 4 4 90 90 90"
 const hexagonal = "3 3 5 90 90 120"
 
 // README.md promises this number. Lowering it would weaken the claims without breaking their
