@@ -1,14 +1,23 @@
 // These tests run the real main on a simulated machine.
 import tasks
 import server/scenarios { CommandResult, run_command, write_file }
-import ./samples { diamond_absences, face_centered, pattern_file, turned }
+import ./samples { cube, diamond_absences, face_centered, pattern_file, turned }
 
 const example_pattern: [u8] = embed "../examples/pattern.txt"
 const example_lattices: [u8] = embed "../examples/lattices.txt"
 const example_report: [u8] = embed "../test/example.out"
 
-const calibration = "scale 400 +- 2%\nspot-error 1.5\n"
-const square = "spot 197 0\nspot 0 197\nspot 197 197\n"
+const aluminum = "lattice Aluminum\ncell 4.0495 4.0495 4.0495 90 90 90\n{face_centered}\n"
+const gold_cell = "lattice Gold\ncell 4.0782 4.0782 4.0782 90 90 90\n"
+const silicon = "lattice Silicon\ncell 5.431 5.431 5.431 90 90 90\n{diamond_absences}\n"
+const cubic = "lattice Cubic\ncell {cube}\n"
+const long = "lattice Long\ncell 4 200 0.1 90 90 90\n"
+
+const magnesium =
+  "lattice Magnesium\ncell 3.2094 3.2094 5.2108 90 90 120\nabsent h+2k = 3n and l = 2n+1\n"
+
+// Aluminum and gold both make these spots along [0 0 1].
+const square: [(F64, F64); 3] = [(197, 0), (0, 197), (197, 197)]
 
 // The files p and l start as the examples.
 fn with_tool(scene: fn()) {
@@ -17,6 +26,10 @@ fn with_tool(scene: fn()) {
     write_file("l", example_lattices)
     scene()
   })
+}
+
+fn write_pattern(spots: [(F64, F64)], scale: Str = "400 +- 2%", error: F64 = 1.5) {
+  write_file("p", pattern_file(scale, error, spots))
 }
 
 // The exit code and the report's last line.
@@ -34,14 +47,15 @@ test "the example is silicon" with scenarios {
 
 test "a square net could be three of the metals" with scenarios {
   with_tool(() => {
-    write_file("p", calibration + square)
+    write_pattern(square)
     expect ending("p l") == "0 AMBIGUOUS: 3 solutions fit, for Aluminum, Gold, Ferrite."
   })
 }
 
 test "a stray spot spoils the fit, until it's allowed" with scenarios {
   with_tool(() => {
-    write_file("p", concat([example_pattern, "spot 550 543"]))
+    spots = [(126.4, 20.6), (23.7, 126.0), (150.3, 146.4), (-126.7, -19.7), (-207.7, 211.9)]
+    write_pattern(spots[..] + [(38.0, 31.0)])
     expect ending("p l") == "1 NO FIT: no candidate fits within the calibration error."
     expect ending("p l --strays 1")
       == "0 SETTLED: only Silicon fits, along zone axis [0 1 1], with 1 stray spot."
@@ -63,8 +77,8 @@ test "--all lists each equivalent labeling" with scenarios {
 
 test "a spot with two possible labels shows both" with scenarios {
   with_tool(() => {
-    write_file("p", "scale 200 +- 0\nspot-error 0.8\nspot 50 0\nspot 0 50.5\nspot 0 1\n")
-    write_file("l", "lattice Long\ncell 4 200 0.1 90 90 90\n")
+    write_pattern([(50, 0), (0, 50.5), (0, 1)], scale: "200 +- 0", error: 0.8)
+    write_file("l", long)
     expect run_command("p l").stdout.contains("\n      or  (0 51 0)")
     expect run_command("p l --all").stdout.contains("  (0 50 0) or (0 51 0)  ")
   })
@@ -72,8 +86,8 @@ test "a spot with two possible labels shows both" with scenarios {
 
 test "one solution isn't called settled if a spot has two possible labels" with scenarios {
   with_tool(() => {
-    write_file("p", "scale 200 +- 0\nspot-error 0.55\nspot 50 0\nspot 0 50.5\nspot 0 1\n")
-    write_file("l", "lattice Long\ncell 4 200 0.1 90 90 90\n")
+    write_pattern([(50, 0), (0, 50.5), (0, 1)], scale: "200 +- 0", error: 0.55)
+    write_file("l", long)
     expect ending("p l")
       == "0 AMBIGUOUS: only Long fits, but a spot has more than one possible label."
   })
@@ -81,7 +95,7 @@ test "one solution isn't called settled if a spot has two possible labels" with 
 
 test "a solution with no equivalents doesn't list any" with scenarios {
   with_tool(() => {
-    write_file("p", "scale 200 +- 2\nspot-error 0.5\nspot 50.8 0\nspot 7.05 40\n")
+    write_pattern([(50.8, 0), (7.05, 40)], scale: "200 +- 2", error: 0.5)
     write_file("l", "lattice Lopsided\ncell 4 5 7 89 90.5 100\nabsent h = -1\n")
     expect ending("p l") == "0 SETTLED: only Lopsided fits, along zone axis [0 0 1]."
     expect not run_command("p l").stdout.contains("equivalent")
@@ -116,10 +130,10 @@ test "groups with the same zone and labels go by their spots, however they're tu
     """
 
   with_tool(() => {
-    write_file("l", "lattice Cubic\ncell 4 4 4 90 90 90\n")
+    write_file("l", cubic)
     for degrees in 0..360 by 15 {
       spots = turned([(100, 0), (0, 100), (103, 200), (97, 200)], u16(degrees))
-      write_file("p", pattern_file("400 +- 0%", 1.5, spots))
+      write_pattern(spots, scale: "400 +- 0%")
       expect run_command("--strays 1 p l") == CommandResult { stdout: expected }
     }
   })
@@ -138,14 +152,11 @@ test "a search that's cut short isn't called settled" with scenarios {
 
 test "a rule counts although the comment before it ends with a lone CR" with scenarios {
   with_tool(() => {
-    write_file("p", calibration + "spot 100 0\nspot 0 100\n")
-    write_file("l", "lattice A\ncell 4 4 4 90 90 90\n# body-centered\rabsent h+k+l = 2n+1\n")
+    write_pattern([(100, 0), (0, 100)])
+    write_file("l", "lattice A\ncell {cube}\n# body-centered\rabsent h+k+l = 2n+1\n")
     expect ending("p l") == "1 NO FIT: no candidate fits within the calibration error."
   })
 }
-
-const aluminum = "lattice Aluminum\ncell 4.0495 4.0495 4.0495 90 90 90\n{face_centered}\n"
-const gold_cell = "lattice Gold\ncell 4.0782 4.0782 4.0782 90 90 90\n"
 
 test "a rule in which 1 and l were mixed up is refused, and doesn't rule gold out" with scenarios {
   cristobalite = "lattice Cristobalite\ncell 4.971 4.971 6.922 90 90 90\n"
@@ -159,7 +170,7 @@ test "a rule in which 1 and l were mixed up is refused, and doesn't rule gold ou
   )
 
   with_tool(() => {
-    write_file("p", calibration + square)
+    write_pattern(square)
     write_file("l", "{aluminum}{gold_cell}{rules}\n")
     result = run_command("p l")
     expect (result.exit_code, result.stdout) == (2, "")
@@ -186,7 +197,7 @@ fn square_solution(name: Str, side: Str, diagonal: Str) -> Text {
 
 test "unusual rules, and conditions that contradict each other, keep their meaning" with scenarios {
   with_tool(() => {
-    write_file("p", calibration + square)
+    write_pattern(square)
     write_file(
       "l",
       "{aluminum}{gold_cell}absent 2n+1 = h+k\nabsent 2h+2l = 4n+2\nabsent h = 0 and h = 1\n",
@@ -200,8 +211,7 @@ test "unusual rules, and conditions that contradict each other, keep their meani
 
     write_file(
       "l",
-      "{aluminum}lattice Silicon\ncell 5.431 5.431 5.431 90 90 90\n{face_centered}\n"
-        + "absent h+k+l = 4n+2\nabsent h = -k and l = 2n+1\nabsent h-k = 1\nabsent h = 20\n",
+      "{aluminum}{silicon}absent h = -k and l = 2n+1\nabsent h-k = 1\nabsent h = 20\n",
     )
 
     expect run_command("p l") == CommandResult {
@@ -211,7 +221,6 @@ test "unusual rules, and conditions that contradict each other, keep their meani
   })
 }
 
-const silicon = "lattice Silicon\ncell 5.4309 5.4309 5.4309 90 90 90\n{diamond_absences}\n"
 const ceria = "lattice Ceria\ncell 5.4113 5.4113 5.4113 90 90 90\n{face_centered}\n"
 const no_fit = "NO FIT: no candidate fits within the calibration error.\n"
 
@@ -236,10 +245,7 @@ test "silicon's forbidden spots along [0 1 1] only fit with --double" with scena
     """
 
   with_tool(() => {
-    write_file(
-      "p",
-      calibration + "spot 73.7 104.2\nspot 73.7 -104.2\nspot 147.3 0.0\nspot 147.3 208.3\n",
-    )
+    write_pattern([(73.7, 104.2), (73.7, -104.2), (147.3, 0), (147.3, 208.3)])
     write_file("l", silicon + aluminum)
     expect run_command("--double p l") == CommandResult { stdout: expected }
     expect run_command("p l") == CommandResult {
@@ -251,7 +257,7 @@ test "silicon's forbidden spots along [0 1 1] only fit with --double" with scena
 
 test "--double doesn't explain silicon's (2 0 0) along [0 0 1]" with scenarios {
   with_tool(() => {
-    write_file("p", calibration + "spot 147.3 0.0\nspot 0.0 147.3\nspot 147.3 147.3\n")
+    write_pattern([(147.3, 0), (0, 147.3), (147.3, 147.3)])
     write_file("l", silicon)
     expect run_command("--double p l")
       == CommandResult { exit_code: 1, stdout: "Silicon: no solution\n\n{no_fit}" }
@@ -287,19 +293,13 @@ test "a solution with a double counts toward the verdict" with scenarios {
     """
 
   with_tool(() => {
-    write_file("p", calibration + "spot 73.7 104.2\nspot 73.7 -104.2\nspot 147.3 0.0\n")
+    write_pattern([(73.7, 104.2), (73.7, -104.2), (147.3, 0)])
     write_file("l", silicon + ceria)
     expect run_command("--double p l") == CommandResult { stdout: expected }
   })
 }
 
 test "angles can start at a double spot, and those are counted before strays" with scenarios {
-  lattices = """
-    lattice Magnesium
-    cell 3.2094 3.2094 5.2108 90 90 120
-    absent h+2k = 3n and l = 2n+1
-    """
-
   expected = """
     Magnesium: 1 solution
 
@@ -318,12 +318,8 @@ test "angles can start at a double spot, and those are counted before strays" wi
     """
 
   with_tool(() => {
-    write_file(
-      "p",
-      calibration
-        + "spot 0.0 76.8\nspot 143.9 0.0\nspot 143.9 76.8\nspot -143.9 153.5\nspot -60.0 -95.0\n",
-    )
-    write_file("l", lattices)
+    write_pattern([(0, 76.8), (143.9, 0), (143.9, 76.8), (-143.9, 153.5), (-60, -95)])
+    write_file("l", magnesium)
     expect run_command("--double --strays 1 p l") == CommandResult { stdout: expected }
   })
 }
@@ -351,7 +347,7 @@ test "all of a solution's spots may be doubles" with scenarios {
     """
 
   with_tool(() => {
-    write_file("p", calibration + "spot 87.1 0.0\nspot 0.0 87.1\n")
+    write_pattern([(87.1, 0), (0, 87.1)])
     write_file("l", lattices)
     expect run_command("--double p l") == CommandResult { stdout: expected }
   })
@@ -383,7 +379,7 @@ test "each line under --all chooses its own parents" with scenarios {
     """
 
   with_tool(() => {
-    write_file("p", "scale 400 +- 1%\nspot-error 0.3\nspot 0.0 77.3\nspot 78.7 0.0\n")
+    write_pattern([(0, 77.3), (78.7, 0)], scale: "400 +- 1%", error: 0.3)
     write_file("l", lattices)
     expect run_command("--double --all p l") == CommandResult { stdout: expected }
   })
@@ -391,8 +387,8 @@ test "each line under --all chooses its own parents" with scenarios {
 
 test "a spot that matches a label and a double shows both, and isn't a double spot" with scenarios {
   with_tool(() => {
-    write_file("p", "scale 200 +- 0\nspot-error 0.55\nspot 50 0\nspot 0 50.5\nspot 0 1\n")
-    write_file("l", "lattice Long\ncell 4 200 0.1 90 90 90\nabsent k = 102n+51\n")
+    write_pattern([(50, 0), (0, 50.5), (0, 1)], scale: "200 +- 0", error: 0.55)
+    write_file("l", "{long}absent k = 102n+51\n")
     expect ending("p l") == "0 SETTLED: only Long fits, along zone axis [0 0 1]."
     expect ending("p l --double")
       == "0 AMBIGUOUS: only Long fits, but a spot has more than one possible label."
@@ -425,12 +421,7 @@ test "--near names the label that a stray is nearest to" with scenarios {
     """
 
   with_tool(() => {
-    write_file("p", pattern_file("400 +- 1%", 1.5, [
-      (102.4, 0.0),
-      (0.0, 102.4),
-      (102.4, 102.4),
-      (209.5, 105.0),
-    ]))
+    write_pattern([(102.4, 0), (0, 102.4), (102.4, 102.4), (209.5, 105)], scale: "400 +- 1%")
     write_file("l", titanate)
     expect run_command("--near --strays 1 p l") == CommandResult { stdout: expected }
   })
@@ -459,15 +450,19 @@ test "with --near, angles still start at a labeled spot, and --all still says st
     """
 
   with_tool(() => {
-    write_file("p", pattern_file("400 +- 1%", 0.5, [
-      (-56.2, -102.6),
-      (-6.0, -59.3),
-      (49.2, -20.0),
-      (43.2, -79.3),
-      (104.4, 19.3),
-      (31.2, -197.9),
-      (-86.4, 167.6),
-    ]))
+    write_pattern(
+      [
+        (-56.2, -102.6),
+        (-6, -59.3),
+        (49.2, -20),
+        (43.2, -79.3),
+        (104.4, 19.3),
+        (31.2, -197.9),
+        (-86.4, 167.6),
+      ],
+      scale: "400 +- 1%",
+      error: 0.5,
+    )
     write_file("l", "lattice Kyanite\ncell 7.126 7.852 5.572 89.99 101.11 106.03\n")
     expect run_command("--near --strays 2 --all p l") == CommandResult { stdout: expected }
   })
@@ -491,12 +486,7 @@ test "a stray that's halfway between two labels is near the greater" with scenar
     """
 
   with_tool(() => {
-    write_file("p", pattern_file("400 +- 1%", 1, [
-      (60.0, 80.0),
-      (-64.0, 48.0),
-      (-4.0, 128.0),
-      (88.0, 184.0),
-    ]))
+    write_pattern([(60, 80), (-64, 48), (-4, 128), (88, 184)], scale: "400 +- 1%", error: 1)
     write_file("l", ortho)
     expect run_command("--near --strays 1 p l") == CommandResult { stdout: expected }
   })
@@ -520,12 +510,7 @@ test "a stray beside the center isn't said to be near (0 0 0)" with scenarios {
     """
 
   with_tool(() => {
-    write_file("p", pattern_file("400 +- 1%", 1, [
-      (100.0, 0.0),
-      (0.0, 80.0),
-      (100.0, 80.0),
-      (21.0, 4.0),
-    ]))
+    write_pattern([(100, 0), (0, 80), (100, 80), (21, 4)], scale: "400 +- 1%", error: 1)
     write_file("l", ortho)
     expect run_command("--near --strays 1 p l") == CommandResult { stdout: expected }
   })
@@ -549,12 +534,7 @@ test "--near goes by the scale that fits, and not the stated one" with scenarios
     """
 
   with_tool(() => {
-    write_file("p", pattern_file("400 +- 5%", 0.5, [
-      (20.8, 0.0),
-      (0.0, 104.0),
-      (62.4, 104.0),
-      (339.0, 3.0),
-    ]))
+    write_pattern([(20.8, 0), (0, 104), (62.4, 104), (339, 3)], scale: "400 +- 5%", error: 0.5)
     write_file("l", "lattice Long\ncell 20 4 1.3 90 90 90\n")
     expect run_command("--near --strays 1 p l") == CommandResult { stdout: expected }
   })
@@ -562,10 +542,10 @@ test "--near goes by the scale that fits, and not the stated one" with scenarios
 
 test "--near can name a label past the largest index that's searched" with scenarios {
   with_tool(() => {
-    write_file("l", "lattice Cubic\ncell 4 4 4 90 90 90\n")
+    write_file("l", cubic)
     for degrees in 0..360 by 15 {
       spots = turned([(200, 0), (0, 200), (290, 0), (200, 100)], u16(degrees))
-      write_file("p", pattern_file("400 +- 1%", 1e-12, spots))
+      write_pattern(spots, scale: "400 +- 1%", error: 1e-12)
       expect run_command("--near --strays 1 --max-index 2 p l").stdout
         .contains("stray near (3 0 0)")
     }
@@ -581,7 +561,7 @@ test "--near works on a solution with a double spot" with scenarios {
            1  (1 1 -1)              3.135      3.136         0.0            0.0
            2  (1 -1 1)              3.136      3.136       109.4          109.5
            3  (1 1 -1)+(1 -1 1)     2.716      2.715        54.7           54.7
-           4  stray near (3 1 -1)   1.594      1.637        29.5           29.5
+           4  stray near (3 1 -1)   1.594      1.638        29.5           29.5
         This is one of 24 labelings that are equivalent by symmetry, along:
           [0 1 1] [1 0 1] [1 1 0] [-1 0 1] [-1 1 0] [0 -1 1]
           [0 1 -1] [1 -1 0] [1 0 -1] [-1 -1 0] [-1 0 -1] [0 -1 -1]
@@ -591,12 +571,7 @@ test "--near works on a solution with a double spot" with scenarios {
     """
 
   with_tool(() => {
-    write_file("p", pattern_file("400 +- 1%", 1.5, [
-      (67.3, 108.4),
-      (79.8, -99.5),
-      (147.0, 8.9),
-      (220.3, 120.3),
-    ]))
+    write_pattern([(67.3, 108.4), (79.8, -99.5), (147, 8.9), (220.3, 120.3)], scale: "400 +- 1%")
     write_file("l", silicon)
     expect run_command("--near --strays 1 --double p l") == CommandResult { stdout: expected }
   })
@@ -631,12 +606,7 @@ test "each solution has its own label for a stray" with scenarios {
     """
 
   with_tool(() => {
-    write_file("p", pattern_file("400 +- 1%", 1.5, [
-      (197.5, 0.0),
-      (0.0, 197.5),
-      (197.5, 197.5),
-      (404.0, 6.0),
-    ]))
+    write_pattern([(197.5, 0), (0, 197.5), (197.5, 197.5), (404, 6)], scale: "400 +- 1%")
     write_file(
       "l",
       aluminum + "lattice Ferrite\ncell 2.8665 2.8665 2.8665 90 90 90\nabsent h+k+l = 2n+1\n",
@@ -654,12 +624,7 @@ test "--near doesn't allow a stray by itself" with scenarios {
     """
 
   with_tool(() => {
-    write_file("p", pattern_file("400 +- 1%", 1.5, [
-      (102.4, 0.0),
-      (0.0, 102.4),
-      (102.4, 102.4),
-      (209.5, 105.0),
-    ]))
+    write_pattern([(102.4, 0), (0, 102.4), (102.4, 102.4), (209.5, 105)], scale: "400 +- 1%")
     write_file("l", titanate)
     expect run_command("--near p l") == CommandResult { exit_code: 1, stdout: expected }
   })
@@ -667,7 +632,7 @@ test "--near doesn't allow a stray by itself" with scenarios {
 
 test "a stray beside silicon's (2 0 0) is never shown with that label" with scenarios {
   with_tool(() => {
-    write_file("p", calibration + "spot 73.7 104.2\nspot 73.7 -104.2\nspot 140 6\n")
+    write_pattern([(73.7, 104.2), (73.7, -104.2), (140, 6)])
     write_file("l", silicon)
     expect run_command("--near --strays 1 p l").stdout
       .contains("  3  stray near (1 1 -1)   2.855      3.136        52.3            0.0\n")
@@ -675,8 +640,6 @@ test "a stray beside silicon's (2 0 0) is never shown with that label" with scen
       .contains("  3  stray near (1 1 -1)+(1 -1 1)   2.855      2.715        52.3           54.7\n")
   })
 }
-
-const example_silicon = "lattice Silicon\ncell 5.431 5.431 5.431 90 90 90\n{diamond_absences}\n"
 
 test "a stray is on a forbidden reflection just when that's within its error" with scenarios {
   expected = """
@@ -699,15 +662,15 @@ test "a stray is on a forbidden reflection just when that's within its error" wi
     """
 
   with_tool(() => {
-    write_file("p", pattern_file("400 +- 2%", 1.5, [
+    write_pattern([
       (73.7, 104.2),
       (73.7, -104.2),
-      (0.0, 208.3),
+      (0, 208.3),
       (-73.7, 104.2),
-      (148.5, 0.0),
+      (148.5, 0),
       (-149.2, 0.3),
-    ]))
-    write_file("l", example_silicon)
+    ])
+    write_file("l", silicon)
     expect run_command("--near --strays 2 p l") == CommandResult { stdout: expected }
   })
 }
@@ -730,13 +693,8 @@ test "with --double, a stray can be on a forbidden reflection that has no parent
     """
 
   with_tool(() => {
-    write_file("p", pattern_file("400 +- 2%", 1.5, [
-      (147.3, 147.3),
-      (147.3, -147.3),
-      (294.6, 0.0),
-      (0.0, 147.3),
-    ]))
-    write_file("l", example_silicon)
+    write_pattern([(147.3, 147.3), (147.3, -147.3), (294.6, 0), (0, 147.3)])
+    write_file("l", silicon)
     expect run_command("--near --double --strays 1 p l") == CommandResult { stdout: expected }
   })
 }
@@ -780,27 +738,21 @@ test "solutions that only differ in their strays are called one orientation" wit
     """
 
   with_tool(() => {
-    write_file("p", pattern_file("400 +- 2%", 1.5, [
-      (73.7, 104.2),
-      (73.7, -104.2),
-      (-73.7, 104.2),
-      (0.0, 209.9),
-      (0.0, -206.7),
-    ]))
+    write_pattern([(73.7, 104.2), (73.7, -104.2), (-73.7, 104.2), (0, 209.9), (0, -206.7)])
     expect run_command("--strays 1 p l") == CommandResult { stdout: expected }
   })
 }
 
 test "twins that only share a row of spots aren't called one orientation" with scenarios {
   with_tool(() => {
-    write_file("p", pattern_file("400 +- 2%", 1.5, [
+    write_pattern([
       (73.7, 104.2),
       (-73.7, -104.2),
       (73.7, -104.2),
-      (0.0, 208.3),
+      (0, 208.3),
       (-122.8, 34.7),
       (196.4, 69.4),
-    ]))
+    ])
     write_file("l", silicon)
     expect ending("--strays 2 p l") == "0 AMBIGUOUS: 2 solutions fit, for Silicon."
   })
@@ -809,13 +761,7 @@ test "twins that only share a row of spots aren't called one orientation" with s
 test "two candidates' solutions aren't called one orientation, though each one's would be"
     with scenarios {
   with_tool(() => {
-    write_file("p", pattern_file("400 +- 2%", 1.5, [
-      (98.4, 139.2),
-      (98.4, -139.2),
-      (-98.4, 139.2),
-      (0.0, 280.1),
-      (0.0, -276.7),
-    ]))
+    write_pattern([(98.4, 139.2), (98.4, -139.2), (-98.4, 139.2), (0, 280.1), (0, -276.7)])
     write_file("l", aluminum + gold_cell + face_centered)
     expect ending("--strays 1 p l") == "0 AMBIGUOUS: 4 solutions fit, for Aluminum, Gold."
 
@@ -834,7 +780,7 @@ test "reflections with no spots don't count against the only candidate" with sce
 
   glides = "absent h = 0 and k+l != 4n\nabsent k = 0 and h+l != 4n\nabsent l = 0 and h+k != 4n"
   with_tool(() => {
-    write_file("p", pattern_file("400 +- 2%", 1.5, spots))
+    write_pattern(spots)
     write_file("l", "lattice Spinel\ncell 8.083 8.083 8.083 90 90 90\n{face_centered}\n{glides}")
     expect ending("p l") == "0 SETTLED: only Spinel fits, along zone axis [0 0 1]."
 
@@ -850,10 +796,10 @@ test "bad input is named, with its line" with scenarios {
     expect ending("p l --strays 3").ends_with("Add more, or allow fewer strays")
     expect run_command("p l --strays -1").exit_code == 2
 
-    write_file("p", square)
+    write_file("p", "spot 197 0\nspot 0 197\n")
     expect ending("p l") == "2 spotindex: p: there's no `scale` line"
 
-    write_file("p", calibration + "spot 100 0\nspot -200 1")
+    write_pattern([(100, 0), (-200, 1)])
     expect ending("p l")
       == "2 spotindex: a zone axis needs spots that aren't all in one line through the center. Add more"
   })

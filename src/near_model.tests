@@ -30,12 +30,9 @@ fn labels_around(trial: Trial, spot: Place, solution: Solution) -> List<(F64, La
     * (1.01 + 2 * spot.distance / place_of(trial, origin, solution).distance)
   trial.crystal.points_between(0, longest)
     .filter(label => is_in(label, solution.zone))
-    .map(
-      label => (
-        place_of(trial, label, solution).shifted(-spot.distance, spot.angle).distance,
-        label,
-      )
-    )
+    .map(label => {
+      (place_of(trial, label, solution).shifted(-spot.distance, spot.angle).distance, label)
+    })
     .sorted_by(((distance, _)) => distance)
 }
 
