@@ -80,6 +80,31 @@ test "reflections with no spots don't count against the only candidate" with sce
   })
 }
 
+test "a large cell is settled by spots that are far from the center" with scenarios {
+  expected = """
+    Large: 1 solution
+
+      1. Along zone axis [0 0 1]
+        spot  label        d seen  d lattice  angle seen  angle lattice
+           1  (2 -22 0)     1.100      1.100         0.0            0.0
+           2  (23 -3 0)     1.048      1.048        77.4           77.4
+           3  (12 20 0)     1.042      1.042       143.8          143.8
+           4  (-17 -17 0)   1.011      1.011        50.2           50.2
+        This is one of 8 labelings that are equivalent by symmetry, along:
+          [0 0 1] [0 0 -1]
+
+    SETTLED: only Large fits, along zone axis [0 0 1].
+
+    """
+
+  with_tool(() => {
+    spots = [(362.1, 32.9), (49.4, 378.6), (-329.2, 197.5), (279.8, -279.8)]
+    write_pattern(spots, scale: "400 +- 0.1%", error: 0.2)
+    write_file("l", "lattice Large\ncell 24.3 24.3 24.3 90 90 90\nabsent h+k = 2n+1\n")
+    expect run_command("p l") == CommandResult { stdout: expected }
+  })
+}
+
 test "a search that's cut short isn't called settled" with scenarios {
   with_tool(() => {
     write_file("l", concat([example_lattices, "lattice Big\ncell 200 200 200 90 90 90"]))
@@ -88,6 +113,48 @@ test "a search that's cut short isn't called settled" with scenarios {
       .contains("Big: not ruled out, since its indices could reach 152.")
     expect ending("p l --max-labelings 23")
       == "3 INCOMPLETE: the search wasn't finished for Silicon, Big."
+  })
+}
+
+test "a candidate that passes --max-index doesn't hide the others" with scenarios {
+  expected = """
+    Aluminum: 1 solution
+
+      1. Along zone axis [0 0 1]
+        spot  label    d seen  d lattice  angle seen  angle lattice
+           1  (2 0 0)   2.030      2.025         0.0            0.0
+           2  (0 2 0)   2.030      2.025        90.0           90.0
+           3  (2 2 0)   1.436      1.432        45.0           45.0
+        This is one of 24 labelings that are equivalent by symmetry, along:
+          [0 0 1] [0 1 0] [1 0 0] [-1 0 0] [0 -1 0] [0 0 -1]
+
+    Faujasite: not ruled out, since its indices could reach 17. Check the units, or raise --max-index.
+
+    INCOMPLETE: the search wasn't finished for Faujasite.
+
+    """
+
+  with_tool(() => {
+    write_pattern(square)
+    write_file("l", "{aluminum}lattice Faujasite\ncell 24.3 24.3 24.3 90 90 90\n{face_centered}")
+    expect run_command("--max-index 16 p l") == CommandResult { exit_code: 3, stdout: expected }
+  })
+}
+
+test "a candidate that passes --max-labelings lists no solutions" with scenarios {
+  expected = """
+    Aluminum: not ruled out, since too many labelings fit. Add spots, tighten the errors or raise --max-labelings.
+
+    Silicon: no solution
+
+    INCOMPLETE: the search wasn't finished for Aluminum.
+
+    """
+
+  with_tool(() => {
+    write_pattern(square)
+    write_file("l", aluminum + silicon)
+    expect run_command("--max-labelings 23 p l") == CommandResult { exit_code: 3, stdout: expected }
   })
 }
 
@@ -109,6 +176,33 @@ test "a spot with two possible labels shows both" with scenarios {
     write_file("l", long)
     expect run_command("p l").stdout.contains("\n      or  (0 51 0)")
     expect run_command("p l --all").stdout.contains("  (0 50 0) or (0 51 0)  ")
+  })
+}
+
+test "a spot's second label is in an `or` row, and in each line under --all" with scenarios {
+  expected = """
+    Long: 1 solution
+
+      1. Along zone axis [0 0 1]
+        spot  label      d seen  d lattice  angle seen  angle lattice
+           1  (1 0 0)     4.000      4.000         0.0            0.0
+           2  (0 30 0)    6.557      6.667        90.0           90.0
+          or  (0 31 0)    6.557      6.452        90.0           90.0
+           3  (0 1 0)   200.000    200.000        90.0           90.0
+        This is one of 4 labelings that are equivalent by symmetry, along:
+          [0 0 1]   (1 0 0)   (0 30 0) or (0 31 0)    (0 1 0)
+          [0 0 1]   (-1 0 0)  (0 -31 0) or (0 -30 0)  (0 -1 0)
+          [0 0 -1]  (1 0 0)   (0 -31 0) or (0 -30 0)  (0 -1 0)
+          [0 0 -1]  (-1 0 0)  (0 30 0) or (0 31 0)    (0 1 0)
+
+    AMBIGUOUS: only Long fits, but a spot has more than one possible label.
+
+    """
+
+  with_tool(() => {
+    write_pattern([(50, 0), (0, 30.5), (0, 1)], scale: "200 +- 0", error: 0.55)
+    write_file("l", long)
+    expect run_command("--all p l") == CommandResult { stdout: expected }
   })
 }
 

@@ -4,13 +4,55 @@ import server/scenarios { CommandResult, run_command, write_file }
 import ./candidates
 import ./findings
 import ./main {
-  aluminum, ending, example_lattices, example_pattern, gold_cell, silicon, square, with_tool,
-  write_pattern,
+  aluminum, ending, example_lattices, example_pattern, gold_cell, magnesium, silicon, square,
+  with_tool, write_pattern,
 }
 import ./pattern
 import ./report { Detail }
 import ./samples { cube, face_centered }
 import ./search { Settings }
+
+test "a pattern can have comments, a center, distortion and two spots at one place" with scenarios {
+  written = """
+    # Pixels, from the corner of the image.
+    scale 400 ± 8
+    spot-error 1
+    distortion 1%  # without this, nothing fits
+    center 512 500
+    spot 656.2 500
+    spot 584.1 624.9
+    spot 728.3 624.9
+    spot 804 500
+    spot 227 500.2
+    spot 656 500.4
+    """
+
+  expected = """
+    Aluminum: no solution
+
+    Magnesium: 1 solution
+
+      1. Along zone axis [0 0 1]
+        spot  label     d seen  d lattice  angle seen  angle lattice
+           1  (1 0 0)    2.774      2.779         0.0            0.0
+           2  (0 1 0)    2.774      2.779        60.0           60.0
+           3  (1 1 0)    1.601      1.605        30.0           30.0
+           4  (2 0 0)    1.370      1.390         0.0            0.0
+           5  (-2 0 0)   1.404      1.390       180.0          180.0
+           6  (1 0 0)    2.778      2.779         0.2            0.0
+        This is one of 12 labelings that are equivalent by symmetry, along:
+          [0 0 1] [0 0 -1]
+
+    SETTLED: only Magnesium fits, along zone axis [0 0 1].
+
+    """
+
+  with_tool(() => {
+    write_file("p", written)
+    write_file("l", aluminum + magnesium)
+    expect run_command("p l") == CommandResult { stdout: expected }
+  })
+}
 
 test "bad input is named, with its line" with scenarios {
   with_tool(() => {
@@ -25,6 +67,26 @@ test "bad input is named, with its line" with scenarios {
     write_pattern([(100, 0), (-200, 1)])
     expect ending("p l")
       == "2 spotindex: a zone axis needs spots that aren't all in one line through the center. Add more"
+  })
+}
+
+test "a spot at the center is refused, with its line" with scenarios {
+  written = """
+    scale 400 +- 2%
+    spot-error 1.5
+    center 512 512
+    spot 709 512
+    spot 512 709
+    spot 513 511
+    """
+
+  with_tool(() => {
+    write_file("p", written)
+    write_file("l", aluminum)
+    expect run_command("p l") == CommandResult {
+      exit_code: 2,
+      stderr: "spotindex: p:6: this spot is within its error of the center, so leave it out\n",
+    }
   })
 }
 

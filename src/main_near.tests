@@ -233,6 +233,31 @@ test "--near works on a solution with a double spot" with scenarios {
   })
 }
 
+test "a stray that's near a double is shown with its parents" with scenarios {
+  expected = """
+    Silicon: 1 solution
+
+      1. Along zone axis [0 1 1], with 1 stray spot
+        spot  label                           d seen  d lattice  angle seen  angle lattice
+           1  (1 1 -1)                         3.134      3.136         0.0            0.0
+           2  (1 -1 1)                         3.134      3.136       109.5          109.5
+           3  (0 2 -2)                         1.920      1.920        35.3           35.3
+           4  stray near (-1 1 -1)+(-1 -1 1)   2.835      2.715       123.2          125.3
+        This is one of 24 labelings that are equivalent by symmetry, along:
+          [0 1 1] [1 0 1] [1 1 0] [-1 0 1] [-1 1 0] [0 -1 1]
+          [0 1 -1] [1 -1 0] [1 0 -1] [-1 -1 0] [-1 0 -1] [0 -1 -1]
+
+    SETTLED: only Silicon fits, along zone axis [0 1 1], with 1 stray spot.
+
+    """
+
+  with_tool(() => {
+    write_pattern([(73.7, 104.2), (73.7, -104.2), (0, 208.3), (-141, 5)])
+    write_file("l", silicon)
+    expect run_command("--near --double --strays 1 p l") == CommandResult { stdout: expected }
+  })
+}
+
 test "a stray beside silicon's (2 0 0) is never shown with that label" with scenarios {
   with_tool(() => {
     write_pattern([(73.7, 104.2), (73.7, -104.2), (140, 6)])

@@ -14,6 +14,16 @@ test "a stray spot spoils the fit, until it's allowed" with scenarios {
   })
 }
 
+test "a pattern is refused if its strays could leave just one row" with scenarios {
+  with_tool(() => {
+    write_pattern([(197, 0), (-197, 1), (395, 0), (0, 197)])
+    write_file("l", aluminum)
+    result = run_command("--strays 1 p l")
+    expect (result.exit_code, result.stdout) == (2, "")
+    expect result.stderr.contains("allow fewer strays")
+  })
+}
+
 test "groups with the same zone and labels go by their spots, however they're turned"
     with scenarios {
   expected = """
