@@ -1,11 +1,7 @@
 #!/bin/sh
-# Runs large inputs through the built program, $PROGRAM. It runs in an empty folder.
+# Runs large inputs through the built program. Those with many strays are in strays.sh.
 set -eu
-
-expect_ending() {
-  ending=$(tail -n 1 out)
-  [ "$ending" = "$1" ] || { echo "expected '$1', but got '$ending'"; exit 1; }
-}
+. "$(dirname "$0")/helpers.sh"
 
 # A turned and slightly noisy square net of 2,820 spots, with five strays between them.
 awk 'BEGIN {
@@ -19,22 +15,8 @@ awk 'BEGIN {
   for (h = 0.5; h < 5; h++) print "spot", 32.4 * h - 12.15, 24.3 * h + 16.2
 }' > net
 printf 'lattice Cube\ncell 50 50 50 90 90 90\n' > cube
-"$PROGRAM" net cube --strays 5 > out
-expect_ending 'SETTLED: only Cube fits, along zone axis [0 0 1], with 5 stray spots.'
-
-# Two grains with 196 spots each, so each one's solution leaves half of the spots as strays.
-awk 'BEGIN {
-  print "scale 400 +- 2%"
-  print "spot-error 0.5"
-  for (h = -8; h <= 8; h++) for (k = -8; k <= 8; k++) {
-    if ((h == 0 && k == 0) || h * h + k * k > 64) continue
-    print "spot", 40 * h, 40 * k
-    print "spot", 40 * (h * cos(0.8) - k * sin(0.8)), 40 * (h * sin(0.8) + k * cos(0.8))
-  }
-}' > grains
-printf 'lattice Grain\ncell 10 10 10 90 90 90\n' > grain
-(ulimit -t 30; "$PROGRAM" grains grain --strays 196 > out) || { echo "two grains took too long"; exit 1; }
-expect_ending 'AMBIGUOUS: 2 solutions fit, for Grain.'
+expect_within 30 'SETTLED: only Cube fits, along zone axis [0 0 1], with 5 stray spots.' \
+  net cube --strays 5
 
 # A thousand candidates, whose edges go up in steps of 0.01 angstroms. The spots allow edges from
 # 4 × 198 / 201 to 4 × 202 / 199, which is 3.95 to 4.06. Only edges below 5 are checked.
@@ -45,17 +27,14 @@ awk 'BEGIN {
     print "cell", 1 + n / 100, 1 + n / 100, 1 + n / 100, 90, 90, 90
   }
 }' > many
-"$PROGRAM" square many > out
+expect_exit 0 "$PROGRAM" square many
 expected=$(awk 'BEGIN { for (n = 295; n <= 306; n++) printf "N%d: ", n }')
 found=$(grep -E '^N[0-3]?[0-9]?[0-9]: [0-9]' out | awk '{ printf "%s ", $1 }')
 [ "$found" = "$expected" ] || { echo "expected '$expected', but got '$found'"; exit 1; }
 
 # So large a cell fits these two spots in too many ways to list.
 printf 'lattice Huge\ncell 350 350 350 90 90 90\n' > huge
-code=0
-"$PROGRAM" square huge > out || code=$?
-[ "$code" = 3 ] || { echo "expected exit code 3, but got $code"; exit 1; }
-expect_ending "INCOMPLETE: the search wasn't finished for Huge."
+expect_within 30 "INCOMPLETE: the search wasn't finished for Huge." square huge
 
 # Diamond's net along [0 1 1], with some 2,800 spots. A quarter are doubles, and the labels between the
 # spots have no parents, which mustn't take a search of the whole zone for each.
@@ -69,16 +48,12 @@ awk 'BEGIN {
 }' > thick
 printf 'lattice Diamond\ncell 50 50 50 90 90 90\n' > diamond
 printf 'absent %s\n' 'h+k = 2n+1' 'h+l = 2n+1' 'h+k+l = 4n+2' >> diamond
-(ulimit -t 30; "$PROGRAM" thick diamond --double --all > out) || { echo "doubles took too long"; exit 1; }
-expect_ending 'SETTLED: only Diamond fits, along zone axis [0 1 1], with 686 double spots.'
-
-# With --near, each of the two grains' 392 strays gets a label.
-(ulimit -t 30; "$PROGRAM" grains grain --strays 196 --near > out) || { echo "--near took too long"; exit 1; }
-expect_ending 'AMBIGUOUS: 2 solutions fit, for Grain.'
-[ "$(grep -c 'stray near (' out)" = 392 ] || { echo "expected 392 strays with labels"; exit 1; }
+expect_within 30 'SETTLED: only Diamond fits, along zone axis [0 1 1], with 686 double spots.' \
+  thick diamond --double --all
 
 # At the largest index limit, a stray is 600 steps from the nearest label that's allowed.
 printf 'scale 1000 +- 0\nspot-error 0.001\nspot 1 0\nspot 0 1\nspot 790.2 600\n' > far
 printf 'lattice Axes\ncell 1000 1000 1 90 90 90\nabsent h != 0 and k != 0\n' > axes
-(ulimit -t 30; "$PROGRAM" far axes --strays 1 --near --max-index 1000 > out) || { echo "a far label took too long"; exit 1; }
-grep -qF 'stray near (790 0 0)' out || { echo "expected a stray near (790 0 0), but got: $(cat out)"; exit 1; }
+expect_within 30 'SETTLED: only Axes fits, along zone axis [0 0 1], with 1 stray spot.' \
+  far axes --strays 1 --near --max-index 1000
+expect_text out 'stray near (790 0 0)'

@@ -1,20 +1,9 @@
 #!/bin/sh
-# Times the built program, $PROGRAM, on patterns with many strays. It runs in an empty folder.
+# Times the built program on patterns with many strays.
 set -eu
+. "$(dirname "$0")/helpers.sh"
 
-examples=$(dirname "$0")/../examples
 no_fit='NO FIT: no candidate fits within the calibration error.'
-
-# Takes a limit in seconds of CPU time, the report's last line, and the program's arguments.
-expect_within() {
-  seconds=$1 expected=$2
-  shift 2
-  code=0
-  (ulimit -t "$seconds"; "$PROGRAM" "$@" > out) || code=$?
-  [ "$code" -le 1 ] || { echo "$*: no verdict within $seconds seconds (exit code $code)"; exit 1; }
-  ending=$(tail -n 1 out)
-  [ "$ending" = "$expected" ] || { echo "$*: expected '$expected', but got '$ending'"; exit 1; }
-}
 
 # Prints grains of silicon along [0 1 1]. It takes their number, the greatest h² + k² + l², and the
 # Gaussian noise in pixels.
@@ -39,8 +28,24 @@ one_grain='AMBIGUOUS: 271 solutions fit, for Silicon. They are one orientation, 
 one_grain="$one_grain and differ only in their strays. Check spot-error."
 expect_within 10 "$no_fit" noisy "$examples/lattices.txt"
 expect_within 10 "$one_grain" noisy "$examples/lattices.txt" --strays 100
-[ "$(wc -l < out)" -eq 112205 ] || { echo "expected 112,205 lines, but got $(wc -l < out)"; exit 1; }
+expect_count lines 112205 "$(wc -l < out)"
 expect_within 10 "$one_grain" noisy "$examples/lattices.txt" --strays 100 --double
+
+# Two grains of a simple cube with 196 spots each. Each one's solution leaves half of the spots as
+# strays, and --near gives all of those a label.
+awk 'BEGIN {
+  print "scale 400 +- 2%"
+  print "spot-error 0.5"
+  for (h = -8; h <= 8; h++) for (k = -8; k <= 8; k++) {
+    if ((h == 0 && k == 0) || h * h + k * k > 64) continue
+    print "spot", 40 * h, 40 * k
+    print "spot", 40 * (h * cos(0.8) - k * sin(0.8)), 40 * (h * sin(0.8) + k * cos(0.8))
+  }
+}' > cubic-grains
+printf 'lattice Grain\ncell 10 10 10 90 90 90\n' > grain
+expect_within 30 'AMBIGUOUS: 2 solutions fit, for Grain.' cubic-grains grain --strays 196
+expect_within 30 'AMBIGUOUS: 2 solutions fit, for Grain.' cubic-grains grain --strays 196 --near
+expect_count 'strays with labels' 392 "$(grep -c 'stray near (' out)"
 
 # Two grains of 192 spots each, or of 66, when a candidate has a large cell.
 silicon 2 240 0 > grains
