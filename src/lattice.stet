@@ -90,12 +90,12 @@ pub fn Lattice.last_h(self, length: F64) -> Int { last_index(@axes[0], length) }
 // Lists the reflections with this h whose vectors have a length in the given range.
 pub fn Lattice.shell_layer(self, h: Int, shortest: F64, longest: F64) -> Reflections {
   (last_k, last_l) = (last_index(@axes[1], longest), last_index(@axes[2], longest))
+  (least_square, greatest_square) = (shortest * shortest, longest * longest)
   var found = List<Reflection>()
   for k in -last_k..=last_k {
     for l in -last_l..=last_l {
-      label = Label(h, k, l)
-      vector = @vector(label)
-      if shortest <= vector.length() <= longest { found.push(Reflection { label, vector }) }
+      each = @reflection(Label(h, k, l))
+      if least_square <= each.vector.length_squared() <= greatest_square { found.push(each) }
     }
   }
 

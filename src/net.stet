@@ -44,13 +44,14 @@ fn shortened(lattice: Lattice, steps: [Label; 2]) -> (Reflection, Reflection) {
   }
 }
 
-pub fn Net.new(lattice: Lattice, zone: Zone) -> Net {
+// It's inline since a large cell's search makes a net for each of millions of guesses.
+pub inline fn Net.new(lattice: Lattice, zone: Zone) -> Net {
   require zone != Zone(0, 0, 0)
 
   (short, long) = shortened(lattice, steps_within(zone))
   (step_length, beam) = (short.vector.length(), lattice.direction(zone))
-  x = short.vector / step_length
-  y = beam.cross(x) / beam.length()
+  x = short.vector * (1 / step_length)
+  y = beam.cross(x) * (1 / beam.length())
   side = if long.vector.dot(y) > 0 { 1 } else { -1 }
   Net {
     lattice,

@@ -66,7 +66,7 @@ pub fn Overlay.nearest(self, position: Vec2<F64>) -> Label {
     var least = radius, found = List<(Label, F64)>()
 
     // The walk goes a little farther, so that it can't cut off one of a tie.
-    net.each_within(center, 1.1 * radius + tie, label => {
+    net.each_within(center, radius * (1 + limit_margin) + 2 * tie, label => {
       invariant every each in found { @may_show(each.0) }
 
       distance = (net.point(label) - center).length()

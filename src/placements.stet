@@ -45,11 +45,8 @@ fn Disc.meets_ring(self, scale: Scale) -> Bool {
 pub type Undoing { inverse: Vec2<F64>, shrink: F64, drift: F64 }
 
 pub fn Undoing.of(placement: Vec2<F64>) -> Undoing {
-  Undoing {
-    inverse: placement / placement.length_squared(),
-    shrink: 1 / placement.length(),
-    drift: 0,
-  }
+  shrink = 1 / placement.length()
+  Undoing { inverse: placement * (shrink * shrink), shrink, drift: 0 }
 }
 
 // Allows for every placement within `bounds` that the calibration does.

@@ -41,9 +41,11 @@ pub fn Shell.layer_count(self) -> Int { 2 * @last_h + 1 }
 pub fn Shell.layer(self, index: Int) -> Frozen<List<Ray>> {
   if @kept.get(index) is some(layer) { return layer }
 
-  rays = @lattice.shell_layer(index - @last_h, @shortest, @longest)
-    .filter(each => not is_absent(@rules, each.label))
-    .map(each => Ray { reflection: each, direction: each.vector / each.vector.length() })
+  rays = @lattice.shell_layer(index - @last_h, @shortest, @longest).filter_map(each => {
+    if is_absent(@rules, each.label) { return none }
+
+    Ray { reflection: each, direction: each.vector * (1 / each.vector.length()) }
+  })
 
   Frozen.of(rays)
 }
