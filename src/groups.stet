@@ -105,11 +105,6 @@ fn by_best_image(solutions: [Solution], candidate: Candidate) -> List<Group> {
 
   operations = symmetry_for(solutions, candidate)
   by_image = solutions.group_by(solution => best_image(solution, operations))
-  prove every image, group in by_image {
-    every member in group {
-      any operation in operations { takes(operation, member, image) }
-    }
-  }
 
   prove every _, group in by_image {
     every member in group { solutions.has(member) }

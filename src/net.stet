@@ -1,7 +1,7 @@
 // A zone's reflections, as points of the plane that they lie in. A placement scales and rotates
 // that plane, to lay it over the pattern.
 import vectors { Vec2, Vec3, vec2 }
-import ./indices { Label, Zone, lies_in }
+import ./indices { Label, Zone }
 import ./lattice { Lattice, Reflection, best_multiple }
 
 // The plane is seen from the zone's tip, and its labels are in rows that run along x. Its axes only

@@ -6,7 +6,7 @@ import ./candidates { Candidate }
 import ./doubles { Parents, are_parents }
 import ./findings { Finding, Verdict }
 import ./groups { Group }
-import ./indices { Label, Zone }
+import ./indices { Label }
 import ./matching { Matcher, ZoneMatcher }
 import ./orientation
 import ./overlay { Overlay }
