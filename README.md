@@ -8,7 +8,7 @@ your calibration error, groups those that are equivalent by symmetry, and says w
 settled.
 
 ## Running it
-Build the program once, from this folder.
+Build the program once, from this folder. That also runs its proofs and tests, so allow ten minutes.
 
     $ stet release -o out/spotindex
 
